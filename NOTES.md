@@ -1,0 +1,19 @@
+# Notes
+
+## Open questions about the spec
+- **Which files hold the images?** SPEC.md names no format. The program reads binary PGM, NumPy's
+  .npy and raw pixels, all of whole numbers of up to 32 bits. It doesn't read NeXus, TIFF or CBF.
+- **How is a panel gap marked?** SPEC.md doesn't say, and there's no mask file. The program finds
+  gaps from the pixels' values, and a wrong guess only costs bytes.
+- **How near is "approach the size that counting noise allows"?** It's taken to mean within 2% of
+  the Poisson entropy of the true intensities, for a clean pattern of 512 by 512 pixels or more.
+
+## Rules that must always hold
+1. Unpacking gives me back the file that I packed, byte for byte, so every count is exact.
+2. Every pixel belongs to exactly one band, or to the mask.
+3. A packed file unpacks the same on every machine: whatever decoding depends on is worked out in
+   integers.
+4. A damaged file is refused. It never crashes the program or gives me wrong counts.
+5. A powder pattern packs to nearly the size that its counting noise allows.
+6. Looking for rings never costs me: without useful ones, pixels are predicted from neighbors.
+7. A run that fails never harms my input, or leaves half an output file.
