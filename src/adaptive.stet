@@ -1,0 +1,87 @@
+// Models that learn their probabilities from what they code, so a file needn't store any.
+import hint
+import ./range_coder { Coder, Table }
+
+// Building a table takes about as long as coding 50 symbols, so it's done ever more rarely.
+const longest_wait = 2048
+
+// Halving the weights at this total lets old symbols fade.
+const max_total = 1 << 22
+
+// A choice among a few symbols.
+pub type Choice { table: Table, weights: List<Int>, wait: Int, until_rebuild: Int }
+
+pub fn Choice.new(symbols: Int) -> Choice {
+  weights = List.filled(symbols, 1)
+  Choice { table: Table(weights), weights, wait: 1, until_rebuild: 1 }
+}
+
+pub inline fn Choice.code<C: Coder>(edit self, edit coder: C, symbol: u8) -> u8 {
+  coded = coder.symbol(@table, symbol)
+
+  // One sighting weighs as much as the whole of the flat start.
+  @weights[coded] += @weights.size
+  @until_rebuild -= 1
+  if @until_rebuild == 0 { @rebuild() }
+  coded
+}
+
+fn Choice.rebuild(edit self) {
+  hint.no_inline()
+  if @weights.sum() > max_total {
+    for edit weight in @weights { weight = (weight + 1) / 2 }
+  }
+
+  @table = Table(@weights)
+  @wait = min(@wait + 1 + @wait / 4, longest_wait)
+  @until_rebuild = @wait
+}
+
+pub type Flag { choice: Choice }
+
+pub fn Flag.new() -> Flag { Flag { choice: Choice(2) } }
+
+pub fn Flag.code<C: Coder>(edit self, edit coder: C, flag: Bool) -> Bool {
+  @choice.code(edit coder, u8(flag)) == 1
+}
+
+// Any 32-bit number. Each number below 16 is a symbol of its own. A larger one's symbol has its
+// width and its top three bits, and the other bits follow as they are.
+pub type Number { choice: Choice }
+
+const number_symbols = 128
+
+pub fn Number.new() -> Number { Number { choice: Choice(number_symbols) } }
+
+pub inline fn Number.code<C: Coder>(edit self, edit coder: C, number: u32) -> u32 {
+  symbol = @choice.code(edit coder, symbol_of(number))
+  if symbol < 16 { return symbol }
+  count = spare_bits(symbol)
+  (u32(4 + symbol % 4) << count) | coder.bits(count, number)
+}
+
+pub inline fn Number.code_signed<C: Coder>(edit self, edit coder: C, number: i32) -> i32 {
+  unfold_sign(@code(edit coder, fold_sign(number)))
+}
+
+fn symbol_of(number: u32) -> u8 {
+  claim result < number_symbols
+
+  // The symbol and the spare bits give back the number.
+  claim if result < 16 { result == number } else { number >> spare_bits(result) == 4 + result % 4 }
+
+  if number < 16 { return u8(number) }
+  count = u64(number).bit_width() - 3
+  u8(4 * (count + 1) + Int(number >> count))
+}
+
+fn spare_bits(symbol: u8) -> Int { Int(symbol) / 4 - 2 }
+
+// Turns 0, -1, 1, -2, 2… into 0, 1, 2, 3, 4…
+fn fold_sign(number: i32) -> u32 {
+  claim unfold_sign(result) == number by bits
+
+  (u32.wrap(number) <<% 1) ^ u32.wrap(number >> 31)
+}
+
+fn unfold_sign(folded: u32) -> i32 { i32.wrap((folded >> 1) ^ (u32(0) -% (folded & 1))) }
