@@ -1,0 +1,105 @@
+// Finds the pixels in an image file. All of its other bytes are packed as they are, so nothing here
+// has to understand or rebuild them.
+import ./image { Layout, PixelType, Side }
+
+pub table Unreadable | message: Str {
+  unknown_format     | "it isn't a binary PGM or a .npy file. For raw pixels, give --size and --type"
+  bad_header         | "its header is damaged"
+  not_2d             | "its array doesn't have two dimensions"
+  not_counts         | "its pixels aren't whole numbers of 8, 16 or 32 bits"
+  bad_size           | "its width and height have to be from 1 to 65,535"
+  cut_short          | "it ends before its last pixel"
+}
+
+const npy_magic: [u8] = [0x93, 'N', 'U', 'M', 'P', 'Y']
+const digits = ascii_set("0123456789")
+const line_ends = ascii_set("\r\n")
+
+pub fn find_layout(file: [u8]) -> Layout {
+  claim if succeeds { result.end() <= file.size }
+
+  layout = if file.starts_with("P5") {
+    pgm_layout(file)
+  } else if file.starts_with(npy_magic) {
+    npy_layout(file)
+  } else {
+    fail Unreadable.unknown_format
+  }
+
+  if layout.end() > file.size { fail Unreadable.cut_short }
+  layout
+}
+
+fn side(text: [u8]) -> Side {
+  number = text.parse_digits(10) else fail Unreadable.bad_header
+  Side.of(number) else fail Unreadable.bad_size
+}
+
+fn pgm_layout(file: [u8]) -> Layout {
+  var at: Size = 2
+  width = side(pgm_field(file, edit at))
+  height = side(pgm_field(file, edit at))
+  pixel_type: PixelType = match pgm_field(file, edit at).parse_digits(10) {
+    some(1..=255) => :u8
+    some(256..=65_535) => :u16be
+    else => fail Unreadable.bad_header
+  }
+
+  if not (file.get(at) is some(byte) and byte.is_space()) { fail Unreadable.bad_header }
+  Layout { start: at + 1, width, height, pixel_type }
+}
+
+// Skips spaces and comments, and returns the digits that follow.
+fn pgm_field(file: [u8], edit at: Size) -> [u8] {
+  while file.get(at) is some(byte) and (byte.is_space() or byte == '#') {
+    at += if byte == '#' { file[at..].find_in_or_end(line_ends) } else { 1 }
+  }
+
+  start = at
+  at = file.skip(at, digits)
+  file[start..at]
+}
+
+// The header is a Python dictionary: {'descr': '<u2', 'fortran_order': False, 'shape': (3, 4), }
+fn npy_layout(file: [u8]) -> Layout {
+  (header_start, header_size) = match file.get(6) {
+    some(1) => (10, Int(file.le16(8) else fail Unreadable.bad_header))
+    some(2 | 3) => (12, Int(file.le32(8) else fail Unreadable.bad_header))
+    else => fail Unreadable.bad_header
+  }
+
+  start = header_start + header_size
+  header = file.slice(header_start, start) else fail Unreadable.bad_header
+  pixel_type = npy_pixel_type(npy_value(header, "descr"))
+
+  shape = npy_value(header, "shape").strip_prefix("(") else fail Unreadable.bad_header
+  [rows, columns] = shape.cut(')').0.trim().split(',').filter(part => not part.is_empty())
+    else fail Unreadable.not_2d
+
+  // An array that's stored by columns is packed as its transpose.
+  (height, width) = (side(rows.trim()), side(columns.trim()))
+  if npy_value(header, "fortran_order").starts_with("True") {
+    Layout { start, width: height, height: width, pixel_type }
+  } else {
+    Layout { start, width, height, pixel_type }
+  }
+}
+
+// Returns the rest of the header, from the start of a key's value.
+fn npy_value(header: [u8], key: Str) -> [u8] {
+  (_, some(rest)) = header.cut_bytes("'{key}':") else fail Unreadable.bad_header
+  rest.trim_start()
+}
+
+fn npy_pixel_type(value: [u8]) -> PixelType {
+  ['\'', order, kind, size, '\'', ..] = value else fail Unreadable.not_counts
+  if kind is not 'i' | 'u' { fail Unreadable.not_counts }
+  for pixel_type in PixelType.all {
+    is_match = size.to_digit(10) == pixel_type.size
+      and (kind == 'i') == pixel_type.is_signed
+      and (order == '>' and size != '1') == pixel_type.is_big_endian
+    if is_match { return pixel_type }
+  }
+
+  fail Unreadable.not_counts
+}

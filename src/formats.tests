@@ -1,0 +1,48 @@
+fn npy(descr: Str, shape: Str, fortran_order: Str = "False") -> List<u8> {
+  header = "\{'descr': {descr}, 'fortran_order': {fortran_order}, 'shape': {shape}, }\n"
+  concat([npy_magic, [1, 0], u16(header.size).le_bytes(), header, [u8(0); 24]])
+}
+
+test "a PGM's pixels follow one space, whatever they are" {
+  expect find_layout("P5 2 1 255\n\n#")
+    == Layout { start: 11, width: 2, height: 1, pixel_type: :u8 }
+  expect find_layout("P5\n# 9 9\r1 # one\n2\n256 abcd and more")
+    == Layout { start: 23, width: 1, height: 2, pixel_type: :u16be }
+}
+
+test "bad PGMs" {
+  expect find_layout("P2 1 1 255 7") fails :unknown_format
+  expect find_layout("") fails :unknown_format
+  expect find_layout(
+    each("P5", "P5 1 1 255", "P5 1 1 0 a", "P5 1 1 65536 ab", "P5 1 x", "P5 #")
+  ) fails :bad_header
+  expect find_layout(each("P5 0 1 255 a", "P5 1 65536 255 a")) fails :bad_size
+  expect find_layout("P5 2 2 255 abc") fails :cut_short
+}
+
+test "a .npy file's type, shape and order" {
+  expect find_layout(npy("'<u2'", "(3, 4)"))
+    == Layout { start: 70, width: 4, height: 3, pixel_type: :u16 }
+  expect find_layout(npy("'>i4'", "(2, 3,)", "True"))
+    == Layout { start: 70, width: 2, height: 3, pixel_type: :i32be }
+  expect find_layout(npy("'|i1'", "(1, 1)")).pixel_type == :i8
+}
+
+test "a .npy file of version 2 has a longer size" {
+  header = "\{'shape': (1, 2), 'descr': '|u1', 'fortran_order': False}"
+  expect find_layout(concat([npy_magic, [2, 0], u32(header.size).le_bytes(), header, "ab"]))
+    == Layout { start: 12 + header.size, width: 2, height: 1, pixel_type: :u8 }
+}
+
+test "bad .npy files" {
+  expect find_layout(npy(each("'<f4'", "'<i8'", "[('a', '<u2')]"), "(1, 1)")) fails :not_counts
+  expect find_layout(npy("'<u2'", each("()", "(4,)", "(1, 2, 3)"))) fails :not_2d
+  expect find_layout(npy("'<u2'", "(0, 3)")) fails :bad_size
+  expect find_layout(npy("'<u2'", "(5, 3)")) fails :cut_short
+}
+
+test "a file that's cut anywhere is refused" {
+  for file in [npy("'<u2'", "(3, 4)"), concat(["P5 # c\n2 1 255\nab"])] {
+    for size in 0..file.size { expect find_layout(file[..size]) fails _ }
+  }
+}
