@@ -1,0 +1,25 @@
+import random
+
+// Counts from `low` to `low + 4`, apart from where `marked` gives a value.
+fn counts(low: Int, marked: fn(Int, Int) -> i32?) -> Image {
+  var rng = random.new(1)
+  Image.filled_by(40, 30, (x, y) => marked(x, y) else i32(low + rng.below(5)))
+}
+
+fn masked_pixels(image: Image) -> Int { find(image).sum(row => row.masked_pixels()) }
+
+test "a blank patch and a dead pixel are masked, whichever marker they have" {
+  marker = i32(each(-1, -2, 0, 65_534, 65_535))
+  image = counts(20, (x, y) => if (x < 5 and y < 4) or (x, y) == (9, 9) { marker } else { none })
+  expect masked_pixels(image) == 21
+  expect find(image)[9].runs == [mask.Run { start: 9, end: 10, value: marker }]
+}
+
+test "whole rows and columns are masked, even among counts of the same value" {
+  value = i32(each(0, 3))
+  expect masked_pixels(counts(0, (x, y) => if x == 7 or y == 3 { value } else { none })) == 69
+}
+
+test "zeros and negative numbers that are part of the noise aren't masked" {
+  expect masked_pixels(counts(each(0, -2), (_, _) => none)) == 0
+}
