@@ -156,8 +156,5 @@ inline fn Decoder.narrow(edit self, unit: u64, start: u64, size: u64) {
   }
 }
 
-// Whether decoding has asked for more than an encoder wrote.
-pub fn Decoder.has_overrun(self) -> Bool { @at > @bytes.size + 4 }
-
 // Whether decoding has used just the bytes that there are.
 pub fn Decoder.is_at_end(self) -> Bool { @at == @bytes.size + 4 }

@@ -1,0 +1,102 @@
+// The packed file. Numbers are LEB128, and a section is its size and then its bytes.
+//
+//   4 bytes    "RPK" and the version, which is 1
+//   3 numbers  the width, the height and the type of pixel
+//   section    the original file's bytes before its pixels
+//   section    its bytes after them
+//   section    range-coded: the mask, and then the method
+//   sections   range-coded: each strip's unmasked pixels
+//   4 bytes    the CRC-32C of the original file, lowest byte first
+//   4 bytes    the CRC-32C of all of the above
+import crc
+import cursor { Cursor }
+import leb128
+import ./image { Layout, PixelType, Side }
+import ./mask
+import ./neighbors { Predictor }
+import ./range_coder { Coder, Decoder, Encoder }
+import ./strips { Method }
+
+const magic = "RPK"
+const version = 1
+
+pub table Refusal | message: Str {
+  not_packed      | "it isn't a packed image"
+  other_version   | "it was packed by another version of this program"
+  damaged         | "it's damaged"
+}
+
+pub data Archive {
+  layout: Layout,
+  header: List<u8>,
+  trailer: List<u8>,
+  masks: List<mask.Row>,
+  method: Method,
+  strips: List<List<u8>>,
+  checksum: u32,
+}
+
+pub fn Archive.bytes(self) -> List<u8> {
+  var out = concat([magic, [u8(version)]])
+  for number in [@layout.width, @layout.height, Int(@layout.pixel_type)] {
+    leb128.put(edit out, u64(number))
+  }
+
+  cursor.put_length_prefixed(edit out, @header)
+  cursor.put_length_prefixed(edit out, @trailer)
+
+  var encoder = Encoder()
+  mask.write(edit encoder, @masks)
+  write_method(edit encoder, @method)
+  cursor.put_length_prefixed(edit out, encoder.finish())
+
+  for strip in @strips { cursor.put_length_prefixed(edit out, strip) }
+  out.put_le32(@checksum)
+  out.put_le32(crc.crc32c(0, out))
+  out
+}
+
+pub fn parse(packed: [u8]) -> Archive fails Refusal {
+  if not packed.starts_with(magic) { fail :not_packed }
+  if (packed.get(magic.size) else fail :damaged) != version { fail :other_version }
+
+  // No size is believed until the checksum has passed.
+  end = packed.size - 4
+  body = packed.slice(magic.size + 1, end) else fail :damaged
+  if packed.le32(end) != crc.crc32c(0, packed[..end]) { fail :damaged }
+
+  var input = cursor.new(body)
+  archive = parse_body(edit input) catch _ { fail :damaged }
+  archive else fail :damaged
+}
+
+fn parse_body(edit input: Cursor) -> Archive? {
+  width = try Side.of(input.varint_size())
+  height = try Side.of(input.varint_size())
+  pixel_type = try PixelType.all.get(input.varint_size())
+  header = copy input.length_prefixed()
+  trailer = copy input.length_prefixed()
+  layout = Layout { start: header.size, width, height, pixel_type }
+
+  var decoder = Decoder(input.length_prefixed())
+  masks = try mask.read(edit decoder, width, height)
+  method = try read_method(edit decoder)
+  if not decoder.is_at_end() { return none }
+
+  coded = List.filled_by(strips.count(width, height), _ => copy input.length_prefixed())
+  checksum = input.le32()
+  if not input.is_at_end() { return none }
+  Archive { layout, header, trailer, masks, method, strips: coded, checksum }
+}
+
+const method_bits = 4
+
+fn write_method(edit encoder: Encoder, method: Method) {
+  match method {
+    :neighbors(predictor) => _ = encoder.bits(method_bits, u32(Int(predictor)))
+  }
+}
+
+fn read_method(edit decoder: Decoder) -> Method? {
+  :neighbors(try Predictor.all.get(decoder.bits(method_bits, 0)))
+}

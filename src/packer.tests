@@ -1,0 +1,83 @@
+import random
+import ./image { Image, PixelType }
+
+fn layout_of(image: Image) -> Layout {
+  Layout { start: 0, width: image.width, height: image.height, pixel_type: :i32 }
+}
+
+fn file_of(image: Image) -> List<u8> {
+  var file = List.filled(4 * image.pixels.size, u8(0))
+  PixelType.i32.write(image.pixels, edit file)
+  file
+}
+
+fn packed_image(image: Image) -> List<u8> {
+  packed = pack(file_of(image), layout_of(image))
+  expect unpack(packed) == file_of(image)
+  packed
+}
+
+fn refusal(packed: [u8]) -> Refusal? {
+  _ = unpack(packed) catch reason { return reason }
+  none
+}
+
+// Mends the last checksum, as someone who forged a file would.
+fn resealed(take packed: List<u8>) -> List<u8> {
+  packed.store_le32(packed.size - 4, crc.crc32c(0, packed[..packed.size - 4]))
+  packed
+}
+
+fn ramp_with_a_gap() -> Image {
+  var rng = random.new(1)
+  Image.filled_by(17, 16, (x, y) => if x == 5 { -1 } else { i32(9 * x + y + rng.below(3)) })
+}
+
+type SmallSide = Int where 1 <= it <= 5
+
+test "any file comes back, with the bytes around its pixels" (
+  header: List<u8>,
+  rest: List<u8>,
+  width: SmallSide,
+  height: SmallSide,
+  pixel_type: PixelType,
+) {
+  layout = Layout { start: header.size, width, height, pixel_type }
+  var file = header + rest
+  file.grow_to(layout.end(), 255)
+  expect unpack(pack(file, layout)) == file
+}
+
+test "an image with several strips comes back" {
+  packed = packed_image(Image.filled_by(4100, 65, (x, y) => i32(x ^ y)))
+  expect archive.parse(packed).strips.size == 2
+}
+
+test "the check tells a wrong file from the right one" {
+  packed = packed_image(ramp_with_a_gap())
+  expect restores(packed, file_of(ramp_with_a_gap()))
+  expect not restores(packed, "other") and not restores("other", "other")
+}
+
+test "a file that's cut, longer or changed anywhere is refused" {
+  packed = packed_image(ramp_with_a_gap())
+  expect unpack(packed + [0]) fails :damaged
+  for at in 0..packed.size {
+    var changed = copy packed
+    changed[at] ^= 1 << (at % 8)
+    expect refusal(packed[..at]) == if at < 3 { Refusal.not_packed } else { Refusal.damaged }
+    expect refusal(changed) == match at {
+      0..=2 => Refusal.not_packed
+      3 => Refusal.other_version
+      else => Refusal.damaged
+    }
+  }
+}
+
+test "a forged file is refused, or still gives the right counts" (position: u16, byte: u8) {
+  image = ramp_with_a_gap()
+  var forged = packed_image(image)
+  forged[position % forged.size] = byte
+  restored = unpack(resealed(forged)) catch _ { return }
+  expect restored == file_of(image)
+}
