@@ -3,7 +3,7 @@
 import ./image { Layout, PixelType, Side }
 
 pub table Unreadable | message: Str {
-  unknown_format     | "it isn't a binary PGM or a .npy file. For raw pixels, give --size and --type"
+  unknown_format     | "it isn't a binary PGM or a .npy file. For raw pixels, see pack --help"
   bad_header         | "its header is damaged"
   not_2d             | "its array doesn't have two dimensions"
   not_counts         | "its pixels aren't whole numbers of 8, 16 or 32 bits"
