@@ -46,6 +46,11 @@ pub fn Table.new(weights: [Int]) -> Table {
   Table { starts, shortcuts }
 }
 
+// Returns a symbol's probability.
+pub fn Table.share(self, symbol: u8) -> F64 {
+  F64(@starts[Int(symbol) + 1] - @starts[symbol]) / F64(slots)
+}
+
 inline fn Table.owner(self, slot: u16) -> u8 {
   var symbol = @shortcuts[slot >> 8]
   while @starts[Int(symbol) + 1] <= slot { symbol += 1 }
