@@ -1,0 +1,183 @@
+// Searches for the rings' center and stretch, from the coarsest layer to the finest. On each, it
+// moves the estimate until the cells at the same distance are as alike as they can be.
+import parallel
+import random
+import ./bearings
+import ./estimate { Estimate, LeastSquares, Vector }
+import ./geometry { Geometry }
+import ./image { Image }
+import ./mask
+import ./pyramid { Layer }
+
+const spot_rounds = 3
+
+pub fn find(image: Image, masks: [mask.Row]) -> Geometry {
+  layers = pyramid.build(image, masks)
+  fresh = parallel.map(layers, layer => (Cells.of(layer, image), bearings.locate(layer)))
+  var best = Estimate { x: F64(image.width - 1) / 2.0, y: F64(image.height - 1) / 2.0 }
+  for (cells, located) in reverse fresh {
+    // Close rings may only show on a fine layer, so each layer makes a guess of its own too.
+    (kept, new) = parallel.both_complete(() => cells.refine(best), () => cells.refine(try located))
+    if new is some(rival) and (kept is not some(known) or rival.misfit < known.misfit) {
+      best = rival.estimate
+    } else if kept is some(known) {
+      best = known.estimate
+    }
+  }
+
+  // A spot pulls the nearest ring toward itself, and can only be told from it once that's placed.
+  var finest = copy fresh[0].0
+  for _ in 0..spot_rounds { finest.drop_spots(best) }
+  if finest.refine(best) is some(polished) { best = polished.estimate }
+  best.rounded(image.width, image.height) else panic("only estimates that can be stored are kept")
+}
+
+type Cell { x: F32, y: F32, brightness: F32 }
+
+// A sample of a layer's unmasked cells, which are compared in shells around the center.
+type Cells { all: List<Cell>, shell_width: F64, image_width: Int, image_height: Int }
+
+// The error that a sample leaves costs a few hundred bytes at most, even of a very large image.
+const sample_size = 1 << 16
+const cells_per_shell = 24
+
+fn Cells.of(layer: Layer, image: Image) -> Cells {
+  diagonal = F64(layer.width).hypot(F64(layer.height))
+  stride =
+    layer.cells.size.ceil_div(max(sample_size, cells_per_shell * (layer.width + layer.height)))
+
+  // An even grid could keep in step with the rings or the panels.
+  var rng = random.new(0), all = List<Cell>()
+  for first in 0..=layer.cells.size - stride by stride {
+    i = first + rng.below(stride)
+    if layer.cells[i].is_nan() { continue }
+    (x, y) = (layer.in_pixels(F64(i % layer.width)), layer.in_pixels(F64(i / layer.width)))
+    all.push(Cell { x: F32(x), y: F32(y), brightness: layer.cells[i] })
+  }
+
+  in_cells = max(F64(cells_per_shell) * diagonal / F64(all.size + 1), 0.5)
+  Cells {
+    all,
+    shell_width: in_cells * F64(layer.scale),
+    image_width: image.width,
+    image_height: image.height,
+  }
+}
+
+// `misfit` is the variance of the cells around their shells. `change` should take `saving` off it.
+type Trial { estimate: Estimate, misfit: F64, change: Vector, saving: F64 }
+
+const max_trials = 16
+
+// Gauss-Newton steps. Noise in the shells' slopes makes them too short, so each step's length is
+// corrected by how the last one turned out.
+fn Cells.refine(self, start: Estimate) -> Trial? {
+  var best = try @trial(start), length = 1.0
+  for _ in 0..max_trials {
+    // A step that's smaller than the noise in the sample gains nothing.
+    if best.saving * length * F64(@all.size) <= best.misfit { break }
+
+    next = @trial(best.estimate.moved(best.change, length)) else {
+      length /= 4.0
+      continue
+    }
+
+    curvature = (next.misfit - best.misfit + 2.0 * best.saving * length) / (length * length)
+    length = (best.saving / max(curvature, 1e-300)).clamp(length / 4.0, length * 3.0)
+    if next.misfit < best.misfit { best = next }
+  }
+
+  best
+}
+
+// The averages of the cells in a shell, and how fast the brightness changes outward.
+type Shell {
+  cells: F64 = 0.0,
+  distance: F64 = 0.0,
+  brightness: F64 = 0.0,
+  rates: Vector = [0.0; 4],
+  slope: F64 = 0.0,
+}
+
+inline fn Shell.error(self, cell: Cell, distance: F64) -> F64 {
+  F64(cell.brightness) - @brightness - @slope * (distance - @distance)
+}
+
+// Returns none if the estimate couldn't be stored, or there are too few cells to judge it by.
+fn Cells.trial(self, estimate: Estimate) -> Trial? {
+  shells = try @shells(estimate)
+  freedom = F64(@all.size - shells.count(shell => shell.cells > 0.0))
+  if freedom < 1.0 { return none }
+
+  var problem = LeastSquares(), squares = 0.0
+  for cell in @all {
+    (distance, rates) = estimate.distance(F64(cell.x), F64(cell.y))
+    shell = shells[@shell_at(distance)]
+    error = shell.error(cell, distance)
+
+    // Whatever moves a whole shell alike changes nothing.
+    var effects = [0.0; 4]
+    for i in 0..4 { effects[i] = shell.slope * (rates[i] - shell.rates[i]) }
+    problem.add(effects, error, 1.0)
+    squares += error * error
+  }
+
+  misfit = squares / freedom
+  problem.prefer_round(estimate, misfit)
+  (change, saving) = problem.solve() else ([0.0; 4], 0.0)
+  Trial { estimate, misfit, change, saving: saving / freedom }
+}
+
+inline fn Cells.shell_at(self, distance: F64) -> Int {
+  (distance * (1.0 / @shell_width)).to_int() else panic("a distance is a number")
+}
+
+fn Cells.shells(self, estimate: Estimate) -> List<Shell>? {
+  placed = try estimate.rounded(@image_width, @image_height)
+  farthest = placed.step_limit(@image_width, @image_height) / geometry.steps_per_pixel + 2
+  var shells = List.filled(@shell_at(F64(farthest)) + 1, Shell {})
+  for cell in @all {
+    (distance, rates) = estimate.distance(F64(cell.x), F64(cell.y))
+    edit shell = shells[@shell_at(distance)]
+    shell.cells += 1.0
+    shell.distance += distance
+    shell.brightness += F64(cell.brightness)
+    for i in 0..4 { shell.rates[i] += rates[i] }
+  }
+
+  for edit shell in shells {
+    if shell.cells == 0.0 { continue }
+    shell.distance /= shell.cells
+    shell.brightness /= shell.cells
+    for i in 0..4 { shell.rates[i] /= shell.cells }
+  }
+
+  for i in 1..shells.size - 1 {
+    (inner, outer) = (shells[i - 1], shells[i + 1])
+    if inner.cells == 0.0 or outer.cells == 0.0 { continue }
+    shells[i].slope = (outer.brightness - inner.brightness) / (outer.distance - inner.distance)
+  }
+
+  shells
+}
+
+// Drops the cells that are over three deviations from their shells. It takes a few rounds, since a
+// bright spot hides fainter ones by adding to the deviation.
+fn Cells.drop_spots(edit self, estimate: Estimate) {
+  shells = @shells(estimate) else panic("only estimates that can be stored are kept")
+  var squares = List.filled(shells.size, 0.0)
+  errors = @all.map(cell => {
+    distance = estimate.distance(F64(cell.x), F64(cell.y)).0
+    i = @shell_at(distance)
+    square = shells[i].error(cell, distance).powi(2)
+    squares[i] += square
+    (i, square)
+  })
+
+  var kept = List<Cell>()
+  for at, (i, square) in errors {
+    if square * shells[i].cells <= 9.0 * squares[i] { kept.push(@all[at]) }
+  }
+
+  @all = kept
+}
