@@ -6,7 +6,8 @@
 - **How is a panel gap marked?** SPEC.md doesn't say, and there's no mask file. The program finds
   gaps from the pixels' values, and a wrong guess only costs bytes.
 - **How near is "approach the size that counting noise allows"?** It's taken to mean within 2% of
-  the Poisson entropy of the true intensities, for a clean pattern of 512 by 512 pixels or more.
+  the Poisson entropy of the true intensities, for a clean pattern of 512 by 512 pixels or more, with
+  a background of 0.1 to 1,000 counts. In a smaller or brighter one, the bands are a larger share.
 
 ## Rules that must always hold
 1. Unpacking gives me back the file that I packed, byte for byte, so every count is exact.

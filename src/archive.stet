@@ -11,6 +11,7 @@
 import crc
 import cursor { Cursor }
 import leb128
+import ./bands
 import ./image { Layout, PixelType, Side }
 import ./mask
 import ./neighbors { Predictor }
@@ -80,7 +81,7 @@ fn parse_body(edit input: Cursor) -> Archive? {
 
   var decoder = Decoder(input.length_prefixed())
   masks = try mask.read(edit decoder, width, height)
-  method = try read_method(edit decoder)
+  method = try read_method(edit decoder, width, height)
   if not decoder.is_at_end() { return none }
 
   coded = List.filled_by(strips.count(width, height), _ => copy input.length_prefixed())
@@ -89,14 +90,22 @@ fn parse_body(edit input: Cursor) -> Archive? {
   Archive { layout, header, trailer, masks, method, strips: coded, checksum }
 }
 
+// A method's code is its predictor's position, or else this.
+const rings_code = 15
 const method_bits = 4
 
 fn write_method(edit encoder: Encoder, method: Method) {
   match method {
     :neighbors(predictor) => _ = encoder.bits(method_bits, u32(Int(predictor)))
+    :rings(pattern) => {
+      _ = encoder.bits(method_bits, rings_code)
+      pattern.write(edit encoder)
+    }
   }
 }
 
-fn read_method(edit decoder: Decoder) -> Method? {
-  :neighbors(try Predictor.all.get(decoder.bits(method_bits, 0)))
+fn read_method(edit decoder: Decoder, width: Side, height: Side) -> Method? {
+  code = decoder.bits(method_bits, 0)
+  if code == rings_code { return :rings(try bands.read(edit decoder, width, height)) }
+  :neighbors(try Predictor.all.get(code))
 }

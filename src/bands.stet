@@ -86,7 +86,8 @@ pub proof fn no_step_has_two_bands(bands: [Band], inner: Int, outer: Int, step: 
   claim not is_in_band(bands, outer, step)
 }
 
-// Each band is coded as its changes from the one before.
+// Each band is coded as its changes from the one before. On a ring's slope the level keeps rising
+// or falling, so it's expected to change by as much as it last did.
 type Model { grade: Number = Number(), level: Number = Number(), spread: Number = Number() }
 
 const before_first = Band { grade: 0, level: 0, spread: 0 }
@@ -104,13 +105,13 @@ pub fn Pattern.write(self, edit encoder: Encoder) {
   }
 
   _ = encoder.bits(rarity_bits, u32(@rarity))
-  var model = Model {}, last = before_first
+  var model = Model {}, last = before_first, rise = 0
   _ = model.level.code(edit encoder, u32(@bands.size))
   for band in @bands {
     _ = model.grade.code_signed(edit encoder, i32(band.grade - last.grade))
-    _ = model.level.code_signed(edit encoder, i32(band.level - last.level))
+    _ = model.level.code_signed(edit encoder, i32(band.level - last.level - rise))
     _ = model.spread.code_signed(edit encoder, i32(band.spread - last.spread))
-    last = band
+    (last, rise) = (band, band.level - last.level)
   }
 }
 
@@ -123,14 +124,16 @@ pub fn read(edit decoder: Decoder, width: Side, height: Side) -> Pattern? {
   placed = Geometry { x, y, stretch, shear }
   rarity = try Rarity.of(decoder.bits(rarity_bits, 0))
 
-  var model = Model {}, last = before_first, bands = List<Band>(), reached = 0
+  var model = Model {}, last = before_first, rise = 0, bands = List<Band>(), reached = 0
   limit = placed.step_limit(width, height)
   for _ in 0..model.level.code(edit decoder, 0) {
     // Bands that begin beyond every pixel could only be there to use up memory.
     if reached >= limit { return none }
+    grade = try Grade.of(last.grade + model.grade.code_signed(edit decoder, 0))
+    rise += model.level.code_signed(edit decoder, 0)
     last = Band {
-      grade: try Grade.of(last.grade + model.grade.code_signed(edit decoder, 0)),
-      level: try Level.of(last.level + model.level.code_signed(edit decoder, 0)),
+      grade,
+      level: try Level.of(last.level + rise),
       spread: try Spread.of(last.spread + model.spread.code_signed(edit decoder, 0)),
     }
 

@@ -1,8 +1,12 @@
 // Turns an image file into a packed one, and back.
 import crc
+import parallel
 import ./archive { Archive, Refusal }
+import ./banding
 import ./gaps
-import ./image { Layout }
+import ./image { Image, Layout }
+import ./mask
+import ./search
 import ./strips { Method }
 
 // The packed bytes didn't unpack to the original, which would take a bug or faulty memory.
@@ -12,7 +16,7 @@ pub fn pack(file: [u8], layout: Layout) -> List<u8> fails FailedCheck {
   require layout.end() <= file.size
   claim if succeeds { restores(result, file) }
 
-  packed = choose_archive(file, layout).bytes()
+  packed = smallest_packing(file, layout)
   if not restores(packed, file) { fail FailedCheck {} }
   packed
 }
@@ -22,19 +26,43 @@ pub fn restores(packed: [u8], file: [u8]) -> Bool {
   restored == file
 }
 
-fn choose_archive(file: [u8], layout: Layout) -> Archive {
+// Packs the image both ways, since only that tells for sure whether its rings are useful.
+fn smallest_packing(file: [u8], layout: Layout) -> List<u8> {
   image = layout.read(file)
   masks = gaps.find(image)
-  method: Method = :neighbors(strips.best_predictor(image, masks))
+  (by_rings, by_neighbors) = parallel.both_complete(
+    () => pack_by_rings(file, layout, image, masks),
+    () => pack_by_neighbors(file, layout, image, masks),
+  )
+
+  if by_rings.size < by_neighbors.size { by_rings } else { by_neighbors }
+}
+
+fn pack_by_rings(file: [u8], layout: Layout, image: Image, masks: [mask.Row]) -> List<u8> {
+  pattern = banding.fit(image, masks, search.find(image, masks))
+  pack_by(:rings(pattern), file, layout, image, masks)
+}
+
+fn pack_by_neighbors(file: [u8], layout: Layout, image: Image, masks: [mask.Row]) -> List<u8> {
+  pack_by(:neighbors(strips.best_predictor(image, masks)), file, layout, image, masks)
+}
+
+fn pack_by(
+  method: Method,
+  file: [u8],
+  layout: Layout,
+  image: Image,
+  masks: [mask.Row],
+) -> List<u8> {
   Archive {
     layout,
     header: copy file[..layout.start],
     trailer: copy file[layout.end()..],
-    masks,
+    masks: copy masks,
     method,
     strips: strips.encode(image, masks, method),
     checksum: crc.crc32c(0, file),
-  }
+  }.bytes()
 }
 
 pub fn unpack(packed: [u8]) -> List<u8> fails Refusal {

@@ -1,5 +1,6 @@
 import random
-import ./image { Image, PixelType }
+import ./image { PixelType }
+import ./sample { Scene }
 
 fn layout_of(image: Image) -> Layout {
   Layout { start: 0, width: image.width, height: image.height, pixel_type: :i32 }
@@ -33,6 +34,10 @@ fn ramp_with_a_gap() -> Image {
   Image.filled_by(17, 16, (x, y) => if x == 5 { -1 } else { i32(9 * x + y + rng.below(3)) })
 }
 
+fn small_rings() -> Image {
+  Scene { width: 20, height: 16, rings: 2, spots: 1, background: 300.0 }.expose().image
+}
+
 type SmallSide = Int where 1 <= it <= 5
 
 test "any file comes back, with the bytes around its pixels" (
@@ -60,7 +65,7 @@ test "the check tells a wrong file from the right one" {
 }
 
 test "a file that's cut, longer or changed anywhere is refused" {
-  packed = packed_image(ramp_with_a_gap())
+  packed = packed_image(each(ramp_with_a_gap(), small_rings()))
   expect unpack(packed + [0]) fails :damaged
   for at in 0..packed.size {
     var changed = copy packed
@@ -75,9 +80,29 @@ test "a file that's cut, longer or changed anywhere is refused" {
 }
 
 test "a forged file is refused, or still gives the right counts" (position: u16, byte: u8) {
-  image = ramp_with_a_gap()
+  image = each(ramp_with_a_gap(), small_rings())
   var forged = packed_image(image)
   forged[position % forged.size] = byte
   restored = unpack(resealed(forged)) catch _ { return }
   expect restored == file_of(image)
+}
+
+test "rings are used where they help, and neighbors elsewhere" {
+  expect archive.parse(packed_image(small_rings())).method is :rings(_)
+  expect archive.parse(packed_image(ramp_with_a_gap())).method is :neighbors(_)
+}
+
+// Returns the packed size, as a part of what the counting noise allows.
+fn size_against_noise(scene: Scene) -> F64 {
+  exposure = scene.expose()
+  F64(8 * packed_image(exposure.image).size) / exposure.noise_bits
+}
+
+test "a pattern packs to within 2% of its noise, from faint to bright" {
+  background = each(0.1, 20.0, 1000.0)
+  expect size_against_noise(Scene { width: 512, height: 512, background }) < 1.02
+}
+
+test "spots and gaps add little" {
+  expect size_against_noise(Scene { width: 260, height: 210, rings: 8, spots: 10, gap: -1 }) < 1.03
 }

@@ -1,11 +1,23 @@
 // An image is coded in strips of rows that don't depend on each other, so that every core can work.
 import parallel
+import ./bands { Pattern }
 import ./image { Image, Layout, Side }
 import ./mask
 import ./neighbors { Predictor }
 import ./range_coder { Coder, Decoder, Encoder }
+import ./rings
 
-pub type Method = neighbors(Predictor)
+pub type Method = neighbors(Predictor) | rings(Pattern)
+
+// A method, with the tables that its strips share.
+type Plan = neighbors(Predictor) | rings(rings.Lookup)
+
+fn Method.plan(self) -> Plan {
+  match self {
+    :neighbors(predictor) => :neighbors(predictor)
+    :rings(pattern) => :rings(rings.Lookup(pattern))
+  }
+}
 
 // A strip is large enough that its models' learning costs about a thousandth of its size.
 fn rows_per_strip(width: Side) -> Int { max((1 << 18) / width, 64) }
@@ -16,7 +28,7 @@ pub fn count(width: Side, height: Side) -> Int { height.ceil_div(rows_per_strip(
 // afterward.
 inline fn code<C: Coder>(
   edit coder: C,
-  method: Method,
+  plan: Plan,
   masks: [mask.Row],
   top: Int,
   bottom: Int,
@@ -25,7 +37,7 @@ inline fn code<C: Coder>(
 ) {
   width = masks[top].width
   var pixels = List.filled(width, i32(0))
-  match method {
+  match plan {
     :neighbors(predictor) => {
       var model = neighbors.Model(predictor, width)
       for y in top..bottom {
@@ -34,14 +46,22 @@ inline fn code<C: Coder>(
         store(y, pixels)
       }
     }
+    :rings(lookup) => {
+      var model = rings.Model(width)
+      for y in top..bottom {
+        load(y, edit pixels)
+        model.code_row(edit coder, lookup, y, masks[y], edit pixels)
+        store(y, pixels)
+      }
+    }
   }
 }
 
-fn encode_rows(image: Image, masks: [mask.Row], method: Method, top: Int, bottom: Int) -> List<u8> {
+fn encode_rows(image: Image, masks: [mask.Row], plan: Plan, top: Int, bottom: Int) -> List<u8> {
   var encoder = Encoder()
   code(
     edit encoder,
-    method,
+    plan,
     masks,
     top,
     bottom,
@@ -52,9 +72,10 @@ fn encode_rows(image: Image, masks: [mask.Row], method: Method, top: Int, bottom
 }
 
 pub fn encode(image: Image, masks: [mask.Row], method: Method) -> List<List<u8>> {
+  plan = method.plan()
   rows = rows_per_strip(image.width)
   parallel.filled_by(count(image.width, image.height), i => {
-    encode_rows(image, masks, method, i * rows, min((i + 1) * rows, image.height))
+    encode_rows(image, masks, plan, i * rows, min((i + 1) * rows, image.height))
   })
 }
 
@@ -71,6 +92,7 @@ pub fn decode(
 ) {
   require out.size == layout.height * layout.row_size()
 
+  plan = method.plan()
   row_size = layout.row_size()
   rows = rows_per_strip(layout.width)
   out.parallel_chunks(rows * row_size, (start, edit chunk) => {
@@ -78,7 +100,7 @@ pub fn decode(
     var decoder = Decoder(strips[top / rows])
     code(
       edit decoder,
-      method,
+      plan,
       masks,
       top,
       top + chunk.size / row_size,
