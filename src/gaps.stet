@@ -4,8 +4,8 @@ import parallel
 import ./image { Image }
 import ./mask
 
-// A shorter row or column could be all one value by chance.
-const least_line = 16
+// Beside a line whose value changes less often than this, another could be all one value by chance.
+const least_changes = 16
 
 // A marker that starts more runs than one for this many pixels is really part of the noise.
 const pixels_per_marker_run = 50
@@ -24,11 +24,11 @@ inline fn Marker.matches(self, pixel: i32) -> Bool {
 // Masks the markers, and the rows and columns that are all one value.
 pub fn find(image: Image) -> List<mask.Row> {
   in_use = parallel.map(Marker.all, marker => is_in_use(image, marker))
-  is_flat_column = flat_columns(image)
+  (row_changes, column_changes) = count_changes(image)
+  (is_gap_row, is_gap_column) = (gap_lines(row_changes), gap_lines(column_changes))
   parallel.filled_by(image.height, y => {
     row = image.row(y)
-    is_flat_row = row.size >= least_line and row.all(pixel => pixel == row[0])
-    mask.Row.of(image.width, row, x => is_flat_row | is_flat_column[x] | is_marker(in_use, row[x]))
+    mask.Row.of(image.width, row, x => is_gap_row[y] | is_gap_column[x] | is_marker(in_use, row[x]))
   })
 }
 
@@ -57,13 +57,29 @@ simd fn is_in_use(image: Image, marker: Marker) -> Bool {
   runs * pixels_per_marker_run <= pixels.size
 }
 
-simd fn flat_columns(image: Image) -> List<Bool> {
-  var is_flat = List.filled(image.width, image.height >= least_line)
-  top = image.row(0)
-  for y in 1..image.height {
-    row = image.row(y)
-    for x in 0..row.size { is_flat[x] &= row[x] == top[x] }
+// Returns how often the value changes along each row, and down each column.
+simd fn count_changes(image: Image) -> (List<u32>, List<u32>) {
+  var by_row = List<u32>(), by_column = List.filled(image.width, u32(0))
+  for y in 0..image.height {
+    (above, row) = (image.row(max(y - 1, 0)), image.row(y))
+    var changes = u32(0)
+    for x in 1..row.size { changes += u32(row[x] != row[x - 1]) }
+    for x in 0..row.size { by_column[x] += u32(row[x] != above[x]) }
+    by_row.push(changes)
   }
 
-  is_flat
+  (by_row, by_column)
+}
+
+// A gap is a group of lines that never change, beside one that often does.
+fn gap_lines(changes: [u32]) -> List<Bool> {
+  var is_gap = List.filled(changes.size, false), start = 0
+  for end in 0..=changes.size {
+    if changes.get(end) == 0 { continue }
+    has_busy_side = [start - 1, end].any(i => changes.get(i) is some(n) and n >= least_changes)
+    is_gap[start..end].fill(has_busy_side)
+    start = end + 1
+  }
+
+  is_gap
 }

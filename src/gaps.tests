@@ -23,3 +23,7 @@ test "whole rows and columns are masked, even among counts of the same value" {
 test "zeros and negative numbers that are part of the noise aren't masked" {
   expect masked_pixels(counts(each(0, -2), (_, _) => none)) == 0
 }
+
+test "in a nearly empty image, empty rows and columns are only chance" {
+  expect masked_pixels(Image.filled_by(40, 30, (x, y) => i32(x % 9 == 0 and y % 7 == 0))) == 0
+}
