@@ -11,24 +11,31 @@ import ./pyramid { Layer }
 
 const spot_rounds = 3
 
+// Where rings explain less of a layer's variance than this, its noise would steer the estimate.
+const least_clarity = 0.1
+
 pub fn find(image: Image, masks: [mask.Row]) -> Geometry {
   layers = pyramid.build(image, masks)
-  fresh = parallel.map(layers, layer => (Cells.of(layer, image), bearings.locate(layer)))
+  samples = parallel.map(layers, layer => Cells.of(layer, image))
+  guesses = parallel.map(layers, layer => bearings.locate(layer))
+
   var best = Estimate { x: F64(image.width - 1) / 2.0, y: F64(image.height - 1) / 2.0 }
-  for (cells, located) in reverse fresh {
+  var best_layer = layers.size - 1, best_clarity = 0.0
+  for layer, cells in reverse samples {
     // Close rings may only show on a fine layer, so each layer makes a guess of its own too.
-    (kept, new) = parallel.both_complete(() => cells.refine(best), () => cells.refine(try located))
-    if new is some(rival) and (kept is not some(known) or rival.misfit < known.misfit) {
-      best = rival.estimate
-    } else if kept is some(known) {
-      best = known.estimate
+    starts = [some(best), guesses[layer]]
+    trials = parallel.map(starts, start => cells.refine(try start)).filter_map(trial => trial)
+    winner = trials.min_by(trial => trial.misfit) else continue
+    clarity = 1.0 - winner.misfit / cells.variance()
+    if clarity > min(best_clarity, least_clarity) {
+      (best, best_layer, best_clarity) = (winner.estimate, layer, clarity)
     }
   }
 
   // A spot pulls the nearest ring toward itself, and can only be told from it once that's placed.
-  var finest = copy fresh[0].0
-  for _ in 0..spot_rounds { finest.drop_spots(best) }
-  if finest.refine(best) is some(polished) { best = polished.estimate }
+  var cells = copy samples[best_layer]
+  for _ in 0..spot_rounds { cells.drop_spots(best) }
+  if cells.refine(best) is some(polished) { best = polished.estimate }
   best.rounded(image.width, image.height) else panic("only estimates that can be stored are kept")
 }
 
@@ -62,6 +69,11 @@ fn Cells.of(layer: Layer, image: Image) -> Cells {
     image_width: image.width,
     image_height: image.height,
   }
+}
+
+fn Cells.variance(self) -> F64 {
+  mean = @all.sum(cell => F64(cell.brightness)) / F64(@all.size)
+  @all.sum(cell => (F64(cell.brightness) - mean).powi(2)) / F64(@all.size - 1)
 }
 
 // `misfit` is the variance of the cells around their shells. `change` should take `saving` off it.

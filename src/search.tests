@@ -47,3 +47,7 @@ test "any image gets some geometry" (pixels: [i32; 40]) {
   image = Image.filled_by(width, height, (x, y) => pixels[(x + 7 * y) % 40])
   _ = find(image, gaps.find(image))
 }
+
+test "the noise of a nearly empty image doesn't lead the search astray" {
+  expect_found(Scene { width: 1024, height: 1024, background: 0.002, seed: each(0, 6) }, 1.0, 0.005)
+}
