@@ -3,7 +3,7 @@ import ./bands { Band, Grade, Pattern, max_grade, steps_in }
 import ./geometry { Geometry }
 import ./image { Image }
 import ./mask
-import ./noise { Level, Rarity, Spread }
+import ./noise { Level, Rarity, Spread, dispersion_of }
 import ./profile { Profile, Tally }
 
 // About what it takes to store a band, and to store a spread that isn't the last band's.
@@ -95,8 +95,6 @@ fn level_for(mean: F64) -> Level {
 fn spread_for(dispersion: F64) -> Spread {
   (4.0 * dispersion.log2()).round().to_int_clamped(noise.min_spread, noise.max_spread)
 }
-
-fn dispersion_of(spread: Spread) -> F64 { (F64(spread) / 4.0).exp2() }
 
 // A band only gets a spread of its own if that pays for storing it.
 fn best_spread(tally: Tally, last: Spread, usual: Spread) -> Spread {

@@ -3,6 +3,7 @@ import crc
 import parallel
 import ./archive { Archive, Refusal }
 import ./banding
+import ./blanks
 import ./gaps
 import ./image { Image, Layout }
 import ./mask
@@ -40,7 +41,11 @@ fn smallest_packing(file: [u8], layout: Layout) -> List<u8> {
 
 fn pack_by_rings(file: [u8], layout: Layout, image: Image, masks: [mask.Row]) -> List<u8> {
   pattern = banding.fit(image, masks, search.find(image, masks))
-  pack_by(:rings(pattern), file, layout, image, masks)
+  wider = blanks.add_to(masks, image, pattern)
+    else return pack_by(:rings(pattern), file, layout, image, masks)
+
+  // The blanks pulled on the center and lowered the averages.
+  pack_by(:rings(banding.fit(image, wider, search.find(image, wider))), file, layout, image, wider)
 }
 
 fn pack_by_neighbors(file: [u8], layout: Layout, image: Image, masks: [mask.Row]) -> List<u8> {

@@ -106,3 +106,7 @@ test "a pattern packs to within 2% of its noise, from faint to bright" {
 test "spots and gaps add little" {
   expect size_against_noise(Scene { width: 260, height: 210, rings: 8, spots: 10, gap: -1 }) < 1.03
 }
+
+test "gaps of zeros add little to a faint pattern" {
+  expect size_against_noise(Scene { width: 512, height: 512, background: 2.0, gap: 0 }) < 1.02
+}
