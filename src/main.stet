@@ -6,11 +6,13 @@ import ./archive
 import ./formats
 import ./image { Layout, PixelType, Side }
 import ./packer
+import ./report
 
 // Packs scattering images without loss. A file named - is standard input or output.
 type Command =
   | pack(input: cli.FileOrDash, output: cli.FileOrDash, Raw)  // pack a PGM, .npy or raw image
-  | unpack(input: cli.FileOrDash, output: cli.FileOrDash)     // restore the file, byte for byte
+  | unpack(input: cli.FileOrDash, output: cli.FileOrDash)  // restore the file, byte for byte
+  | info(input: cli.FileOrDash)  // say what was found in a packed image
 
 data Raw {
   width: Side?,            // of a raw image, in pixels
@@ -41,6 +43,10 @@ fn read(input: cli.FileOrDash) -> List<u8> {
 // A file is replaced all at once, or not at all.
 fn write(output: cli.FileOrDash, bytes: [u8]) {
   io.save_or_print(output.path(), add => add(bytes)) catch e { fail failure(:unwritable, "{e}") }
+}
+
+fn print(text: Str) {
+  io.write_stdout(text) catch e { fail failure(:unwritable, "{e}") }
 }
 
 fn refuse_to_overwrite(input: cli.FileOrDash, output: cli.FileOrDash) {
@@ -96,10 +102,20 @@ fn unpack(input: cli.FileOrDash, output: cli.FileOrDash) {
   write(output, file)
 }
 
+fn info(input: cli.FileOrDash) {
+  packed = read(input)
+  stored = archive.parse(packed) catch reason {
+    fail failure(:bad_input, "{input.text()}: {reason.message}")
+  }
+
+  print(report.describe(stored, packed.size))
+}
+
 fn run(command: Command) fails Failure {
   match command {
     :pack(input, output, raw) => pack(input, output, raw)
     :unpack(input, output) => unpack(input, output)
+    :info(input) => info(input)
   }
 }
 

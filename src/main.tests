@@ -27,6 +27,20 @@ test "raw pixels, from standard input and back to standard output" with scenario
   })
 }
 
+test "info describes a packed file, and refuses any other" with scenarios {
+  with_tool(() => {
+    _ = run_command("pack in.pgm packed")
+    expect run_command("info packed").stdout == """
+      image:   3 by 2 pixels of u8
+      masked:  0 of them
+      method:  neighbors
+      size:    55 bytes from 30, or 73.333 bits a pixel
+
+      """
+    expect run_command("info in.pgm") == refused(1, "in.pgm: it isn't a packed image")
+  })
+}
+
 test "bad input is refused, and nothing is written" with scenarios {
   with_tool(() => {
     write_file("short", "P5 3 2 255 abc")
