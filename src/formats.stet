@@ -1,6 +1,6 @@
 // Finds the pixels in an image file. All of its other bytes are packed as they are, so nothing here
 // has to understand or rebuild them.
-import ./image { Layout, PixelType, Side }
+import ./image { Image, Layout, PixelType, Side }
 
 pub table Unreadable | message: Str {
   unknown_format     | "it isn't a binary PGM or a .npy file. For raw pixels, see pack --help"
@@ -102,4 +102,16 @@ fn npy_pixel_type(value: [u8]) -> PixelType {
   }
 
   fail Unreadable.not_counts
+}
+
+pub fn to_npy(image: Image) -> List<u8> {
+  // NumPy pads its header so that the pixels begin at a multiple of 64 bytes.
+  header_size = 118
+  shape = "({image.height}, {image.width})"
+  header = "\{'descr': '<i4', 'fortran_order': False, 'shape': {shape}, }".pad_end(header_size - 1)
+  var file = concat([npy_magic, [1, 0], u16(header_size).le_bytes(), header, "\n"])
+  start = file.size
+  file.grow_by(4 * image.pixels.size, 0)
+  PixelType.i32.write(image.pixels, edit file[start..])
+  file
 }

@@ -46,3 +46,9 @@ test "a file that's cut anywhere is refused" {
     for size in 0..file.size { expect find_layout(file[..size]) fails _ }
   }
 }
+
+test "a .npy file that's written can be read" (pixels: [i32; 6]) {
+  image = Image { width: 3, height: 2, pixels: copy pixels[..] }
+  file = to_npy(image)
+  expect find_layout(file).start == 128 and find_layout(file).read(file) == image
+}

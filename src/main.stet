@@ -7,12 +7,14 @@ import ./formats
 import ./image { Layout, PixelType, Side }
 import ./packer
 import ./report
+import ./sample { Scene }
 
 // Packs scattering images without loss. A file named - is standard input or output.
 type Command =
   | pack(input: cli.FileOrDash, output: cli.FileOrDash, Raw)  // pack a PGM, .npy or raw image
   | unpack(input: cli.FileOrDash, output: cli.FileOrDash)  // restore the file, byte for byte
   | info(input: cli.FileOrDash)  // say what was found in a packed image
+  | sample(output: cli.FileOrDash, Sample)  // simulate a powder pattern, as a .npy file
 
 data Raw {
   width: Side?,            // of a raw image, in pixels
@@ -21,7 +23,16 @@ data Raw {
   skip: Size?,             // the size of a raw image's header, in bytes
 }
 
+data Sample {
+  side: Side = 1024,              // in pixels
+  background: Background = 20.0,  // the average count between the rings
+  seed: Int = 1,
+}
+
+type Background = F64 where 0.001 <= it <= 10_000.0, "has to be from 0.001 to 10000"
+
 Command is cli.Cli
+Sample is cli.Cli
 Raw is cli.Cli { pixel_type as "--type" }
 
 table Outcome  | exit_code: u8 {
@@ -111,11 +122,22 @@ fn info(input: cli.FileOrDash) {
   print(report.describe(stored, packed.size))
 }
 
+const pixels_per_spot = 20_000
+
+fn simulate_sample(output: cli.FileOrDash, options: Sample) {
+  Sample { side, background, seed } = options
+  spots = side * side / pixels_per_spot
+  exposure = Scene { width: side, height: side, background, seed, spots, gap: -1 }.expose()
+  write(output, formats.to_npy(exposure.image))
+  Log.line("counting noise allows {(exposure.noise_bits / 8.0).to_int_clamped()} bytes")
+}
+
 fn run(command: Command) fails Failure {
   match command {
     :pack(input, output, raw) => pack(input, output, raw)
     :unpack(input, output) => unpack(input, output)
     :info(input) => info(input)
+    :sample(output, options) => simulate_sample(output, options)
   }
 }
 

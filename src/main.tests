@@ -41,6 +41,15 @@ test "info describes a packed file, and refuses any other" with scenarios {
   })
 }
 
+test "a sample's rings are found" with scenarios {
+  with_tool(() => {
+    expect run_command("sample s.npy --side 100 --background 500").stderr.contains("noise allows")
+    _ = run_command("pack s.npy packed")
+    expect run_command("info packed").stdout.contains("center:  x 46.00, y 53.00\n")
+    expect run_command("sample s.npy --background 0").exit_code == 2
+  })
+}
+
 test "bad input is refused, and nothing is written" with scenarios {
   with_tool(() => {
     write_file("short", "P5 3 2 255 abc")
