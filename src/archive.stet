@@ -6,7 +6,7 @@
 //   section    its bytes after them
 //   section    range-coded: the mask, and then the method
 //   sections   range-coded: each strip's unmasked pixels
-//   4 bytes    the CRC-32C of the original file, lowest byte first
+//   4 bytes    the CRC-32C of the original file's size and bytes, lowest byte first
 //   4 bytes    the CRC-32C of all of the above
 import crc
 import cursor { Cursor }
@@ -36,6 +36,9 @@ pub data Archive {
   strips: List<List<u8>>,
   checksum: u32,
 }
+
+// A CRC can miss zeros that are added to the end, so the size goes in too.
+pub fn checksum_of(file: [u8]) -> u32 { crc.crc32c(crc.crc32c(0, u64(file.size).le_bytes()), file) }
 
 pub fn Archive.bytes(self) -> List<u8> {
   var out = concat([magic, [u8(version)]])

@@ -1,5 +1,4 @@
 // Turns an image file into a packed one, and back.
-import crc
 import parallel
 import ./archive { Archive, Refusal }
 import ./banding
@@ -66,7 +65,7 @@ fn pack_by(
     masks: copy masks,
     method,
     strips: strips.encode(image, masks, method),
-    checksum: crc.crc32c(0, file),
+    checksum: archive.checksum_of(file),
   }.bytes()
 }
 
@@ -86,6 +85,6 @@ pub fn unpack(packed: [u8]) -> List<u8> fails Refusal {
     fail :damaged
   }
 
-  if crc.crc32c(0, file) != stored.checksum { fail :damaged }
+  if archive.checksum_of(file) != stored.checksum { fail :damaged }
   file
 }

@@ -1,3 +1,4 @@
+import crc
 import random
 import ./image { PixelType }
 import ./sample { Scene }
@@ -85,6 +86,12 @@ test "a forged file is refused, or still gives the right counts" (position: u16,
   forged[position % forged.size] = byte
   restored = unpack(resealed(forged)) catch _ { return }
   expect restored == file_of(image)
+}
+
+test "a forged width is refused, even if it only adds zeros that a CRC wouldn't see" {
+  var forged = packed_image(Image { width: 2, height: 1, pixels: [-1, 0] })
+  forged[4] = 72
+  expect unpack(resealed(forged)) fails :damaged
 }
 
 test "rings are used where they help, and neighbors elsewhere" {
