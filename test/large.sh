@@ -1,0 +1,19 @@
+#!/bin/sh
+# Packs a large detector's image, and the widest and tallest images that there can be.
+set -eu
+
+round_trip() {
+  file=$1
+  shift
+  "$PROGRAM" pack "$file" packed "$@"
+  "$PROGRAM" unpack packed - | cmp - "$file"
+}
+
+noise=$("$PROGRAM" sample large.npy --side 4096 2>&1 | tr -cd 0-9)
+round_trip large.npy
+[ "$(wc -c < packed)" -le $((noise + noise / 100)) ]
+
+head -c $((65535 * 40 * 4)) large.npy > raw
+round_trip raw --width 65535 --height 40 --type i32
+round_trip raw --width 40 --height 65535 --type u32be
+round_trip raw --width 65535 --height 1 --type u8 --skip $((65535 * 159))
