@@ -1,5 +1,4 @@
 // Models that learn their probabilities from what they code, so a file needn't store any.
-import hint
 import ./range_coder { Coder, Table }
 
 // Building a table takes about as long as coding 50 symbols, so it's done ever more rarely.
@@ -27,7 +26,6 @@ pub inline fn Choice.code<C: Coder>(edit self, edit coder: C, symbol: u8) -> u8 
 }
 
 fn Choice.rebuild(edit self) {
-  hint.no_inline()
   if @weights.sum() > max_total {
     for edit weight in @weights { weight = (weight + 1) / 2 }
   }

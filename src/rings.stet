@@ -1,6 +1,5 @@
 // Codes each count by its band's table. A count that the table doesn't cover is a spot, and is
 // coded from the spots beside it.
-import hint
 import ./adaptive { Flag, Number }
 import ./bands { Pattern }
 import ./geometry { Geometry }
@@ -102,7 +101,6 @@ fn Model.code_beside_spot<C: Coder>(
   table: Table,
   pixel: i32,
 ) -> i32 {
-  hint.no_inline()
   var context = 0
   for excess in @around(x) { context = 2 * context + Int(excess != 0) }
   is_spot = @is_spot[context].code(edit coder, symbol_for(forecast, pixel) == forecast.spot_symbol)
@@ -117,7 +115,6 @@ fn Model.code_spot<C: Coder>(
   forecast: Forecast,
   pixel: i32,
 ) -> i32 {
-  hint.no_inline()
   [left, above_left, above, above_right] = @around(x)
   brightest = max(max(left.abs(), above_left.abs()), max(above.abs(), above_right.abs()))
   guess = forecast.average +% i32(plane_or_edge(left, above, above_left))
