@@ -49,7 +49,7 @@ simd fn set_brightness(pixels: [i32], ceiling: i32, edit cells: [F32]) {
   }
 }
 
-// Returns the count that about one pixel in 200 is above.
+// Returns the count that about one pixel in 40 is above.
 fn brightest_kept(image: Image, masks: [mask.Row]) -> i32 {
   var counts = List<i32>()
   stride = image.pixels.size.isqrt() / 128 + 1
@@ -61,7 +61,7 @@ fn brightest_kept(image: Image, masks: [mask.Row]) -> i32 {
 
   if counts.is_empty() { return 1 }
   counts.sort_by_int(count => Int(count))
-  max(counts[counts.size * 199 / 200], 1)
+  max(counts[counts.size * 39 / 40], 1)
 }
 
 fn Layer.halved(self) -> Layer {

@@ -34,8 +34,11 @@ pub fn find(image: Image, masks: [mask.Row]) -> Geometry {
 
   // A spot pulls the nearest ring toward itself, and can only be told from it once that's placed.
   var cells = copy samples[best_layer]
-  for _ in 0..spot_rounds { cells.drop_spots(best) }
-  if cells.refine(best) is some(polished) { best = polished.estimate }
+  for _ in 0..spot_rounds {
+    cells.drop_spots(best)
+    if cells.refine(best) is some(polished) { best = polished.estimate }
+  }
+
   best.rounded(image.width, image.height) else panic("only estimates that can be stored are kept")
 }
 
@@ -173,22 +176,22 @@ fn Cells.shells(self, estimate: Estimate) -> List<Shell>? {
   shells
 }
 
-// Drops the cells that are over three deviations from their shells. It takes a few rounds, since a
-// bright spot hides fainter ones by adding to the deviation.
+// Drops the cells that are over two deviations brighter than their shells. A spot adds to the
+// deviation, so a wider limit would never catch one that covers a tenth of its shell.
 fn Cells.drop_spots(edit self, estimate: Estimate) {
   shells = @shells(estimate) else panic("only estimates that can be stored are kept")
   var squares = List.filled(shells.size, 0.0)
   errors = @all.map(cell => {
     distance = estimate.distance(F64(cell.x), F64(cell.y)).0
     i = @shell_at(distance)
-    square = shells[i].error(cell, distance).powi(2)
-    squares[i] += square
-    (i, square)
+    error = shells[i].error(cell, distance)
+    squares[i] += error * error
+    (i, error)
   })
 
   var kept = List<Cell>()
-  for at, (i, square) in errors {
-    if square * shells[i].cells <= 9.0 * squares[i] { kept.push(@all[at]) }
+  for at, (i, error) in errors {
+    if error <= 2.0 * (squares[i] / shells[i].cells).sqrt() { kept.push(@all[at]) }
   }
 
   @all = kept

@@ -51,3 +51,11 @@ test "any image gets some geometry" (pixels: [i32; 40]) {
 test "the noise of a nearly empty image doesn't lead the search astray" {
   expect_found(Scene { width: 1024, height: 1024, background: 0.002, seed: each(0, 6) }, 1.0, 0.005)
 }
+
+test "spots that cover a 50th of a small image don't pull the center away" {
+  scene = Scene { width: 56, height: 48, rings: 4, ring_width: 1.0, background: 300.0, spots: 2 }
+
+  // One spot fills a corner, where it can't be told from a ring, so it leaves the stretch a bit
+  // off.
+  expect_found(scene, 0.1, 0.006)
+}
