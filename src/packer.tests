@@ -125,4 +125,5 @@ const golden = embed "../test/golden/"
 test "files that were packed earlier still unpack to their checksums" {
   expect golden.size == 8
   for (_, packed) in golden { expect refusal(packed) is none }
+  expect golden.count(((_, packed)) => archive.parse(packed).method is :rings(_)) == 3
 }
