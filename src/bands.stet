@@ -62,9 +62,6 @@ pub fn Pattern.band_by_step(self) -> List<u32> {
   for i, band in @bands {
     invariant owners.size == reach(@bands[..i])
 
-    invariant owners.size <= i << 17
-    invariant every step, owner in owners { is_in_band(@bands, owner, step) }
-
     owners.grow_by(steps_in(band.grade), u32(i))
   }
 

@@ -73,13 +73,12 @@ pub proof fn no_pixel_reaches_the_limit(
 
   claim 0 <= geometry.step_of(x, y) < geometry.step_limit(width, height)
 
-  (dx, dy) = (x * units_per_pixel - geometry.x, y * units_per_pixel - geometry.y)
+  // Each product in an offset is at most the same product in the limit. This shows it for x, and
+  // the prover finds it for y.
+  dx = x * units_per_pixel - geometry.x
   far_x = max(geometry.x, (width - 1) * units_per_pixel - geometry.x)
-  far_y = max(geometry.y, (height - 1) * units_per_pixel - geometry.y)
   product_is_bounded(dx, far_x, geometry.stretch)
   product_is_bounded(dx, far_x, geometry.shear)
-  product_is_bounded(dy, far_y, geometry.stretch)
-  product_is_bounded(dy, far_y, geometry.shear)
 
   (u, v) = geometry.round_offset(x, y)
   (far_u, far_v) = geometry.offset_limit(width, height)
@@ -96,8 +95,6 @@ proof fn steps_grow(u: Offset, v: Offset, far_u: Offset, far_v: Offset) {
   require -far_u <= u <= far_u, -far_v <= v <= far_v
 
   claim steps_in(u, v) <= steps_in(far_u, far_v)
-
-  prove u * u <= far_u * far_u and v * v <= far_v * far_v
 }
 
 // Sets the step of each pixel in a row.

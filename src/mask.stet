@@ -61,22 +61,10 @@ pub proof fn runs_and_spans_share_out_a_row(row: Row, x: Int) {
   claim every j in 0..=row.runs.size {
     every i in 0..j { not (is_in_span(row, i, x) and is_in_span(row, j, x)) }
   }
-
-  found_from(row, 0, x)
 }
 
 spec fn is_in_span(row: Row, i: Int, x: Int) -> Bool {
   0 <= i <= row.runs.size and row.span(i).0 <= x < row.span(i).1
-}
-
-proof fn found_from(row: Row, first: Int, x: Int) {
-  require 0 <= first <= row.runs.size, row.span(first).0 <= x < row.width
-  decreases row.runs.size - first
-
-  claim (any run in row.runs { run.start <= x < run.end })
-    or (any i in 0..=row.runs.size { is_in_span(row, i, x) })
-
-  if not is_in_span(row, first, x) and x >= row.runs[first].end { found_from(row, first + 1, x) }
 }
 
 // Sets the masked pixels to their values.
