@@ -99,6 +99,12 @@ test "rings are used where they help, and neighbors elsewhere" {
   expect archive.parse(packed_image(ramp_with_a_gap())).method is :neighbors(_)
 }
 
+test "looking for rings never makes a file larger" (pixels: [i32; 30]) {
+  image = each(small_rings(), Image.filled_by(20, 18, (x, y) => pixels[(x * y) % 30]))
+  by_neighbors = pack_by_neighbors(file_of(image), layout_of(image), image, gaps.find(image))
+  expect packed_image(image).size <= by_neighbors.size
+}
+
 // Returns the packed size, as a part of what the counting noise allows.
 fn size_against_noise(scene: Scene) -> F64 {
   exposure = scene.expose()
