@@ -18,3 +18,19 @@
 5. A powder pattern packs to nearly the size that its counting noise allows.
 6. Looking for rings never costs me: without useful ones, pixels are predicted from neighbors.
 7. A run that fails never harms my input, or leaves half an output file.
+
+## Other rules that a user would notice
+- Rings are "useful" if they make the file smaller. Flat noise may get a single band, which `info`
+  calls one average for the whole image.
+- An output file that already exists is replaced, unless it's the named input.
+- A header, and any bytes after the pixels, are stored uncompressed. So only the first image of a
+  PGM that has several is compressed.
+- A raw file has to be exactly the size that its options describe.
+- The mask takes negative values, 65,534 and 65,535, and zeros in a bright image, unless they're
+  scattered like noise. It also takes rows and columns of one value, and runs of zeros that the
+  rings make all but impossible.
+- The center may be up to four of the image's longer sides from its middle. The rings may be up to
+  about 28% longer one way than the other, or more in some directions.
+- `info` counts x and y from 0 at the first pixel. For a .npy file in Fortran order, x and y are
+  swapped, and so are the width and the height.
+- `info` tests the packed file's checksum, but doesn't decode its pixels.
