@@ -1,3 +1,5 @@
+import crc
+
 // The distance in steps, straight from the matrix and in floats.
 fn plain_steps(geometry: Geometry, x: Int, y: Int) -> F64 {
   (dx, dy) = (F64(x) - F64(geometry.x) / 256.0, F64(y) - F64(geometry.y) / 256.0)
@@ -30,4 +32,22 @@ test "a row has the steps of its pixels" (geometry: Geometry, y: Coordinate) {
 
 test "the limit is just past the farthest corner" {
   expect Geometry { x: 256, y: 0 }.step_limit(5, 5) == 5 * 32 + 1
+}
+
+// No pinned file is large enough for these. This digest is version 1's, so don't make it again.
+test "the steps of the largest images are those that files were packed with" {
+  var digest = u32(0)
+  for i in 0..1000 {
+    placed = Geometry {
+      x: max_center - i * 67_108,
+      y: (i * 40_503_011) % (2 * max_center) - max_center,
+      stretch: (i * 7919) % (2 * max_stretch) - max_stretch,
+      shear: (i * 26_821) % (2 * max_stretch) - max_stretch,
+    }
+
+    (x, y) = ((i * 30_011) % max_side, (i * 51_001) % max_side)
+    digest = crc.crc32c(digest, "{placed.step_of(x, y)} {placed.step_limit(x + 1, y + 1)}")
+  }
+
+  expect digest == 4_028_146_099
 }

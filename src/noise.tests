@@ -1,4 +1,6 @@
+import crc
 import math { tau }
+import ./range_coder { Coder, Encoder }
 
 // How many bits more than its entropy a count costs, when `probability` is the truth.
 fn waste(level: Level, spread: Spread, probability: fn(F64) -> F64) -> F64 {
@@ -64,4 +66,26 @@ test "there's a table for every spread, at the ends of the levels" {
   for spread in min_spread..=max_spread {
     for level in [0, 1, 2, 31, 32, 33, 255, 256, max_level] { expect_a_table(level, spread, 1) }
   }
+}
+
+// The pinned files only use a few of the tables. This digest is version 1's, so don't make it
+// again.
+test "every spread's tables are those that files were packed with" {
+  var digest = u32(0)
+  for spread in min_spread..=max_spread {
+    var tables = Tables(1 + spread.floor_mod(max_rarity)), level = 0
+    while level <= max_level {
+      forecast = tables.forecast(level, spread)
+      var encoder = Encoder()
+      for symbol in 0..=forecast.spot_symbol {
+        _ = encoder.symbol(tables.all[forecast.table], symbol)
+      }
+
+      digest = crc.crc32c(digest, "{forecast.average} {forecast.lowest} {forecast.shift}")
+      digest = crc.crc32c(digest, encoder.finish())
+      level += 1 + level / 8
+    }
+  }
+
+  expect digest == 3_549_714_488
 }

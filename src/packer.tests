@@ -123,13 +123,3 @@ test "spots and gaps add little" {
 test "gaps of zeros add little to a faint pattern" {
   expect size_against_noise(Scene { width: 512, height: 512, background: 2.0, gap: 0 }) < 1.02
 }
-
-// Files of version 1: faint, bright and widely spread rings, each predictor, and several strips. A
-// change that stops one from unpacking has changed the format, so don't make them again.
-const golden = embed "../test/golden/"
-
-test "files that were packed earlier still unpack to their checksums" {
-  expect golden.size == 8
-  for (_, packed) in golden { expect refusal(packed) is none }
-  expect golden.count(((_, packed)) => archive.parse(packed).method is :rings(_)) == 3
-}

@@ -1,0 +1,55 @@
+// These tests pin version 1 of the format. A change that fails one would stop people's files from
+// unpacking, so don't make the files or the digests again.
+import codec
+import sha256
+import ./packer
+
+// Faint, bright and widely spread rings, each predictor, each type of pixel, and several strips.
+const golden = embed "../test/golden/"
+
+// The start of each original's SHA-256, from sha256sum. These originals all have headers.
+const originals = [
+  ("u8.rpk", "5aa60f00c5f0d88e"),
+  ("i8.rpk", "3f6a0ab29b797158"),
+  ("u16.rpk", "b44d5ce958b498c6"),
+  ("i16.rpk", "bebcf8a03fe37ad6"),
+  ("u32.rpk", "9f4721c0c2fbc3f9"),
+  ("i32.rpk", "9aed3ffc7d7c775f"),
+  ("u16be.rpk", "aa695396fdb3f840"),
+  ("i16be.rpk", "fcec1ec7e7475e31"),
+  ("u32be.rpk", "c33fe0122c2c8a01"),
+  ("i32be.rpk", "5ecc755316617a2f"),
+  ("tall.rpk", "b1acd9040124b793"),
+  ("far.rpk", "9414dc83a50184af"),
+]
+
+fn golden_file(name: Str) -> List<u8> {
+  (_, packed) = golden.first_where(((other, _)) => other == name) else panic("no such file")
+  copy packed
+}
+
+test "files that were packed earlier still unpack to their checksums" {
+  expect golden.size == 20
+  for (_, packed) in golden { expect packer.unpack(packed) succeeds }
+  expect golden.count(((_, packed)) => parse(packed).method is :rings(_)) == 15
+}
+
+test "they unpack to the files that were packed" {
+  for (name, digest) in originals {
+    expect codec.hex(sha256.sha256(packer.unpack(golden_file(name)))).starts_with(digest)
+  }
+}
+
+test "each type of pixel has a pinned file, with rings, a header and a trailer" {
+  pixel_type = each(PixelType.all)
+  stored = parse(golden_file("{pixel_type.name}.rpk"))
+  expect stored.layout.pixel_type == pixel_type and stored.method is :rings(_)
+  expect not stored.header.is_empty() and not stored.trailer.is_empty()
+}
+
+test "pinned rings cross strips, with a strong stretch and with a center far off the detector" {
+  (tall, far) = (parse(golden_file("tall.rpk")), parse(golden_file("far.rpk")))
+  expect tall.strips.size == 3 and far.strips.size == 2
+  expect tall.method is :rings(stretched) and stretched.geometry.stretch > 20_000
+  expect far.method is :rings(distant) and distant.geometry.x < -250 * 256
+}
