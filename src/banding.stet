@@ -3,7 +3,7 @@ import ./bands { Band, Grade, Pattern, max_grade, steps_in }
 import ./geometry { Geometry }
 import ./image { Image }
 import ./mask
-import ./noise { Level, Rarity, Spread, dispersion_of }
+import ./noise { Level, Rarity, Spread }
 import ./profile { Profile, Tally }
 
 // About what it takes to store a band, and to store a spread that isn't the last band's.
@@ -86,6 +86,10 @@ fn best_grades(tallies: [Tally], dispersion: F64) -> List<Grade> {
 fn counts_cost(pixels: F64, sum: F64) -> F64 {
   if sum > 0.0 and pixels > 0.0 { -sum * (sum / pixels).ln() } else { 0.0 }
 }
+
+pub fn average_of(level: Level) -> F64 { (F64(level) / F64(noise.levels_per_root)).powi(2) }
+
+pub fn dispersion_of(spread: Spread) -> F64 { (F64(spread) / 4.0).exp2() }
 
 fn level_for(mean: F64) -> Level {
   if mean <= 0.0 { return 0 }

@@ -1,9 +1,9 @@
 // Finds the gaps that hide among real zeros, in a faint image. They only show once the bands are
 // known, as runs of zeros where the bands expect many counts.
+import ./banding
 import ./bands { Band, Pattern }
 import ./image { Image }
 import ./mask
-import ./noise
 
 // In nats. It's more than a run costs to store, and chance gives it to one run in 10^13.
 const least_surprise = 30.0
@@ -62,6 +62,6 @@ pub fn add_to(masks: [mask.Row], image: Image, pattern: Pattern) -> List<mask.Ro
 
 // Minus the logarithm of a zero's probability. A wide spread makes zeros likelier.
 fn surprise_of_zero(band: Band) -> F64 {
-  (mean, dispersion) = (noise.average_of(band.level), noise.dispersion_of(band.spread))
+  (mean, dispersion) = (banding.average_of(band.level), banding.dispersion_of(band.spread))
   if dispersion > 1.0 { mean * dispersion.ln() / (dispersion - 1.0) } else { mean }
 }

@@ -1,4 +1,3 @@
-import ./banding
 import ./gaps
 import ./geometry { Geometry }
 import ./sample { Scene }

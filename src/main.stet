@@ -8,6 +8,7 @@ import ./image { Layout, PixelType, Side }
 import ./packer
 import ./report
 import ./sample { Scene }
+import ./unpacker
 
 // Packs scattering images without loss. A file named - is standard input or output.
 type Command =
@@ -106,7 +107,7 @@ fn pack(input: cli.FileOrDash, output: cli.FileOrDash, raw: Raw) {
 
 fn unpack(input: cli.FileOrDash, output: cli.FileOrDash) {
   refuse_to_overwrite(input, output)
-  file = packer.unpack(read(input)) catch archive.Refusal(reason) {
+  file = unpacker.unpack(read(input)) catch archive.Refusal(reason) {
     fail failure(:bad_input, "{input.text()}: {reason.message}")
   }
 

@@ -19,10 +19,6 @@ pub const max_spread = 80
 pub type Spread = Int where min_spread <= it <= max_spread
 const fourth_roots_of_two = [256, 304, 362, 431]  // Times 256.
 
-// These two are for choosing bands and describing them. Nothing that decodes may use floats.
-pub fn average_of(level: Level) -> F64 { (F64(level) / F64(levels_per_root)).powi(2) }
-pub fn dispersion_of(spread: Spread) -> F64 { (F64(spread) / 4.0).exp2() }
-
 // One pixel in 2^rarity is expected to start a spot.
 pub const max_rarity = 16
 pub type Rarity = Int where 1 <= it <= max_rarity

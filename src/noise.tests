@@ -8,7 +8,7 @@ fn waste(level: Level, spread: Spread, probability: fn(F64) -> F64) -> F64 {
   forecast = tables.forecast(level, spread)
   var covered = 0.0, wasted = 0.0
   for symbol in 0..Int(forecast.spot_symbol) {
-    coded = tables.all[forecast.table].share(u8(symbol)) / F64(1 << forecast.shift)
+    coded = F64(tables.all[forecast.table].share(u8(symbol))) / F64(65_536 << forecast.shift)
     for low_bits in 0..1 << forecast.shift {
       truth = probability(F64(Int(forecast.lowest) + (symbol << forecast.shift) + low_bits))
       covered += truth
@@ -55,7 +55,7 @@ test "a bright band's spread suits a bell curve" {
 fn expect_a_table(level: Level, spread: Spread, rarity: Rarity) {
   var tables = Tables(rarity)
   forecast = tables.forecast(level, spread)
-  expect forecast.spot_symbol > 0 and tables.all[forecast.table].share(forecast.spot_symbol) > 0.0
+  expect forecast.spot_symbol > 0 and tables.all[forecast.table].share(forecast.spot_symbol) > 0
 }
 
 test "whatever a file says, there's a table" (level: Level, spread: Spread, rarity: Rarity) {

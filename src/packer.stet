@@ -1,6 +1,6 @@
-// Turns an image file into a packed one, and back.
+// Turns an image file into a packed one.
 import parallel
-import ./archive { Archive, Refusal }
+import ./archive { Archive }
 import ./banding
 import ./blanks
 import ./gaps
@@ -8,6 +8,7 @@ import ./image { Image, Layout }
 import ./mask
 import ./search
 import ./strips { Method }
+import ./unpacker
 
 // The packed bytes didn't unpack to the original, which would take a bug or faulty memory.
 pub type FailedCheck {}
@@ -22,7 +23,7 @@ pub fn pack(file: [u8], layout: Layout) -> List<u8> fails FailedCheck {
 }
 
 pub fn restores(packed: [u8], file: [u8]) -> Bool {
-  restored = unpack(packed) catch _ { return false }
+  restored = unpacker.unpack(packed) catch _ { return false }
   restored == file
 }
 
@@ -67,24 +68,4 @@ fn pack_by(
     strips: strips.encode(image, masks, method),
     checksum: archive.checksum_of(file),
   }.bytes()
-}
-
-pub fn unpack(packed: [u8]) -> List<u8> fails Refusal {
-  stored = archive.parse(packed)
-  layout = stored.layout
-  var file = List.filled(layout.end() + stored.trailer.size, u8(0))
-  file[..layout.start].copy_from(stored.header)
-  file[layout.end()..].copy_from(stored.trailer)
-  strips.decode(
-    stored.strips,
-    stored.masks,
-    stored.method,
-    layout,
-    edit file[layout.start..layout.end()],
-  ) catch _ {
-    fail :damaged
-  }
-
-  if archive.checksum_of(file) != stored.checksum { fail :damaged }
-  file
 }

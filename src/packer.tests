@@ -1,7 +1,9 @@
 import crc
 import random
+import ./archive { Refusal }
 import ./image { PixelType }
 import ./sample { Scene }
+import ./unpacker { unpack }
 
 fn layout_of(image: Image) -> Layout {
   Layout { start: 0, width: image.width, height: image.height, pixel_type: :i32 }

@@ -46,10 +46,8 @@ pub fn Table.new(weights: [Int]) -> Table {
   Table { starts, shortcuts }
 }
 
-// Returns a symbol's probability.
-pub fn Table.share(self, symbol: u8) -> F64 {
-  F64(@starts[Int(symbol) + 1] - @starts[symbol]) / F64(slots)
-}
+// Returns how many of the slots a symbol owns.
+pub inline fn Table.share(self, symbol: u8) -> u32 { @starts[Int(symbol) + 1] - @starts[symbol] }
 
 inline fn Table.owner(self, slot: u16) -> u8 {
   var symbol = @shortcuts[slot >> 8]
@@ -69,8 +67,7 @@ pub fn Encoder.new() -> Encoder { Encoder {} }
 
 pub Encoder is Coder {
   inline fn symbol(edit self, table: Table, symbol: u8) -> u8 {
-    start = table.starts[symbol]
-    @narrow(@range >> slot_bits, start, table.starts[Int(symbol) + 1] - start)
+    @narrow(@range >> slot_bits, table.starts[symbol], table.share(symbol))
     symbol
   }
 
@@ -138,8 +135,7 @@ pub Decoder is Coder {
   inline fn symbol(edit self, table: Table, _symbol: u8) -> u8 {
     unit = @range >> slot_bits
     symbol = table.owner(u16(min(@offset / unit, slots - 1)))
-    start = table.starts[symbol]
-    @narrow(unit, start, table.starts[Int(symbol) + 1] - start)
+    @narrow(unit, table.starts[symbol], table.share(symbol))
     symbol
   }
 
