@@ -8,6 +8,9 @@
 - **How near is "approach the size that counting noise allows"?** It's taken to mean within 2% of
   the Poisson entropy of the true intensities, for a clean pattern of 512 by 512 pixels or more, with
   a background of 0.1 to 1,000 counts. In a smaller or brighter one, the bands are a larger share.
+  One kind of pattern misses that today: at 512 by 512 and a background near 1,000, 25 to 30 rings
+  can be up to 2.5% above, even with the right center. Mending it would take a new version of the
+  format, such as bands with a slope. Is that wanted?
 
 ## Rules that must always hold
 1. Unpacking gives me back the file that I packed, byte for byte, so every count is exact.

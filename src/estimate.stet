@@ -1,5 +1,6 @@
 // A guess at the geometry, in floats and in pixels. Only the search uses it: a file stores the
 // nearest Geometry, and the bands are measured with that.
+import random { Rng }
 import ./geometry { Geometry, max_center, max_stretch, stretch_scale, units_per_pixel }
 
 pub data Estimate { x: F64, y: F64, stretch: F64 = 0.0, shear: F64 = 0.0 }
@@ -60,6 +61,19 @@ pub inline fn LeastSquares.add(edit self, rates: Vector, error: F64, weight: F64
 
 // A stretch is slight. Saying so settles it where short arcs can't tell it from a moved center.
 const usual_stretch = 0.02
+
+// The square of the stretch, in usual stretches.
+pub fn Estimate.strangeness(self) -> F64 { (@stretch.hypot(@shear) / usual_stretch).powi(2) }
+
+// Returns an estimate whose center is about this many pixels away, with any usual stretch.
+pub fn Estimate.jumped(self, pixels: F64, edit rng: Rng) -> Estimate {
+  Estimate {
+    x: @x + pixels * rng.normal(),
+    y: @y + pixels * rng.normal(),
+    stretch: usual_stretch * rng.normal(),
+    shear: usual_stretch * rng.normal(),
+  }
+}
 
 // `variance` is that of an error whose weight is 1.
 pub fn LeastSquares.prefer_round(edit self, estimate: Estimate, variance: F64) {

@@ -118,6 +118,24 @@ test "a pattern packs to within 2% of its noise, from faint to bright" {
   expect size_against_noise(Scene { width: 512, height: 512, background }) < 1.02
 }
 
+// The search once put this center 190 pixels away, and the file was 2.1% above its noise.
+test "thin, faint rings whose center is off a corner are found" {
+  scene = Scene {
+    width: 512,
+    height: 512,
+    seed: 364,
+    center: (559.7 / 512.0, 3.0 / 512.0),
+    stretch: 0.014,
+    shear: -0.01,
+    background: 0.1,
+    rings: 30,
+    ring_width: 0.7,
+    contrast: 0.15,
+  }
+
+  expect size_against_noise(scene) < 1.012
+}
+
 test "spots and gaps add little" {
   expect size_against_noise(Scene { width: 260, height: 210, rings: 8, spots: 10, gap: -1 }) < 1.03
 }

@@ -14,6 +14,7 @@ pub data Scene {
   background: F64 = 20.0,  // The average count between rings, which are up to 20 times as bright.
   rings: Int = 14,
   ring_width: F64 = 2.0,  // The standard deviation of the narrowest, in pixels.
+  contrast: F64 = 1.0,    // Multiplies every ring's height.
   spots: Int = 0,
   gap: i32? = none,  // The value in the gaps between panels, if there are any.
 }
@@ -59,7 +60,7 @@ fn Scene.random_rings(self, edit rng: Rng) -> List<Ring> {
   List.filled_by(@rings, i => Ring {
     radius: nearest + (farthest - nearest) * (F64(i) + 0.1 + 0.8 * rng.float()) / F64(@rings),
     width: @ring_width * (1.0 + F64(i) / F64(@rings)),
-    height: @background * (1.0 + 19.0 * rng.float().powi(2)),
+    height: @contrast * @background * (1.0 + 19.0 * rng.float().powi(2)),
   })
 }
 

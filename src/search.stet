@@ -14,32 +14,55 @@ const spot_rounds = 3
 // Where rings explain less of a layer's variance than this, its noise would steer the estimate.
 const least_clarity = 0.1
 
+// Where they explain less than this of every layer's, they're faint enough to have been missed.
+const sure_clarity = 0.5
+
 pub fn find(image: Image, masks: [mask.Row]) -> Geometry {
   layers = pyramid.build(image, masks)
   samples = parallel.map(layers, layer => Cells.of(layer, image))
   guesses = parallel.map(layers, layer => bearings.locate(layer))
 
-  var best = Estimate { x: F64(image.width - 1) / 2.0, y: F64(image.height - 1) / 2.0 }
-  var best_layer = layers.size - 1, best_clarity = 0.0
-  for layer, cells in reverse samples {
-    // Close rings may only show on a fine layer, so each layer makes a guess of its own too.
-    starts = [some(best), guesses[layer]]
-    trials = parallel.map(starts, start => cells.refine(try start)).filter_map(trial => trial)
-    winner = trials.min_by(trial => trial.misfit) else continue
-    clarity = 1.0 - winner.misfit / cells.variance()
-    if clarity > min(best_clarity, least_clarity) {
-      (best, best_layer, best_clarity) = (winner.estimate, layer, clarity)
+  middle = Estimate { x: F64(image.width - 1) / 2.0, y: F64(image.height - 1) / 2.0 }
+  var found = descend(samples, guesses, middle)
+  if not found.is_sure
+      and samples.find_where(cells => cells.all.size <= scouted_cells) is some(at) {
+    leads = [found.estimate] + guesses.filter_map(guess => guess)
+    if samples[at].scout(leads, layers[at].scale) is some(start) {
+      second = descend(samples[..=at], List.filled(at + 1, none), start)
+      if second.evidence > found.evidence { found = second }
     }
   }
 
   // A spot pulls the nearest ring toward itself, and can only be told from it once that's placed.
-  var cells = copy samples[best_layer]
+  var best = found.estimate, cells = copy samples[found.layer]
   for _ in 0..spot_rounds {
     cells.drop_spots(best)
     if cells.refine(best) is some(polished) { best = polished.estimate }
   }
 
   best.rounded(image.width, image.height) else panic("only estimates that can be stored are kept")
+}
+
+// `evidence` is how many cells' worth of variance the rings explain, on the layer that placed them.
+type Finding { estimate: Estimate, layer: Int, evidence: F64 = 0.0, is_sure: Bool = false }
+
+// Refines an estimate on each layer in turn, from the coarsest.
+fn descend(samples: [Cells], guesses: [Estimate?], first: Estimate) -> Finding {
+  var best = Finding { estimate: first, layer: samples.size - 1 }
+  for layer, cells in reverse samples {
+    // Close rings may only show on a fine layer, so each layer makes a guess of its own too.
+    starts = [some(best.estimate), guesses[layer]]
+    trials = parallel.map(starts, start => cells.refine(try start)).filter_map(trial => trial)
+    winner = trials.min_by(trial => trial.misfit) else continue
+    clarity = 1.0 - winner.misfit / cells.variance()
+    evidence = clarity * F64(cells.all.size)
+    if clarity > least_clarity or evidence > best.evidence {
+      is_sure = best.is_sure or clarity > sure_clarity
+      best = Finding { estimate: winner.estimate, layer, evidence, is_sure }
+    }
+  }
+
+  best
 }
 
 type Cell { x: F32, y: F32, brightness: F32 }
@@ -103,6 +126,41 @@ fn Cells.refine(self, start: Estimate) -> Trial? {
   }
 
   best
+}
+
+// These keep scouting to a few hundredths of a second, for an image of any size.
+const scouted_cells = 10_000
+const scouting_rounds = 4
+const scouts = 24
+const leaders = 3
+const longest_jump = 12.0  // In cells.
+
+// Among faint rings, `refine` stops wherever some of their arcs happen to line up. So this starts
+// it again from random places around the best trials so far.
+fn Cells.scout(self, leads: [Estimate], scale: Int) -> Estimate? {
+  var rng = random.new(0), best = @best_of([], leads)
+  if best.is_empty() { return none }
+  for _ in 0..scouting_rounds {
+    starts = List.filled_by(scouts, i => {
+      jump = F64(scale) * F64(longest_jump).pow(rng.float())
+      best[i % best.size].estimate.jumped(jump, edit rng)
+    })
+
+    best = @best_of(best, starts)
+  }
+
+  best[0].estimate
+}
+
+// Refines each start, and returns the best few of those and the earlier trials, with the best
+// first.
+fn Cells.best_of(self, earlier: [Trial], starts: [Estimate]) -> List<Trial> {
+  var trials = earlier + parallel.map(starts, start => @refine(start)).filter_map(trial => trial)
+
+  // With so many trials, one with a wild stretch is likely to fit the noise.
+  trials.sort_by(trial => trial.misfit * (1.0 + trial.estimate.strangeness() / F64(@all.size)))
+  trials.truncate(leaders)
+  trials
 }
 
 // The averages of the cells in a shell, and how fast the brightness changes outward.
