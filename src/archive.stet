@@ -27,35 +27,46 @@ pub table Refusal | message: Str {
   damaged         | "it's damaged"
 }
 
-pub data Archive {
-  layout: Layout,
-  header: List<u8>,
-  trailer: List<u8>,
-  masks: List<mask.Row>,
-  method: Method,
-  strips: List<List<u8>>,
-  checksum: u32,
+// A packed file that has been parsed. Its pixels haven't been decoded, and its mask isn't kept.
+pub type Archive {
+  pub readonly layout: Layout,
+  pub readonly header: List<u8>,
+  pub readonly trailer: List<u8>,
+  pub readonly coded_mask: List<u8>,  // The method follows it.
+  pub readonly masked_pixels: Int,
+  pub readonly method: Method,
+  pub readonly strips: List<List<u8>>,
+  pub readonly checksum: u32,
 }
 
-// A CRC can miss zeros that are added to the end, so the size goes in too.
-pub fn checksum_of(file: [u8]) -> u32 { crc.crc32c(crc.crc32c(0, u64(file.size).le_bytes()), file) }
+pub fn Archive.original_size(self) -> Int { @layout.end() + @trailer.size }
 
-pub fn Archive.bytes(self) -> List<u8> {
+// A CRC can miss zeros that are added to the end, so the original's size goes in first.
+pub fn start_checksum(size: Size) -> u32 { crc.crc32c(0, u64(size).le_bytes()) }
+
+// Returns the packed file, given the original and its coded strips.
+pub fn write(
+  file: [u8],
+  layout: Layout,
+  masks: [mask.Row],
+  method: Method,
+  coded: [List<u8>],
+) -> List<u8> {
   var out = concat([magic, [u8(version)]])
-  for number in [@layout.width, @layout.height, Int(@layout.pixel_type)] {
+  for number in [layout.width, layout.height, Int(layout.pixel_type)] {
     leb128.put(edit out, u64(number))
   }
 
-  cursor.put_length_prefixed(edit out, @header)
-  cursor.put_length_prefixed(edit out, @trailer)
+  cursor.put_length_prefixed(edit out, file[..layout.start])
+  cursor.put_length_prefixed(edit out, file[layout.end()..])
 
   var encoder = Encoder()
-  mask.write(edit encoder, @masks)
-  write_method(edit encoder, @method)
+  mask.write(edit encoder, masks)
+  write_method(edit encoder, method)
   cursor.put_length_prefixed(edit out, encoder.finish())
 
-  for strip in @strips { cursor.put_length_prefixed(edit out, strip) }
-  out.put_le32(@checksum)
+  for strip in coded { cursor.put_length_prefixed(edit out, strip) }
+  out.put_le32(crc.crc32c(start_checksum(file.size), file))
   out.put_le32(crc.crc32c(0, out))
   out
 }
@@ -82,15 +93,20 @@ fn parse_body(edit input: Cursor) -> Archive? {
   trailer = copy input.length_prefixed()
   layout = Layout { start: header.size, width, height, pixel_type }
 
-  var decoder = Decoder(input.length_prefixed())
-  masks = try mask.read(edit decoder, width, height)
+  coded_mask = input.length_prefixed()
+  var decoder = Decoder(coded_mask), rows = mask.Reader(width), masked_pixels = 0
+  for _ in 0..height {
+    masked_pixels += (try rows.next(edit decoder)).masked_pixels()
+  }
+
   method = try read_method(edit decoder, width, height)
   if not decoder.is_at_end() { return none }
 
   coded = List.filled_by(strips.count(width, height), _ => copy input.length_prefixed())
+  if not coded.all(strip => range_coder.could_be_coded(strip)) { return none }
   checksum = input.le32()
   if not input.is_at_end() { return none }
-  Archive { layout, header, trailer, masks, method, strips: coded, checksum }
+  Archive { layout, header, trailer, coded_mask, masked_pixels, method, strips: coded, checksum }
 }
 
 // A method's code is its predictor's position, or else this.

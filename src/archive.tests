@@ -2,7 +2,7 @@
 // unpacking, so don't make the files or the digests again.
 import codec
 import sha256
-import ./unpacker
+import ./unpacking { unpacked }
 
 // Faint, bright and widely spread rings, each predictor, each type of pixel, and several strips.
 const golden = embed "../test/golden/"
@@ -30,13 +30,13 @@ fn golden_file(name: Str) -> List<u8> {
 
 test "files that were packed earlier still unpack to their checksums" {
   expect golden.size == 20
-  for (_, packed) in golden { expect unpacker.unpack(packed) succeeds }
+  for (_, packed) in golden { expect unpacked(packed) succeeds }
   expect golden.count(((_, packed)) => parse(packed).method is :rings(_)) == 15
 }
 
 test "they unpack to the files that were packed" {
   for (name, digest) in originals {
-    expect codec.hex(sha256.sha256(unpacker.unpack(golden_file(name)))).starts_with(digest)
+    expect codec.hex(sha256.sha256(unpacked(golden_file(name)))).starts_with(digest)
   }
 }
 

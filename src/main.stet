@@ -53,8 +53,8 @@ fn read(input: cli.FileOrDash) -> List<u8> {
 }
 
 // A file is replaced all at once, or not at all.
-fn write(output: cli.FileOrDash, bytes: [u8]) {
-  io.save_or_print(output.path(), add => add(bytes)) catch e { fail failure(:unwritable, "{e}") }
+fn write<E>(output: cli.FileOrDash, fill: fn(fn([u8]) fails io.Error) fails E | io.Error) {
+  io.save_or_print(output.path(), fill) catch io.Error(e) { fail failure(:unwritable, "{e}") }
 }
 
 fn print(text: Str) {
@@ -102,16 +102,17 @@ fn pack(input: cli.FileOrDash, output: cli.FileOrDash, raw: Raw) {
     fail failure(:failed_check, "the packed image failed its check, so nothing was written")
   }
 
-  write(output, packed)
+  write(output, add => add(packed))
 }
 
 fn unpack(input: cli.FileOrDash, output: cli.FileOrDash) {
   refuse_to_overwrite(input, output)
-  file = unpacker.unpack(read(input)) catch archive.Refusal(reason) {
+  {
+    original = unpacker.unpack(read(input))
+    write(output, add => original.each_piece(add))
+  } catch archive.Refusal(reason) {
     fail failure(:bad_input, "{input.text()}: {reason.message}")
   }
-
-  write(output, file)
 }
 
 fn info(input: cli.FileOrDash) {
@@ -129,7 +130,7 @@ fn simulate_sample(output: cli.FileOrDash, options: Sample) {
   Sample { side, background, seed } = options
   spots = side * side / pixels_per_spot
   exposure = Scene { width: side, height: side, background, seed, spots, gap: -1 }.expose()
-  write(output, formats.to_npy(exposure.image))
+  write(output, add => add(formats.to_npy(exposure.image)))
   Log.line("counting noise allows {(exposure.noise_bits / 8.0).to_int_clamped()} bytes")
 }
 

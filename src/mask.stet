@@ -87,14 +87,15 @@ type Model {
   value: Number = Number(),
 }
 
-fn was_already_there(rows: [Row], y: Int, run: Run) -> Int { Int(y >= 2 and rows[y - 2].has(run)) }
+fn was_already_there(two_above: Row, run: Run) -> Int { Int(two_above.has(run)) }
 
 pub fn write(edit encoder: Encoder, rows: [Row]) {
   var model = Model {}, last_value = i32(0)
   for y, row in rows {
     if y > 0 {
       for run in rows[y - 1].runs {
-        _ = model.goes_on[was_already_there(rows, y, run)].code(edit encoder, row.has(run))
+        context = if y >= 2 { was_already_there(rows[y - 2], run) } else { 0 }
+        _ = model.goes_on[context].code(edit encoder, row.has(run))
       }
     }
 
@@ -110,37 +111,44 @@ pub fn write(edit encoder: Encoder, rows: [Row]) {
   }
 }
 
+// Reads a row at a time, since a few kilobytes can stand for more runs than fit in memory.
+pub type Reader {
+  pub readonly width: Side,
+  above: Row,
+  two_above: Row,
+  model: Model = Model {},
+  last_value: i32 = 0,
+}
+
+pub fn Reader.new(width: Side) -> Reader {
+  Reader { width, above: Row(width), two_above: Row(width) }
+}
+
 // Returns none if the runs overlap or leave the image.
-pub fn read(edit decoder: Decoder, width: Side, height: Side) -> List<Row>? {
-  var model = Model {}, last_value = i32(0), rows = List<Row>()
-  for y in 0..height {
-    var runs = List<Run>()
-    if y > 0 {
-      for run in rows[y - 1].runs {
-        if model.goes_on[was_already_there(rows, y, run)].code(edit decoder, false) {
-          runs.push(run)
-        }
-      }
+pub fn Reader.next(edit self, edit decoder: Decoder) -> Row? {
+  var runs = List<Run>()
+  for run in @above.runs {
+    if @model.goes_on[was_already_there(@two_above, run)].code(edit decoder, false) {
+      runs.push(run)
     }
-
-    count = model.count.code(edit decoder, 0)
-    if count > width { return none }
-    var x = 0
-    for _ in 0..count {
-      start = x + model.distance.code(edit decoder, 0)
-      x = start + model.length.code(edit decoder, 0)
-      last_value = last_value +% model.value.code_signed(edit decoder, 0)
-      runs.push(Run { start, end: x, value: last_value })
-    }
-
-    runs.sort_by(run => run.start)
-    var row = Row(width)
-    for run in runs {
-      if not row.add(run) { return none }
-    }
-
-    rows.push(row)
   }
 
-  rows
+  count = @model.count.code(edit decoder, 0)
+  if count > @width { return none }
+  var x = 0
+  for _ in 0..count {
+    start = x + @model.distance.code(edit decoder, 0)
+    x = start + @model.length.code(edit decoder, 0)
+    @last_value = @last_value +% @model.value.code_signed(edit decoder, 0)
+    runs.push(Run { start, end: x, value: @last_value })
+  }
+
+  runs.sort_by(run => run.start)
+  var row = Row(@width)
+  for run in runs {
+    if not row.add(run) { return none }
+  }
+
+  @two_above = replace(edit @above, row)
+  row
 }

@@ -10,6 +10,12 @@ fn encoded(rows: [Row]) -> List<u8> {
   encoder.finish()
 }
 
+fn read(edit decoder: Decoder, width: Side, height: Int) -> List<Row>? {
+  var reader = Reader(width), rows = List<Row>()
+  for _ in 0..height { rows.push(try reader.next(edit decoder)) }
+  rows
+}
+
 test "the runs and the spans together give each pixel once" (pixels: [Pixel; 6]) {
   row = negative_pixels(pixels)
   var restored = [i32(0); 6], visits = [0; 6]

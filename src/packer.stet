@@ -1,6 +1,6 @@
 // Turns an image file into a packed one.
 import parallel
-import ./archive { Archive }
+import ./archive
 import ./banding
 import ./blanks
 import ./gaps
@@ -23,8 +23,14 @@ pub fn pack(file: [u8], layout: Layout) -> List<u8> fails FailedCheck {
 }
 
 pub fn restores(packed: [u8], file: [u8]) -> Bool {
-  restored = unpacker.unpack(packed) catch _ { return false }
-  restored == file
+  var rest = file
+  unpacker.decode(archive.parse(packed), piece => {
+    rest = rest.strip_prefix(piece) else fail FailedCheck {}
+  }) catch _ {
+    return false
+  }
+
+  rest.is_empty()
 }
 
 // Packs the image both ways, since only that tells for sure whether its rings are useful.
@@ -59,13 +65,5 @@ fn pack_by(
   image: Image,
   masks: [mask.Row],
 ) -> List<u8> {
-  Archive {
-    layout,
-    header: copy file[..layout.start],
-    trailer: copy file[layout.end()..],
-    masks: copy masks,
-    method,
-    strips: strips.encode(image, masks, method),
-    checksum: archive.checksum_of(file),
-  }.bytes()
+  archive.write(file, layout, masks, method, strips.encode(image, masks, method))
 }

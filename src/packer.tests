@@ -1,9 +1,8 @@
-import crc
 import random
 import ./archive { Refusal }
 import ./image { PixelType }
 import ./sample { Scene }
-import ./unpacker { unpack }
+import ./unpacking { resealed, unpacked }
 
 fn layout_of(image: Image) -> Layout {
   Layout { start: 0, width: image.width, height: image.height, pixel_type: :i32 }
@@ -17,19 +16,13 @@ fn file_of(image: Image) -> List<u8> {
 
 fn packed_image(image: Image) -> List<u8> {
   packed = pack(file_of(image), layout_of(image))
-  expect unpack(packed) == file_of(image)
+  expect unpacked(packed) == file_of(image)
   packed
 }
 
 fn refusal(packed: [u8]) -> Refusal? {
-  _ = unpack(packed) catch reason { return reason }
+  _ = unpacked(packed) catch reason { return reason }
   none
-}
-
-// Mends the last checksum, as someone who forged a file would.
-fn resealed(take packed: List<u8>) -> List<u8> {
-  packed.store_le32(packed.size - 4, crc.crc32c(0, packed[..packed.size - 4]))
-  packed
 }
 
 fn ramp_with_a_gap() -> Image {
@@ -53,7 +46,7 @@ test "any file comes back, with the bytes around its pixels" (
   layout = Layout { start: header.size, width, height, pixel_type }
   var file = header + rest
   file.grow_to(layout.end(), 255)
-  expect unpack(pack(file, layout)) == file
+  expect unpacked(pack(file, layout)) == file
 }
 
 test "an image with several strips comes back" {
@@ -69,7 +62,7 @@ test "the check tells a wrong file from the right one" {
 
 test "a file that's cut, longer or changed anywhere is refused" {
   packed = packed_image(each(ramp_with_a_gap(), small_rings()))
-  expect unpack(packed + [0]) fails :damaged
+  expect unpacked(packed + [0]) fails :damaged
   for at in 0..packed.size {
     var changed = copy packed
     changed[at] ^= 1 << (at % 8)
@@ -86,14 +79,14 @@ test "a forged file is refused, or still gives the right counts" (position: u16,
   image = each(ramp_with_a_gap(), small_rings())
   var forged = packed_image(image)
   forged[position % forged.size] = byte
-  restored = unpack(resealed(forged)) catch _ { return }
+  restored = unpacked(resealed(forged)) catch _ { return }
   expect restored == file_of(image)
 }
 
 test "a forged width is refused, even if it only adds zeros that a CRC wouldn't see" {
   var forged = packed_image(Image { width: 2, height: 1, pixels: [-1, 0] })
   forged[4] = 72
-  expect unpack(resealed(forged)) fails :damaged
+  expect unpacked(resealed(forged)) fails :damaged
 }
 
 test "rings are used where they help, and neighbors elsewhere" {

@@ -159,3 +159,6 @@ inline fn Decoder.narrow(edit self, unit: u64, start: u64, size: u64) {
 
 // Whether decoding has used just the bytes that there are.
 pub fn Decoder.is_at_end(self) -> Bool { @at == @bytes.size + 4 }
+
+// An encoder writes whole words, and at least one.
+pub fn could_be_coded(bytes: [u8]) -> Bool { bytes.size >= 4 and bytes.size % 4 == 0 }

@@ -5,12 +5,11 @@ import ./geometry { stretch_scale, units_per_pixel }
 
 pub fn describe(stored: Archive, packed_size: Int) -> Text {
   layout = stored.layout
-  masked = stored.masks.sum(row => row.masked_pixels())
-  original_size = layout.end() + stored.trailer.size
+  original_size = stored.original_size()
   bits = F64(8 * packed_size) / F64(layout.width * layout.height)
 
   var text = "image:   {layout.width} by {layout.height} pixels of {layout.pixel_type.name}\n"
-  text.add("masked:  {masked.with_commas()} of them\n")
+  text.add("masked:  {stored.masked_pixels.with_commas()} of them\n")
   text.add(match stored.method {
     :neighbors(_) => "method:  neighbors\n"
     :rings(pattern) => describe_rings(pattern)

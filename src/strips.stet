@@ -10,9 +10,9 @@ import ./rings
 pub type Method = neighbors(Predictor) | rings(Pattern)
 
 // A method, with the tables that its strips share.
-type Plan = neighbors(Predictor) | rings(rings.Lookup)
+pub type Plan = neighbors(Predictor) | rings(rings.Lookup)
 
-fn Method.plan(self) -> Plan {
+pub fn Method.plan(self) -> Plan {
   match self {
     :neighbors(predictor) => :neighbors(predictor)
     :rings(pattern) => :rings(rings.Lookup(pattern))
@@ -20,38 +20,37 @@ fn Method.plan(self) -> Plan {
 }
 
 // A strip is large enough that its models' learning costs about a thousandth of its size.
-fn rows_per_strip(width: Side) -> Int { max((1 << 18) / width, 64) }
+pub fn rows_per_strip(width: Side) -> Int { max((1 << 18) / width, 64) }
 
 pub fn count(width: Side, height: Side) -> Int { height.ceil_div(rows_per_strip(width)) }
 
-// Codes the rows from `top` up to `bottom`. `load` sets a row's pixels first, and `store` gets them
-// afterward.
+// Codes a row for each mask, from the image's row `top` down. `load` sets a row's pixels first, and
+// `store` gets them afterward. Both count the rows from `top`.
 inline fn code<C: Coder>(
   edit coder: C,
   plan: Plan,
   masks: [mask.Row],
   top: Int,
-  bottom: Int,
   load: fn(Int, edit [i32]),
   store: fn(Int, [i32]),
 ) {
-  width = masks[top].width
+  width = masks[0].width
   var pixels = List.filled(width, i32(0))
   match plan {
     :neighbors(predictor) => {
       var model = neighbors.Model(predictor, width)
-      for y in top..bottom {
-        load(y, edit pixels)
-        model.code_row(edit coder, masks[y], edit pixels)
-        store(y, pixels)
+      for i, masked in masks {
+        load(i, edit pixels)
+        model.code_row(edit coder, masked, edit pixels)
+        store(i, pixels)
       }
     }
     :rings(lookup) => {
       var model = rings.Model(width)
-      for y in top..bottom {
-        load(y, edit pixels)
-        model.code_row(edit coder, lookup, y, masks[y], edit pixels)
-        store(y, pixels)
+      for i, masked in masks {
+        load(i, edit pixels)
+        model.code_row(edit coder, lookup, top + i, masked, edit pixels)
+        store(i, pixels)
       }
     }
   }
@@ -62,10 +61,9 @@ fn encode_rows(image: Image, masks: [mask.Row], plan: Plan, top: Int, bottom: In
   code(
     edit encoder,
     plan,
-    masks,
+    masks[top..bottom],
     top,
-    bottom,
-    (y, edit row) => row.copy_from(image.row(y)),
+    (i, edit row) => row.copy_from(image.row(top + i)),
     (_, _) => {},
   )
   encoder.finish()
@@ -82,34 +80,35 @@ pub fn encode(image: Image, masks: [mask.Row], method: Method) -> List<List<u8>>
 // A strip's decoder didn't stop where its bytes do.
 pub type Misfit {}
 
-// Writes the pixels to `out`, as the layout stores them.
+// Decodes a row for each mask, from the image's row `top`, where the first of the strips begins.
+// Returns their bytes as the layout stores them.
 pub fn decode(
   strips: [List<u8>],
   masks: [mask.Row],
-  method: Method,
+  top: Int,
+  plan: Plan,
   layout: Layout,
-  edit out: [u8],
-) {
-  require out.size == layout.height * layout.row_size()
-
-  plan = method.plan()
+) -> List<u8> fails Misfit {
   row_size = layout.row_size()
   rows = rows_per_strip(layout.width)
+  var out = List.filled(masks.size * row_size, u8(0))
   out.parallel_chunks(rows * row_size, (start, edit chunk) => {
-    top = start / row_size
-    var decoder = Decoder(strips[top / rows])
+    first = start / row_size
+    own_masks = masks[first..][..chunk.size / row_size]
+    var decoder = Decoder(strips[first / rows])
     code(
       edit decoder,
       plan,
-      masks,
-      top,
-      top + chunk.size / row_size,
-      (y, edit row) => masks[y].paint(edit row),
-      (y, row) => layout.pixel_type.write(row, edit chunk[(y - top) * row_size..][..row_size]),
+      own_masks,
+      top + first,
+      (i, edit row) => own_masks[i].paint(edit row),
+      (i, row) => layout.pixel_type.write(row, edit chunk[i * row_size..][..row_size]),
     )
 
     if not decoder.is_at_end() { fail Misfit {} }
   })
+
+  out
 }
 
 const trial_rows = 48

@@ -1,24 +1,65 @@
 // Turns a packed file back into the original. It has to give the same bytes on every machine, so
 // neither this module nor any that it imports may use floats, as test/integers.py checks.
-import ./archive { Refusal }
+//
+// A small file can stand for a huge image, whether it's honest or forged. So the size that it
+// states never decides how much memory is taken.
+import crc
+import ./archive { Archive, Refusal }
+import ./mask
+import ./range_coder { Decoder }
 import ./strips
 
-pub fn unpack(packed: [u8]) -> List<u8> fails Refusal {
+// About how many bytes of pixels and mask are decoded at once. Only tests choose another.
+pub const usual_room = 1 << 28
+const bytes_per_run = 24
+
+// An original whose checksum has passed. If it was too large to keep, it's decoded again.
+pub type Original { stored: Archive, room: Size, kept: List<List<u8>>? }
+
+pub fn unpack(packed: [u8], room: Size = usual_room) -> Original fails Refusal {
   stored = archive.parse(packed)
+
+  // The second term saves an ordinary image, however large, from being decoded twice.
+  is_kept = stored.original_size() <= 2 * room + 16 * packed.size
+  var pieces = List<List<u8>>()
+  decode(stored, (take piece) => if is_kept { pieces.push(piece) }, room)
+  Original { stored, room, kept: if is_kept { pieces } else { none } }
+}
+
+pub fn Original.each_piece<E>(self, emit: fn([u8]) fails E) {
+  match @kept {
+    some(pieces) => for piece in pieces { emit(piece) }
+    none => decode(@stored, piece => emit(piece), @room)
+  }
+}
+
+// Passes on the original a piece at a time. The pieces can't be trusted unless this succeeds.
+pub fn decode<E>(stored: Archive, emit: fn(take List<u8>) fails E, room: Size = usual_room) {
   layout = stored.layout
-  var file = List.filled(layout.end() + stored.trailer.size, u8(0))
-  file[..layout.start].copy_from(stored.header)
-  file[layout.end()..].copy_from(stored.trailer)
-  strips.decode(
-    stored.strips,
-    stored.masks,
-    stored.method,
-    layout,
-    edit file[layout.start..layout.end()],
-  ) catch _ {
-    fail :damaged
+  plan = stored.method.plan()
+  rows = strips.rows_per_strip(layout.width)
+  var checksum = crc.crc32c(archive.start_checksum(stored.original_size()), stored.header)
+  emit(stored.header)
+
+  var decoder = Decoder(stored.coded_mask), reader = mask.Reader(layout.width)
+  var masks = List<mask.Row>(), taken = 0
+  for y in 0..layout.height {
+    masked = reader.next(edit decoder) else fail Refusal.damaged
+    taken += layout.row_size() + bytes_per_run * masked.runs.size
+    masks.push(masked)
+    if y + 1 < layout.height and (taken < room or (y + 1) % rows != 0) { continue }
+
+    top = y + 1 - masks.size
+    piece = strips.decode(stored.strips[top / rows..], masks, top, plan, layout) catch _ {
+      fail Refusal.damaged
+    }
+
+    checksum = crc.crc32c(checksum, piece)
+    emit(piece)
+    masks.clear()
+    taken = 0
   }
 
-  if archive.checksum_of(file) != stored.checksum { fail :damaged }
-  file
+  if crc.crc32c(checksum, stored.trailer) != stored.checksum { fail Refusal.damaged }
+  emit(stored.trailer)
 }

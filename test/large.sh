@@ -17,3 +17,7 @@ head -c $((65535 * 40 * 4)) large.npy > raw
 round_trip raw --width 65535 --height 40 --type i32
 round_trip raw --width 40 --height 65535 --type u32be
 round_trip raw --width 65535 --height 1 --type u8 --skip $((65535 * 159))
+
+# This small file stands for more than unpack keeps in memory, so it's decoded twice.
+unpacked=$("$PROGRAM" unpack "$(dirname "$0")/blank.rpk" - | cksum)
+[ "$unpacked" = "$(head -c $((12000 * 12000 * 4)) /dev/zero | cksum)" ]

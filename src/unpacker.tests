@@ -1,0 +1,46 @@
+import cursor
+import leb128
+import ./image { Layout }
+import ./range_coder { Coder, Encoder }
+import ./unpacking { resealed, unpacked }
+
+// Three strips, the last of which is short.
+const tall: [u8] = embed "../test/golden/tall.rpk"
+
+test "the original is the same, however many strips are decoded at once" {
+  (room, pieces, is_kept) = each((0, 5, false), (450_000, 5, false), (600_000, 4, true))
+  original = unpack(tall, room)
+  var count = 0
+  original.each_piece(_ => count += 1)
+  expect count == pieces and (original.kept is not none) == is_kept
+  expect unpacked(tall, room) == unpacked(tall)
+}
+
+test "a wrong original is refused before any of it is given out, even if it isn't kept" {
+  var forged = copy tall
+  forged[forged.size - 5] ^= 1
+  expect unpack(resealed(forged), each(0, usual_room)) fails :damaged
+}
+
+// Says that it has 65,535 by 65,535 pixels of i32, with no mask.
+fn largest_forgery(strip: [u8]) -> List<u8> {
+  layout = Layout { start: 0, width: 65_535, height: 65_535, pixel_type: :i32 }
+  var out = concat(["RPK", [1]]), encoder = Encoder()
+  for number in [65_535, 65_535, Int(layout.pixel_type), 0, 0] { leb128.put(edit out, u64(number)) }
+  mask.write(edit encoder, List.filled(layout.height, mask.Row(layout.width)))
+  _ = encoder.bits(4, 0)
+  cursor.put_length_prefixed(edit out, encoder.finish())
+  for _ in 0..1024 { cursor.put_length_prefixed(edit out, strip) }
+  out.grow_by(8, 0)
+  resealed(out)
+}
+
+test "a huge image whose strips are empty is refused without decoding them" {
+  expect archive.parse(largest_forgery(each("", "abc", "abcde"))) fails :damaged
+}
+
+test "a huge image is refused at its first wrong strip" {
+  forged = largest_forgery([0, 0, 0, 0])
+  expect archive.parse(forged).original_size() > 17_000_000_000
+  expect unpack(forged, 0) fails :damaged
+}
