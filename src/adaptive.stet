@@ -1,5 +1,5 @@
 // Models that learn their probabilities from what they code, so a file needn't store any.
-import ./range_coder { Coder, Table }
+import ./range_coder { Coder, Table, max_symbols, total_weight }
 
 // Building a table takes about as long as coding 50 symbols, so it's done ever more rarely.
 const longest_wait = 2048
@@ -8,34 +8,54 @@ const longest_wait = 2048
 const max_total = 1 << 22
 
 // A choice among a few symbols.
-pub type Choice { table: Table, weights: List<Int>, wait: Int, until_rebuild: Int }
+type Choice { table: Table, weights: List<Int>, wait: Wait, until_rebuild: Int }
+  claim @weights.size == @table.size and 1 <= @until_rebuild <= longest_wait
+  claim every weight in @weights { 1 <= weight <= 2 * max_total - max_symbols * @until_rebuild }
 
-pub fn Choice.new(symbols: Int) -> Choice {
+type Wait = Int where 1 <= it <= longest_wait
+
+fn Choice.new(symbols: Int) -> Choice {
+  require 1 <= symbols <= max_symbols
+  claim result.weights.size == symbols
+
   weights = List.filled(symbols, 1)
   Choice { table: Table(weights), weights, wait: 1, until_rebuild: 1 }
 }
 
-pub inline fn Choice.code<C: Coder>(edit self, edit coder: C, symbol: u8) -> u8 {
+inline fn Choice.code<C: Coder>(edit self, edit coder: C, symbol: u8) -> u8 {
+  proved require symbol < @weights.size
+  claim result < @weights.size and @weights.size == old @weights.size
+
   coded = coder.symbol(@table, symbol)
 
   // One sighting weighs as much as the whole of the flat start.
   @weights[coded] += @weights.size
   @until_rebuild -= 1
-  if @until_rebuild == 0 { @rebuild() }
+  if @until_rebuild == 0 {
+    rebuild(edit @table, edit @weights)
+    @wait = min(@wait + 1 + @wait / 4, longest_wait)
+    @until_rebuild = @wait
+  }
+
   coded
 }
 
-fn Choice.rebuild(edit self) {
-  if @weights.sum() > max_total {
-    for edit weight in @weights { weight = (weight + 1) / 2 }
+fn rebuild(edit table: Table, edit weights: [Int]) {
+  proved require 1 <= weights.size <= max_symbols
+  proved require every weight in weights { 1 <= weight <= 2 * max_total }
+  claim never panics
+  claim table.size == weights.size
+  claim every weight in weights { 1 <= weight <= max_total }
+
+  if total_weight(weights) > max_total {
+    for edit weight in weights { weight = (weight + 1) / 2 }
   }
 
-  @table = Table(@weights)
-  @wait = min(@wait + 1 + @wait / 4, longest_wait)
-  @until_rebuild = @wait
+  table = Table(weights)
 }
 
 pub type Flag { choice: Choice }
+  claim @choice.weights.size == 2
 
 pub fn Flag.new() -> Flag { Flag { choice: Choice(2) } }
 
@@ -46,6 +66,7 @@ pub fn Flag.code<C: Coder>(edit self, edit coder: C, flag: Bool) -> Bool {
 // Any 32-bit number. Each number below 16 is a symbol of its own. A larger one's symbol has its
 // width and its top three bits, and the other bits follow as they are.
 pub type Number { choice: Choice }
+  claim @choice.weights.size == number_symbols
 
 const number_symbols = 128
 

@@ -15,10 +15,16 @@ pub type Lookup {
   forecasts: List<Forecast>,
   tables: List<Table>,
 }
+  claim every forecast in @forecasts { forecast.is_in(@tables) }
 
 pub fn Lookup.new(pattern: Pattern) -> Lookup {
-  var tables = noise.Tables(pattern.rarity)
-  forecasts = pattern.bands.map(band => tables.forecast(band.level, band.spread))
+  var tables = noise.Tables(pattern.rarity), forecasts = List<Forecast>()
+  for band in pattern.bands {
+    invariant every forecast in forecasts { forecast.is_in(tables.all) }
+
+    forecasts.push(tables.forecast(band.level, band.spread))
+  }
+
   Lookup {
     geometry: pattern.geometry,
     band_by_step: pattern.band_by_step(),
@@ -81,6 +87,8 @@ inline fn code_count<C: Coder>(
   table: Table,
   pixel: i32,
 ) -> i32? {
+  proved require table.size == forecast.spot_symbol + 1
+
   symbol = coder.symbol(table, symbol_for(forecast, pixel))
   if symbol == forecast.spot_symbol { return none }
 
@@ -101,6 +109,8 @@ fn Model.code_beside_spot<C: Coder>(
   table: Table,
   pixel: i32,
 ) -> i32 {
+  proved require table.size == forecast.spot_symbol + 1
+
   var context = 0
   for excess in @around(x) { context = 2 * context + Int(excess != 0) }
   is_spot = @is_spot[context].code(edit coder, symbol_for(forecast, pixel) == forecast.spot_symbol)
