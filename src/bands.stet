@@ -33,7 +33,7 @@ const max_bands = 1 << 25  // More than any geometry has steps.
 
 spec fn reach(bands: [Band]) -> Int { bands.sum(band => steps_in(band.grade)) }
 
-spec fn is_in_band(bands: [Band], i: Int, step: Int) -> Bool {
+pub spec fn is_in_band(bands: [Band], i: Int, step: Int) -> Bool {
   0 <= i < bands.size and reach(bands[..i]) <= step < reach(bands[..i + 1])
 }
 

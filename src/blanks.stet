@@ -35,9 +35,9 @@ pub fn add_to(masks: [mask.Row], image: Image, pattern: Pattern) -> List<mask.Ro
     if y < image.height and image.row(y).has(0) {
       row = image.row(y)
       pattern.geometry.row_steps(y, edit steps)
-      masks[y].each_span((start, end) => {
-        for x in start..end { surprises[x] = [-1.0, by_step[steps[x]]][Int(row[x] == 0)] }
-      })
+      for span in masks[y].spans() {
+        for x in span.start..span.end { surprises[x] = [-1.0, by_step[steps[x]]][Int(row[x] == 0)] }
+      }
     }
 
     var along_row = Streak {}

@@ -100,6 +100,8 @@ proof fn steps_grow(u: Offset, v: Offset, far_u: Offset, far_v: Offset) {
 // Sets the step of each pixel in a row.
 pub fn Geometry.row_steps(self, y: Coordinate, edit steps: [u32]) {
   require steps.size <= max_side
+  claim never panics
+  claim every x in 0..steps.size { steps[x] == @step_of(x, y) }
 
   for x in 0..steps.size { steps[x] = u32(@step_of(x, y)) }
 }

@@ -12,6 +12,17 @@ pub type Row { pub readonly width: Side, pub readonly runs: List<Run> }
     every i in 0..j { @runs[i].end <= @runs[j].start }
   }
 
+pub spec fn Row.covers(self, x: Int) -> Bool {
+  any run in @runs { run.start <= x < run.end }
+}
+
+// Whether each run has the value of the pixels that it covers.
+pub spec fn Row.matches(self, pixels: [i32]) -> Bool {
+  pixels.size == @width and every run in @runs {
+    every x in run.start..run.end { pixels[x] == run.value }
+  }
+}
+
 pub fn Row.new(width: Side) -> Row { Row { width, runs: [] } }
 
 // Returns false unless the run is inside the row, and after those that it has.
@@ -25,51 +36,83 @@ pub fn Row.add(edit self, run: Run) -> Bool {
 // Masks the pixels for which `is_masked(x)` is true.
 pub inline fn Row.of(width: Side, pixels: [i32], is_masked: fn(Int) -> Bool) -> Row {
   require pixels.size == width
+  claim result.matches(pixels)
+  claim every x in 0..width { result.covers(x) == is_masked(x) }
 
   var row = Row(width), x = 0
   while x < width {
+    invariant 0 <= x <= width and row.matches(pixels) and every run in row.runs { run.end <= x }
+    invariant every done in 0..x { row.covers(done) == is_masked(done) }
+
     start = x
     x += 1
     if not is_masked(start) { continue }
-    while x < width and pixels[x] == pixels[start] and is_masked(x) { x += 1 }
+    while x < width and pixels[x] == pixels[start] and is_masked(x) {
+      invariant start < x <= width
+      invariant every done in start..x { pixels[done] == pixels[start] and is_masked(done) }
+
+      x += 1
+    }
+
     if not row.add(Run { start, end: x, value: pixels[start] }) { panic("runs are found in order") }
   }
 
   row
 }
 
-// Returns the start and end of the unmasked pixels before run i, or after the last run.
-pub fn Row.span(self, i: Int) -> (Int, Int) {
-  require 0 <= i <= @runs.size
-
-  (if i == 0 { 0 } else { @runs[i - 1].end }, if i == @runs.size { @width } else { @runs[i].start })
-}
-
-pub inline fn Row.each_span(self, visit: fn(Int, Int)) {
-  for i in 0..=@runs.size {
-    (start, end) = @span(i)
-    if start < end { visit(start, end) }
-  }
-}
+// Some unmasked pixels in a row.
+pub data Span { start: Size, end: Size }
 
 // Every pixel is in exactly one run or exactly one span.
-pub proof fn runs_and_spans_share_out_a_row(row: Row, x: Int) {
-  require 0 <= x < row.width
-
-  claim (any run in row.runs { run.start <= x < run.end })
-    != (any i in 0..=row.runs.size { is_in_span(row, i, x) })
-  claim every j in 0..=row.runs.size {
-    every i in 0..j { not (is_in_span(row, i, x) and is_in_span(row, j, x)) }
+pub fn Row.spans(self) -> List<Span> {
+  claim never panics
+  claim every span in result { span.start < span.end <= @width }
+  claim every j in 0..result.size {
+    every i in 0..j { result[i].end <= result[j].start }
   }
+
+  claim every x in 0..@width {
+    @covers(x) != any span in result { span.start <= x < span.end }
+  }
+
+  var spans = List<Span>(), start = 0
+  for i, run in @runs {
+    invariant start == if i == 0 { 0 } else { @runs[i - 1].end }
+    invariant every span in spans { span.start < span.end <= start }
+    invariant every k in 0..spans.size {
+      every j in 0..k { spans[j].end <= spans[k].start }
+    }
+
+    invariant every x in 0..start {
+      @covers(x) != any span in spans { span.start <= x < span.end }
+    }
+
+    prove every x in start..run.start { not @covers(x) }
+    if start < run.start { spans.push(Span { start, end: run.start }) }
+    start = run.end
+  }
+
+  prove every x in start..@width { not @covers(x) }
+  if start < @width { spans.push(Span { start, end: @width }) }
+  spans
 }
 
-spec fn is_in_span(row: Row, i: Int, x: Int) -> Bool {
-  0 <= i <= row.runs.size and row.span(i).0 <= x < row.span(i).1
-}
-
-// Sets the masked pixels to their values.
+// Sets the masked pixels to their values, and leaves the others.
 pub fn Row.paint(self, edit pixels: [i32]) {
-  for run in @runs { pixels[run.start..run.end].fill(run.value) }
+  require pixels.size == @width
+  claim never panics
+  claim @matches(pixels)
+  claim every x in 0..@width { @covers(x) or pixels[x] == (old pixels)[x] }
+
+  for i, run in @runs {
+    invariant every done in @runs[..i] {
+      every x in done.start..done.end { pixels[x] == done.value }
+    }
+
+    invariant every x in 0..@width { @covers(x) or pixels[x] == (old pixels)[x] }
+
+    pixels[run.start..run.end].fill(run.value)
+  }
 }
 
 pub fn Row.masked_pixels(self) -> Int { @runs.sum(run => run.end - run.start) }

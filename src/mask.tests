@@ -20,12 +20,12 @@ test "the runs and the spans together give each pixel once" (pixels: [Pixel; 6])
   row = negative_pixels(pixels)
   var restored = [i32(0); 6], visits = [0; 6]
   row.paint(edit restored)
-  row.each_span((start, end) => {
-    for x in start..end {
+  for span in row.spans() {
+    for x in span.start..span.end {
       restored[x] = i32(pixels[x])
       visits[x] += 1
     }
-  })
+  }
 
   for x in 0..6 {
     expect restored[x] == pixels[x] and visits[x] == Int(pixels[x] >= 0)

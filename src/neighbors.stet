@@ -46,7 +46,10 @@ pub fn Model.new(predictor: Predictor, width: Int) -> Model {
 
 // An Encoder reads the row's unmasked pixels, and a Decoder sets them.
 pub fn Model.code_row<C: Coder>(edit self, edit coder: C, masked: mask.Row, edit pixels: [i32]) {
-  masked.each_span((start, end) => @code_span(edit coder, start, edit pixels[start..end]))
+  for span in masked.spans() {
+    @code_span(edit coder, span.start, edit pixels[span.start..span.end])
+  }
+
   if masked.masked_pixels() < masked.width { @rows_seen += 1 }
 }
 

@@ -13,6 +13,8 @@ pub const levels_per_root = 32
 pub const max_level = 46_340 * levels_per_root
 pub type Level = Int where 0 <= it <= max_level
 
+pub spec fn average_count(level: Level) -> Int { (level * level + 512) / 1024 }
+
 // The variance is the average times 2^(spread / 4), so 0 is pure counting noise.
 pub const min_spread = -8
 pub const max_spread = 80
@@ -60,6 +62,7 @@ pub fn Tables.new(rarity: Rarity) -> Tables { Tables { all: [], by_shape: Map(),
 
 pub fn Tables.forecast(edit self, level: Level, spread: Spread) -> Forecast {
   claim never panics
+  claim result.average == average_count(level)
   claim result.is_in(@all) and (old @all).is_prefix_of(@all)
 
   mean = level * level

@@ -31,7 +31,9 @@ pub fn measure(image: Image, masks: [mask.Row], geometry: Geometry) -> Profile {
     for y in part * image.height / parts..(part + 1) * image.height / parts {
       geometry.row_steps(y, edit steps)
       row = image.row(y)
-      masks[y].each_span((start, end) => profile.add(row[start..end], steps[start..end], fences))
+      for span in masks[y].spans() {
+        profile.add(row[span.start..span.end], steps[span.start..span.end], fences)
+      }
     }
 
     profile
@@ -75,9 +77,9 @@ fn fences_by_step(image: Image, masks: [mask.Row], geometry: Geometry) -> List<F
   for y in 0..image.height by image.pixels.size.ceil_div(max_fence_samples) {
     geometry.row_steps(y, edit steps)
     row = image.row(y)
-    masks[y].each_span((start, end) => {
-      for x in start..end { samples.push((steps[x], row[x])) }
-    })
+    for span in masks[y].spans() {
+      for x in span.start..span.end { samples.push((steps[x], row[x])) }
+    }
   }
 
   samples.sort_by_int(sample => Int(sample.0))

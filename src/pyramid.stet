@@ -54,9 +54,9 @@ fn brightest_kept(image: Image, masks: [mask.Row]) -> i32 {
   var counts = List<i32>()
   stride = image.pixels.size.isqrt() / 128 + 1
   for y in 0..image.height by stride {
-    masks[y].each_span((start, end) => {
-      for x in start..end by stride { counts.push(image.row(y)[x]) }
-    })
+    for span in masks[y].spans() {
+      for x in span.start..span.end by stride { counts.push(image.row(y)[x]) }
+    }
   }
 
   if counts.is_empty() { return 1 }

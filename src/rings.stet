@@ -1,35 +1,62 @@
 // Codes each count by its band's table. A count that the table doesn't cover is a spot, and is
 // coded from the spots beside it.
 import ./adaptive { Flag, Number }
-import ./bands { Pattern }
-import ./geometry { Geometry }
+import ./bands { Pattern, is_in_band }
+import ./geometry { Coordinate, Geometry }
+import ./image { Side }
 import ./mask
 import ./neighbors { plane_or_edge }
-import ./noise { Forecast }
+import ./noise { Forecast, average_count }
 import ./range_coder { Coder, Table }
 
 // A pattern, made ready for coding. All strips share one.
 pub type Lookup {
+  pub readonly width: Side,
+  pub readonly height: Side,
   geometry: Geometry,
   band_by_step: List<u32>,
   forecasts: List<Forecast>,
   tables: List<Table>,
+  pattern: ProofOnly<Pattern>,
 }
+  claim @width == @pattern.width and @height == @pattern.height and @geometry == @pattern.geometry
+  claim @band_by_step.size >= @geometry.step_limit(@width, @height)
+  claim every step, band in @band_by_step { is_in_band(@pattern.bands, band, step) }
+  claim @forecasts.size == @pattern.bands.size
+  claim every i, forecast in @forecasts {
+    forecast.average == average_count(@pattern.bands[i].level)
+  }
   claim every forecast in @forecasts { forecast.is_in(@tables) }
 
 pub fn Lookup.new(pattern: Pattern) -> Lookup {
+  claim never panics
+  claim result.pattern == pattern
+
   var tables = noise.Tables(pattern.rarity), forecasts = List<Forecast>()
-  for band in pattern.bands {
-    invariant every forecast in forecasts { forecast.is_in(tables.all) }
+  for i, band in pattern.bands {
+    invariant forecasts.size == i and every forecast in forecasts { forecast.is_in(tables.all) }
+    invariant every k, forecast in forecasts {
+      forecast.average == average_count(pattern.bands[k].level)
+    }
 
     forecasts.push(tables.forecast(band.level, band.spread))
   }
 
   Lookup {
+    width: pattern.width,
+    height: pattern.height,
     geometry: pattern.geometry,
     band_by_step: pattern.band_by_step(),
     forecasts,
     tables: tables.all,
+    pattern: proof_only(pattern),
+  }
+}
+
+// Whether this is the forecast of the band that the pixel is in.
+spec fn Lookup.is_for(self, forecast: Forecast, x: Coordinate, y: Coordinate) -> Bool {
+  any band in 0..@forecasts.size {
+    is_in_band(@pattern.bands, band, @geometry.step_of(x, y)) and forecast == @forecasts[band]
   }
 }
 
@@ -44,8 +71,14 @@ pub type Model {
   is_spot: List<Flag> = List.filled(16, Flag()),     // By which of the four neighbors are spots.
   errors: List<Number> = List.filled(17, Number()),  // By how bright they are.
 }
+  claim @above.size == @steps.size + 2 and @current.size == @steps.size + 2
+  claim @is_spot.size == 16 and @errors.size == 17
 
-pub fn Model.new(width: Int) -> Model {
+pub spec fn Model.width(self) -> Int { @steps.size }
+
+pub fn Model.new(width: Side) -> Model {
+  claim result.width() == width
+
   no_spots = List.filled(width + 2, i32(0))
   Model { steps: List.filled(width, u32(0)), above: no_spots, current: no_spots }
 }
@@ -55,25 +88,75 @@ pub fn Model.code_row<C: Coder>(
   edit self,
   edit coder: C,
   lookup: Lookup,
-  y: Int,
+  y: Coordinate,
   masked: mask.Row,
   edit pixels: [i32],
 ) {
+  require y < lookup.height, masked.width == lookup.width
+  require @steps.size == masked.width, pixels.size == masked.width
+  claim never panics
+  claim @width() == old @width()
+
+  // Each pixel outside the mask is coded once, by its own band, and no other pixel is touched.
+  claim before Model.code_pixel<C>(_, _, x, forecast, _, _) {
+    0 <= x < masked.width
+      and not masked.covers(x)
+      and lookup.is_for(forecast, x, y)
+      and every Model.code_pixel<C>(_, _, earlier, _, _, _) returned _ { earlier < x }
+  }
+
+  claim every x in 0..masked.width {
+    if masked.covers(x) { pixels[x] == (old pixels)[x] } else { was_coded<C>(x) }
+  }
+
   lookup.geometry.row_steps(y, edit @steps)
   swap(edit @above, edit @current)
   @current.fill(0)
-  masked.each_span((start, end) => {
-    for x in start..end {
+  spans = masked.spans()
+  spec steps = @steps
+  for i, span in spans {
+    spec done = if i == 0 { 0 } else { spans[i - 1].end }
+
+    invariant @steps == steps and is_coded_up_to<C>(masked, done)
+    invariant every k in 0..masked.width { not masked.covers(k) or pixels[k] == (old pixels)[k] }
+
+    for x in span.start..span.end {
+      invariant @steps == steps and is_coded_up_to<C>(masked, x)
+      invariant every k in 0..masked.width { not masked.covers(k) or pixels[k] == (old pixels)[k] }
+
+      proof geometry.no_pixel_reaches_the_limit(lookup.geometry, lookup.width, lookup.height, x, y)
       forecast = lookup.forecasts[lookup.band_by_step[@steps[x]]]
-      table = lookup.tables[forecast.table]
-      pixels[x] = if @current[x] | @above[x] | @above[x + 1] | @above[x + 2] == 0 {
-        code_count(edit coder, forecast, table, pixels[x])
-          else @code_spot(edit coder, x, forecast, pixels[x])
-      } else {
-        @code_beside_spot(edit coder, x, forecast, table, pixels[x])
-      }
+      pixels[x] = @code_pixel(edit coder, x, forecast, lookup.tables[forecast.table], pixels[x])
     }
-  })
+  }
+}
+
+spec fn was_coded<C: Coder>(x: Int) -> Bool {
+  any Model.code_pixel<C>(_, _, coded, _, _, _) returned _ { coded == x }
+}
+
+spec fn is_coded_up_to<C: Coder>(masked: mask.Row, end: Int) -> Bool {
+  (every x in 0..end { masked.covers(x) or was_coded<C>(x) })
+    and every Model.code_pixel<C>(_, _, x, _, _, _) returned _ { x < end }
+}
+
+inline fn Model.code_pixel<C: Coder>(
+  edit self,
+  edit coder: C,
+  x: Int,
+  forecast: Forecast,
+  table: Table,
+  pixel: i32,
+) -> i32 {
+  proved require 0 <= x < @width(), table.size == forecast.spot_symbol + 1
+  claim never panics
+  claim @steps == old @steps
+
+  if @current[x] | @above[x] | @above[x + 1] | @above[x + 2] != 0 {
+    return @code_beside_spot(edit coder, x, forecast, table, pixel)
+  }
+
+  code_count(edit coder, forecast, table, pixel) else @code_spot(edit coder, x, forecast, pixel)
 }
 
 inline fn symbol_for(forecast: Forecast, pixel: i32) -> u8 {
