@@ -83,6 +83,11 @@ pub inline fn Number.code_signed<C: Coder>(edit self, edit coder: C, number: i32
   unfold_sign(@code(edit coder, fold_sign(number)))
 }
 
+// Codes any number by how far it is from a guess.
+pub inline fn Number.code_near<C: Coder>(edit self, edit coder: C, guess: i32, number: i32) -> i32 {
+  guess +% @code_signed(edit coder, number -% guess)
+}
+
 fn symbol_of(number: u32) -> u8 {
   claim result < number_symbols
 

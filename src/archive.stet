@@ -12,7 +12,7 @@ import crc
 import cursor { Cursor }
 import leb128
 import ./bands
-import ./image { Layout, PixelType, Side }
+import ./image { Layout, PixelType, Side, max_side }
 import ./mask
 import ./neighbors { Predictor }
 import ./range_coder { Coder, Decoder, Encoder }
@@ -38,6 +38,9 @@ pub type Archive {
   pub readonly strips: List<List<u8>>,
   pub readonly checksum: u32,
 }
+  claim @header.size == @layout.start
+  claim @method.suits(@layout.width, @layout.height)
+  claim @strips.size == strips.count(@layout.width, @layout.height)
 
 pub fn Archive.original_size(self) -> Int { @layout.end() + @trailer.size }
 
@@ -72,6 +75,8 @@ pub fn write(
 }
 
 pub fn parse(packed: [u8]) -> Archive fails Refusal {
+  claim never panics
+
   if not packed.starts_with(magic) { fail :not_packed }
   if (packed.get(magic.size) else fail :damaged) != version { fail :other_version }
 
@@ -95,7 +100,9 @@ fn parse_body(edit input: Cursor) -> Archive? {
 
   coded_mask = input.length_prefixed()
   var decoder = Decoder(coded_mask), rows = mask.Reader(width), masked_pixels = 0
-  for _ in 0..height {
+  for y in 0..height {
+    invariant rows.width == width and 0 <= masked_pixels <= y * max_side
+
     masked_pixels += (try rows.next(edit decoder)).masked_pixels()
   }
 

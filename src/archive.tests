@@ -2,7 +2,7 @@
 // unpacking, so don't make the files or the digests again.
 import codec
 import sha256
-import ./unpacking { unpacked }
+import ./unpacking { resealed, unpacked }
 
 // Faint, bright and widely spread rings, each predictor, each type of pixel, and several strips.
 const golden = embed "../test/golden/"
@@ -52,4 +52,17 @@ test "pinned rings cross strips, with a strong stretch and with a center far off
   expect tall.strips.size == 3 and far.strips.size == 2
   expect tall.method is :rings(stretched) and stretched.geometry.stretch > 20_000
   expect far.method is :rings(distant) and distant.geometry.x < -250 * 256
+}
+
+test "a pinned file with several forged bytes is refused, or still gives the right counts" (
+  which: u8,
+  changes: [(u16, u8); 3],
+) {
+  (_, packed) = golden[which % golden.size]
+  var forged = copy packed
+  for (position, byte) in changes {
+    forged[position % forged.size] = byte
+    restored = unpacked(resealed(forged)) catch _ { continue }
+    expect restored == unpacked(packed)
+  }
 }

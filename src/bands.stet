@@ -114,6 +114,9 @@ pub fn Pattern.write(self, edit encoder: Encoder) {
 
 // Returns none if a number is out of its range, or if the bands would leave a pixel out.
 pub fn read(edit decoder: Decoder, width: Side, height: Side) -> Pattern? {
+  claim never panics
+  claim if result is some(pattern) { pattern.width == width and pattern.height == height }
+
   x = try Center.of(Int(decoder.bits(center_bits, 0)) - geometry.max_center)
   y = try Center.of(Int(decoder.bits(center_bits, 0)) - geometry.max_center)
   stretch = try Stretch.of(Int(decoder.bits(stretch_bits, 0)) - geometry.max_stretch)
@@ -124,6 +127,9 @@ pub fn read(edit decoder: Decoder, width: Side, height: Side) -> Pattern? {
   var model = Model {}, last = before_first, rise = 0, bands = List<Band>(), reached = 0
   limit = placed.step_limit(width, height)
   for _ in 0..model.level.code(edit decoder, 0) {
+    invariant bands.size <= reached <= limit + (1 << 17) and bands.size <= limit
+    invariant -noise.max_level <= rise <= noise.max_level
+
     // Bands that begin beyond every pixel could only be there to use up memory.
     if reached >= limit { return none }
     grade = try Grade.of(last.grade + model.grade.code_signed(edit decoder, 0))

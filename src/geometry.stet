@@ -48,6 +48,7 @@ inline fn steps_in(u: Offset, v: Offset) -> Int { (u * u + v * v).isqrt() / unit
 // Returns a number of steps that no pixel of the image reaches.
 pub fn Geometry.step_limit(self, width: Side, height: Side) -> Int {
   claim never panics
+  claim 1 <= result <= 1 << 25
 
   (u, v) = @offset_limit(width, height)
   steps_in(u, v) + 1

@@ -106,6 +106,8 @@ fn pack(input: cli.FileOrDash, output: cli.FileOrDash, raw: Raw) {
 }
 
 fn unpack(input: cli.FileOrDash, output: cli.FileOrDash) {
+  claim never panics
+
   refuse_to_overwrite(input, output)
   {
     original = unpacker.unpack(read(input))
@@ -116,6 +118,8 @@ fn unpack(input: cli.FileOrDash, output: cli.FileOrDash) {
 }
 
 fn info(input: cli.FileOrDash) {
+  claim never panics
+
   packed = read(input)
   stored = archive.parse(packed) catch reason {
     fail failure(:bad_input, "{input.text()}: {reason.message}")

@@ -8,6 +8,7 @@ pub data Run { start: Int, end: Int, value: i32 }
 
 pub type Row { pub readonly width: Side, pub readonly runs: List<Run> }
   claim every run in @runs { 0 <= run.start < run.end <= @width }
+  claim @runs.size <= if @runs.last() is some(last) { last.end } else { 0 }
   claim every j in 0..@runs.size {
     every i in 0..j { @runs[i].end <= @runs[j].start }
   }
@@ -115,7 +116,19 @@ pub fn Row.paint(self, edit pixels: [i32]) {
   }
 }
 
-pub fn Row.masked_pixels(self) -> Int { @runs.sum(run => run.end - run.start) }
+pub fn Row.masked_pixels(self) -> Int {
+  claim never panics
+  claim 0 <= result <= @width
+
+  var count = 0
+  for i, run in @runs {
+    invariant 0 <= count <= if i == 0 { 0 } else { @runs[i - 1].end }
+
+    count += run.end - run.start
+  }
+
+  count
+}
 
 fn Row.has(self, run: Run) -> Bool {
   @runs.get(@runs.partition_point(other => other.start < run.start)) == run
@@ -169,6 +182,9 @@ pub fn Reader.new(width: Side) -> Reader {
 
 // Returns none if the runs overlap or leave the image.
 pub fn Reader.next(edit self, edit decoder: Decoder) -> Row? {
+  claim never panics
+  claim @width == old @width and if result is some(row) { row.width == @width }
+
   var runs = List<Run>()
   for run in @above.runs {
     if @model.goes_on[was_already_there(@two_above, run)].code(edit decoder, false) {
@@ -179,7 +195,9 @@ pub fn Reader.next(edit self, edit decoder: Decoder) -> Row? {
   count = @model.count.code(edit decoder, 0)
   if count > @width { return none }
   var x = 0
-  for _ in 0..count {
+  for i in 0..count {
+    invariant 0 <= x <= i << 33
+
     start = x + @model.distance.code(edit decoder, 0)
     x = start + @model.length.code(edit decoder, 0)
     @last_value = @last_value +% @model.value.code_signed(edit decoder, 0)

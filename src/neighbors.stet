@@ -1,5 +1,6 @@
 // Codes an image that has no useful rings, by predicting each pixel from those above and before it.
 import ./adaptive { Number }
+import ./image { Side, max_side }
 import ./mask
 import ./range_coder { Coder }
 
@@ -21,22 +22,31 @@ const contexts = 33 * 256 / roughness_per_context + 1
 
 // Running averages around a pixel, with `fraction_bits` after the point.
 type Nearby {
-  value: Int = 0,
-  roughness: Int = 0,  // Of log2(1 + error). Unlike the error itself, it soon forgets a hot pixel.
+  value: Value = 0,
+  roughness: Roughness = 0,  // Of log2(1 + error). Unlike the error, it soon forgets a hot pixel.
 }
+
+type Value = Int where -(1 << 39) <= it <= (1 << 39) - (1 << fraction_bits)
+type Roughness = Int where 0 <= it <= 31 << fraction_bits
 
 // Codes the rows of one strip, from the top.
 pub type Model {
   predictor: Predictor,
   errors: List<Number>,
-  rows_seen: Int = 0,
+  rows_seen: Size = 0,
 
   // Column x is at x + 1, so that each has two neighbors. Up to the pixel that's being coded
   // they're from this row, and from there on they're from the row above.
   columns: List<Nearby>,
 }
+  claim @errors.size == contexts
 
-pub fn Model.new(predictor: Predictor, width: Int) -> Model {
+pub spec fn Model.width(self) -> Int { @columns.size - 2 }
+pub spec fn Model.rows(self) -> Int { @rows_seen }
+
+pub fn Model.new(predictor: Predictor, width: Side) -> Model {
+  claim result.width() == width and result.rows() == 0
+
   Model {
     predictor,
     errors: List.filled(contexts, Number()),
@@ -46,14 +56,27 @@ pub fn Model.new(predictor: Predictor, width: Int) -> Model {
 
 // An Encoder reads the row's unmasked pixels, and a Decoder sets them.
 pub fn Model.code_row<C: Coder>(edit self, edit coder: C, masked: mask.Row, edit pixels: [i32]) {
-  for span in masked.spans() {
+  require @columns.size == masked.width + 2, pixels.size == masked.width, @rows_seen < max_side
+  claim never panics
+  claim @width() == old @width() and @rows() <= old @rows() + 1
+  claim every x in 0..masked.width { not masked.covers(x) or pixels[x] == (old pixels)[x] }
+
+  spans = masked.spans()
+  for span in spans {
+    invariant @width() == masked.width and @rows_seen == old @rows_seen
+    invariant every x in 0..masked.width { not masked.covers(x) or pixels[x] == (old pixels)[x] }
+
     @code_span(edit coder, span.start, edit pixels[span.start..span.end])
   }
 
-  if masked.masked_pixels() < masked.width { @rows_seen += 1 }
+  if not spans.is_empty() { @rows_seen += 1 }
 }
 
-fn Model.code_span<C: Coder>(edit self, edit coder: C, start: Int, edit pixels: [i32]) {
+fn Model.code_span<C: Coder>(edit self, edit coder: C, start: Size, edit pixels: [i32]) {
+  proved require start + pixels.size <= @width()
+  claim never panics
+  claim @width() == old @width() and @rows_seen == old @rows_seen
+
   edit columns = @columns[start..start + pixels.size + 2]
   is_first_row = @rows_seen == 0
   follows_edges = @predictor is :edges
@@ -74,13 +97,10 @@ fn Model.code_span<C: Coder>(edit self, edit coder: C, start: Int, edit pixels: 
 
     roughness = blend(left.roughness, above_left.roughness, above.roughness, above_right.roughness)
     guess = i32((value + (1 << (fraction_bits - 1))) >> fraction_bits)
-    error = @errors[roughness / roughness_per_context].code_signed(edit coder, pixel -% guess)
-    pixel = guess +% error
-
+    pixel = @errors[roughness / roughness_per_context].code_near(edit coder, guess, pixel)
     left = Nearby {
-      value: value + (((Int(pixel) << fraction_bits) - value) >> smoothing),
-      roughness: roughness
-        + ((rough_log2(Int(error).abs() + 1) - roughness) >> roughness_smoothing),
+      value: moved(value, Int(pixel) << fraction_bits, smoothing),
+      roughness: moved(roughness, rough_log2(Int(pixel -% guess).abs() + 1), roughness_smoothing),
     }
 
     columns[x + 1] = left
@@ -88,6 +108,13 @@ fn Model.code_span<C: Coder>(edit self, edit coder: C, start: Int, edit pixels: 
   }
 
   columns[pixels.size + 1] = left
+}
+
+// Moves an average by 1 / 2^smoothing of the way to a new number.
+inline fn moved(average: Int, number: Int, smoothing: Int) -> Int {
+  claim min(average, number) <= result <= max(average, number)
+
+  average + ((number - average) >> smoothing)
 }
 
 inline fn blend(left: Int, above_left: Int, above: Int, above_right: Int) -> Int {

@@ -211,7 +211,7 @@ fn Model.code_spot<C: Coder>(
   [left, above_left, above, above_right] = @around(x)
   brightest = max(max(left.abs(), above_left.abs()), max(above.abs(), above_right.abs()))
   guess = forecast.average +% i32(plane_or_edge(left, above, above_left))
-  count = guess +% @errors[(brightest.bit_width() + 1) / 2].code_signed(edit coder, pixel -% guess)
+  count = @errors[(brightest.bit_width() + 1) / 2].code_near(edit coder, guess, pixel)
   @current[x + 1] = count -% forecast.average
   count
 }

@@ -12,7 +12,19 @@ pub type Method = neighbors(Predictor) | rings(Pattern)
 // A method, with the tables that its strips share.
 pub type Plan = neighbors(Predictor) | rings(rings.Lookup)
 
+pub spec fn Method.suits(self, width: Side, height: Side) -> Bool {
+  if self is :rings(pattern) { pattern.width == width and pattern.height == height } else { true }
+}
+
+pub spec fn Plan.suits(self, width: Side, height: Side) -> Bool {
+  if self is :rings(lookup) { lookup.width == width and lookup.height == height } else { true }
+}
+
 pub fn Method.plan(self) -> Plan {
+  claim every width: Side {
+    every height: Side { result.suits(width, height) == @suits(width, height) }
+  }
+
   match self {
     :neighbors(predictor) => :neighbors(predictor)
     :rings(pattern) => :rings(rings.Lookup(pattern))
@@ -40,6 +52,8 @@ inline fn code<C: Coder>(
     :neighbors(predictor) => {
       var model = neighbors.Model(predictor, width)
       for i, masked in masks {
+        invariant model.width() == width and model.rows() <= i
+
         load(i, edit pixels)
         model.code_row(edit coder, masked, edit pixels)
         store(i, pixels)
@@ -48,6 +62,8 @@ inline fn code<C: Coder>(
     :rings(lookup) => {
       var model = rings.Model(width)
       for i, masked in masks {
+        invariant model.width() == width
+
         load(i, edit pixels)
         model.code_row(edit coder, lookup, top + i, masked, edit pixels)
         store(i, pixels)
@@ -85,30 +101,58 @@ pub type Misfit {}
 pub fn decode(
   strips: [List<u8>],
   masks: [mask.Row],
-  top: Int,
+  top: Size,
   plan: Plan,
   layout: Layout,
 ) -> List<u8> fails Misfit {
+  proved require plan.suits(layout.width, layout.height), top + masks.size <= layout.height
+  proved require every masked in masks { masked.width == layout.width }
+  proved require masks.size <= strips.size * rows_per_strip(layout.width)
+  claim never panics
+
   row_size = layout.row_size()
   rows = rows_per_strip(layout.width)
   var out = List.filled(masks.size * row_size, u8(0))
   out.parallel_chunks(rows * row_size, (start, edit chunk) => {
-    first = start / row_size
-    own_masks = masks[first..][..chunk.size / row_size]
-    var decoder = Decoder(strips[first / rows])
-    code(
-      edit decoder,
-      plan,
-      own_masks,
-      top + first,
-      (i, edit row) => own_masks[i].paint(edit row),
-      (i, row) => layout.pixel_type.write(row, edit chunk[i * row_size..][..row_size]),
-    )
-
-    if not decoder.is_at_end() { fail Misfit {} }
+    index = start / (rows * row_size)
+    first = index * rows
+    own_masks = masks[first..min(first + rows, masks.size)]
+    prove start == first * row_size
+    prove chunk.size == own_masks.size * row_size
+    decode_strip(strips[index], own_masks, top + first, plan, layout, edit chunk)
   })
 
   out
+}
+
+fn decode_strip(
+  strip: [u8],
+  masks: [mask.Row],
+  top: Size,
+  plan: Plan,
+  layout: Layout,
+  edit out: [u8],
+) fails Misfit {
+  proved require plan.suits(layout.width, layout.height), top + masks.size <= layout.height
+  proved require masks.size > 0, every masked in masks { masked.width == layout.width }
+  proved require out.size == masks.size * layout.row_size()
+  claim never panics
+
+  row_size = layout.row_size()
+  var decoder = Decoder(strip)
+  code(
+    edit decoder,
+    plan,
+    masks,
+    top,
+    (i, edit row) => masks[i].paint(edit row),
+    (i, row) => {
+      proof product_grows(i + 1, row_size, masks.size, row_size)
+      layout.pixel_type.write(row, edit out[i * row_size..][..row_size])
+    },
+  )
+
+  if not decoder.is_at_end() { fail Misfit {} }
 }
 
 const trial_rows = 48

@@ -17,6 +17,9 @@ const bytes_per_run = 24
 pub type Original { stored: Archive, room: Size, kept: List<List<u8>>? }
 
 pub fn unpack(packed: [u8], room: Size = usual_room) -> Original fails Refusal {
+  claim never panics
+  claim terminates
+
   stored = archive.parse(packed)
 
   // The second term saves an ordinary image, however large, from being decoded twice.
@@ -27,6 +30,8 @@ pub fn unpack(packed: [u8], room: Size = usual_room) -> Original fails Refusal {
 }
 
 pub fn Original.each_piece<E>(self, emit: fn([u8]) fails E) {
+  claim never panics
+
   match @kept {
     some(pieces) => for piece in pieces { emit(piece) }
     none => decode(@stored, piece => emit(piece), @room)
@@ -35,6 +40,8 @@ pub fn Original.each_piece<E>(self, emit: fn([u8]) fails E) {
 
 // Passes on the original a piece at a time. The pieces can't be trusted unless this succeeds.
 pub fn decode<E>(stored: Archive, emit: fn(take List<u8>) fails E, room: Size = usual_room) {
+  claim never panics
+
   layout = stored.layout
   plan = stored.method.plan()
   rows = strips.rows_per_strip(layout.width)
@@ -44,6 +51,11 @@ pub fn decode<E>(stored: Archive, emit: fn(take List<u8>) fails E, room: Size = 
   var decoder = Decoder(stored.coded_mask), reader = mask.Reader(layout.width)
   var masks = List<mask.Row>(), taken = 0
   for y in 0..layout.height {
+    invariant reader.width == layout.width and masks.size <= y
+    invariant y == layout.height or (y - masks.size) % rows == 0
+    invariant every row in masks { row.width == layout.width }
+    invariant 0 <= taken <= masks.size << 22
+
     masked = reader.next(edit decoder) else fail Refusal.damaged
     taken += layout.row_size() + bytes_per_run * masked.runs.size
     masks.push(masked)
