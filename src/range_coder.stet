@@ -2,6 +2,7 @@
 //
 // Encoder and Decoder share the trait Coder, so that a model is written once for both directions
 // and the two can't drift apart.
+part range_coder_proofs
 
 const slot_bits = 16
 const slots = 1 << slot_bits
@@ -120,55 +121,99 @@ pub type Encoder {
   // Whether low has overflowed since the last word. It can only do so once.
   has_carry: Bool = false,
 }
+  claim @range >= least_range
+  claim if @has_carry { @low + @range <= 1 << 64 }
+  claim if @has_carry or @low + @range > 1 << 64 { can_take_carry(@words) }
 
-pub fn Encoder.new() -> Encoder { Encoder {} }
+pub fn Encoder.new() -> Encoder {
+  claim result.interval() == whole_interval()
+
+  Encoder {}
+}
 
 pub Encoder is Coder {
   inline fn symbol(edit self, table: Table, symbol: u8) -> u8 {
-    @narrow(@range >> slot_bits, table.starts[symbol], table.share(symbol))
+    claim result == symbol and @interval() == (old self).interval().after_symbol(table, symbol)
+
+    unit = @range >> slot_bits
+    proof symbol_fits(@range, table, symbol)
+    @narrow(unit * table.starts[symbol], unit * table.share(symbol))
     symbol
   }
 
   inline fn bits(edit self, count: BitCount, bits: u32) -> u32 {
+    claim result == bits % (1 << count)
+    claim @interval() == (old self).interval().after_bits(count, result)
+
     kept = bits & ((u32(1) << count) - 1)
-    @narrow(@range >> count, kept, 1)
+    unit = @range >> count
+    proof bits_fit(@range, count, kept)
+    @narrow(unit * kept, unit)
     kept
   }
 }
 
-inline fn Encoder.narrow(edit self, unit: u64, start: u64, size: u64) {
-  step = unit * start
-  @low = @low +% step
-  @has_carry |= @low < step
-  @range = unit * size
-  if @range < least_range {
-    @write_word()
+inline fn Encoder.narrow(edit self, skipped: u64, range: u64) {
+  proved require 1 <= range, skipped + range <= @range
+  claim @interval() == (old self).interval().part(skipped, range)
+
+  @low = @low +% skipped
+  @has_carry |= @low < skipped
+  @range = range
+  if range < least_range {
+    write_word(edit @words, @has_carry, u32(@low >> 32))
+    @low = @low <<% 32
+    @has_carry = false
     @range <<= 32
   }
 }
 
-inline fn Encoder.write_word(edit self) {
-  if @has_carry { add_carry(edit @words) }
-  @words.push(u32(@low >> 32))
-  @low = @low <<% 32
-  @has_carry = false
+inline fn write_word(edit words: List<u32>, has_carry: Bool, word: u32) {
+  proved require if has_carry { can_take_carry(words) }
+  claim number_of(words) == ((number_of(old words) + Int(has_carry)) << 32) + word
+  claim words.size == old words.size + 1
+  claim if word < u32.max_value() or (not has_carry and can_take_carry(old words)) {
+    can_take_carry(words)
+  }
+
+  if has_carry { add_carry(edit words) }
+  words.push(word)
+  prove words[words.size - 1] == word
 }
 
 fn add_carry(edit words: [u32]) {
+  proved require can_take_carry(words)
+  claim number_of(words) == number_of(old words) + 1
+
   for i in reverse 0..words.size {
+    invariant words[..i] == (old words)[..i]
+    invariant every k in i..words.size { words[k] == 0 and (old words)[k] == u32.max_value() }
+
     words[i] = words[i] +% 1
-    if words[i] != 0 { return }
+    if words[i] != 0 {
+      proof carry_adds_one(old words, words, i)
+      return
+    }
   }
 }
 
 // Ends on a number in the range whose last 32 bits are zeros, which needn't be written.
 pub fn Encoder.finish(take self) -> List<u8> {
-  @low = @low +% (least_range - 1)
-  @has_carry |= @low < least_range - 1
-  @write_word()
+  claim (old self).interval().holds(result) and result.size == 4 * ((old self).interval().words + 1)
 
-  var bytes = List.filled(4 * @words.size, u8(0))
-  for i, word in @words { bytes.store_be32(4 * i, word) }
+  Encoder { words, low, has_carry, .. } = take self
+  rounded = low +% (least_range - 1)
+  var all = words
+  write_word(edit all, has_carry or rounded < low, u32(rounded >> 32))
+
+  var bytes = List.filled(4 * all.size, u8(0))
+  for i, word in all {
+    invariant every k in 0..i { word_in(bytes, 4 * k) == all[k] }
+
+    bytes.store_be32(4 * i, word)
+  }
+
+  proof bytes_spell_words(bytes, all, all.size)
   bytes
 }
 
@@ -179,44 +224,82 @@ pub type Decoder {
   offset: u64,  // How far the encoder's number is above the low end of the range.
   range: u64,
 }
-  claim @range >= least_range and 0 <= @at <= @bytes.size + 8
+  claim @range >= least_range
+    and 8 <= @at <= @bytes.size + 8
+    and (@at % 4 == 0 or @at == @bytes.size + 8)
 
 pub fn Decoder.new(bytes: [u8]) -> Decoder {
+  claim result.input() == bytes and result.interval() == whole_interval()
+
   offset = (word_at(bytes, 0) << 32) | word_at(bytes, 4)
+  prove leading_words(bytes, 2) == offset by { unfold leading_words(bytes, 2) 3 }
   Decoder { bytes, at: 8, offset, range: u64.max_value() }
 }
 
 // The encoder leaves out its last word, which is zero.
-inline fn word_at(bytes: [u8], at: Int) -> u64 { bytes.be32(at) else 0 }
+inline fn word_at(bytes: [u8], at: Int) -> u64 {
+  claim result == word_in(bytes, at)
+
+  bytes.be32(at) else 0
+}
 
 // Only damaged bytes can put the offset beyond the last slot, which is what each `min` is for.
 pub Decoder is Coder {
   inline fn symbol(edit self, table: Table, _symbol: u8) -> u8 {
     claim never panics
+    claim @input() == (old self).input()
+    claim every written in 0..table.size {
+      next = (old self).interval().after_symbol(table, written)
+      if next.holds(@input()) { result == written and @interval() == next }
+    }
 
     unit = @range >> slot_bits
     symbol = table.owner(u16(min(@offset / unit, slots - 1)))
-    @narrow(unit, table.starts[symbol], table.share(symbol))
+    proof symbol_fits(@range, table, symbol)
+    prove every written in 0..table.size {
+      if @interval().after_symbol(table, written).holds(@bytes) { symbol == written }
+    } by {
+      symbol_is_found(self, table, written, symbol)
+    }
+
+    @narrow(unit * table.starts[symbol], unit * table.share(symbol))
     symbol
   }
 
   inline fn bits(edit self, count: BitCount, _bits: u32) -> u32 {
     claim never panics
+    claim @input() == (old self).input()
+    claim every written in 0..1 << count {
+      next = (old self).interval().after_bits(count, written)
+      if next.holds(@input()) { result == written and @interval() == next }
+    }
 
     unit = @range >> count
     bits = u32(min(@offset / unit, (u64(1) << count) - 1))
-    @narrow(unit, bits, 1)
+    proof bits_fit(@range, count, bits)
+    prove every written in 0..1 << count {
+      if @interval().after_bits(count, written).holds(@bytes) { bits == written }
+    } by {
+      bits_are_found(self, count, written)
+    }
+
+    @narrow(unit * bits, unit)
     bits
   }
 }
 
-inline fn Decoder.narrow(edit self, unit: u64, start: u64, size: u64) {
-  proved require unit >= 1, size >= 1, unit * start <= @offset, unit * size <= @range
+inline fn Decoder.narrow(edit self, skipped: u64, range: u64) {
+  proved require 1 <= range, skipped <= @offset
   claim never panics
+  claim @bytes == old @bytes
 
-  @offset -= unit * start
-  @range = unit * size
-  if @range < least_range {
+  spec next = (old self).interval().part(skipped, range)
+  claim if next.holds(@bytes) { @interval() == next }
+
+  proof part_is_inside(@interval(), skipped, range, @bytes)
+  @offset -= skipped
+  @range = range
+  if range < least_range {
     @offset = (@offset <<% 32) | word_at(@bytes, @at)
     @range <<= 32
     @at = min(@at + 4, @bytes.size + 8)  // One word too far is enough for `is_at_end`.
@@ -224,7 +307,11 @@ inline fn Decoder.narrow(edit self, unit: u64, start: u64, size: u64) {
 }
 
 // Whether decoding has used just the bytes that there are.
-pub fn Decoder.is_at_end(self) -> Bool { @at == @bytes.size + 4 }
+pub fn Decoder.is_at_end(self) -> Bool {
+  claim if @input().size == 4 * (@interval().words + 1) and @interval().holds(@input()) { result }
+
+  @at == @bytes.size + 4
+}
 
 // An encoder writes whole words, and at least one.
 pub fn could_be_coded(bytes: [u8]) -> Bool { bytes.size >= 4 and bytes.size % 4 == 0 }
