@@ -1,5 +1,7 @@
 // Models that learn their probabilities from what they code, so a file needn't store any.
-import ./range_coder { Coder, Table, max_symbols, total_weight }
+part adaptive_proofs
+
+import ./range_coder { Coder, Interval, Table, is_bound_for, max_symbols, total_weight }
 
 // Building a table takes about as long as coding 50 symbols, so it's done ever more rarely.
 const longest_wait = 2048
@@ -25,19 +27,31 @@ fn Choice.new(symbols: Int) -> Choice {
 inline fn Choice.code<C: Coder>(edit self, edit coder: C, symbol: u8) -> u8 {
   proved require symbol < @weights.size
   claim result < @weights.size and @weights.size == old @weights.size
+  claim self == (old self).after(result)
+  claim coder.source() == (old coder).source()
+  claim every value in 0..@weights.size {
+    next = (old coder).interval().after_symbol(old @table, value)
+    if is_bound_for(coder, next, symbol == value) { result == value and coder.interval() == next }
+  }
 
   coded = coder.symbol(@table, symbol)
+  @learn(coded)
+  coded
+}
+
+inline fn Choice.learn(edit self, symbol: u8) {
+  proved require symbol < @weights.size
+  claim never panics
+  claim @weights.size == old @weights.size
 
   // One sighting weighs as much as the whole of the flat start.
-  @weights[coded] += @weights.size
+  @weights[symbol] += @weights.size
   @until_rebuild -= 1
   if @until_rebuild == 0 {
     rebuild(edit @table, edit @weights)
     @wait = min(@wait + 1 + @wait / 4, longest_wait)
     @until_rebuild = @wait
   }
-
-  coded
 }
 
 fn rebuild(edit table: Table, edit weights: [Int]) {
@@ -60,6 +74,12 @@ pub type Flag { choice: Choice }
 pub fn Flag.new() -> Flag { Flag { choice: Choice(2) } }
 
 pub fn Flag.code<C: Coder>(edit self, edit coder: C, flag: Bool) -> Bool {
+  claim coder.source() == (old coder).source() and self == (old self).after(result)
+  claim every value: Bool {
+    next = (old self).interval_after((old coder).interval(), value)
+    if is_bound_for(coder, next, flag == value) { result == value and coder.interval() == next }
+  }
+
   @choice.code(edit coder, u8(flag)) == 1
 }
 
@@ -73,10 +93,45 @@ const number_symbols = 128
 pub fn Number.new() -> Number { Number { choice: Choice(number_symbols) } }
 
 pub inline fn Number.code<C: Coder>(edit self, edit coder: C, number: u32) -> u32 {
+  claim coder.source() == (old coder).source()
+  claim every value: u32 {
+    next = (old self).interval_after((old coder).interval(), value)
+    if is_bound_for(coder, next, number == value) {
+      result == value and coder.interval() == next and self == (old self).after(value)
+    }
+  }
+
+  spec start = coder.interval()
+  spec model = self
   symbol = @choice.code(edit coder, symbol_of(number))
+  prove every value: u32 {
+    if is_bound_for(coder, model.interval_after(start, value), number == value) {
+      symbol == symbol_of(value)
+        and coder.interval() == start.after_symbol(model.choice.table, symbol)
+    }
+  }
+
   if symbol < 16 { return symbol }
-  count = spare_bits(symbol)
-  (u32(4 + symbol % 4) << count) | coder.bits(count, number)
+  spec between = coder.interval()
+  bits = coder.bits(spare_bits(symbol), number)
+  prove every value: u32 {
+    if is_bound_for(coder, model.interval_after(start, value), number == value) {
+      bits == value % (1 << spare_bits(symbol))
+        and coder.interval() == between.after_bits(spare_bits(symbol), bits)
+    }
+  }
+
+  joined(symbol, bits)
+}
+
+inline fn joined(symbol: u8, bits: u32) -> u32 {
+  proved require 16 <= symbol < number_symbols, bits < 1 << spare_bits(symbol)
+  claim never panics
+  claim every value: u32 {
+    if symbol == symbol_of(value) and bits == value % (1 << spare_bits(symbol)) { result == value }
+  }
+
+  (u32(4 + symbol % 4) << spare_bits(symbol)) | bits
 }
 
 pub inline fn Number.code_signed<C: Coder>(edit self, edit coder: C, number: i32) -> i32 {
@@ -85,10 +140,21 @@ pub inline fn Number.code_signed<C: Coder>(edit self, edit coder: C, number: i32
 
 // Codes any number by how far it is from a guess.
 pub inline fn Number.code_near<C: Coder>(edit self, edit coder: C, guess: i32, number: i32) -> i32 {
+  claim coder.source() == (old coder).source()
+  claim every value: i32 {
+    next = (old self).interval_after((old coder).interval(), distance(guess, value))
+    if is_bound_for(coder, next, number == value) {
+      result == value
+        and coder.interval() == next
+        and self == (old self).after(distance(guess, value))
+    }
+  }
+
   guess +% @code_signed(edit coder, number -% guess)
 }
 
 fn symbol_of(number: u32) -> u8 {
+  claim never panics
   claim result < number_symbols
 
   // The symbol and the spare bits give back the number.

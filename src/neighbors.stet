@@ -96,6 +96,7 @@ fn Model.code_span<C: Coder>(edit self, edit coder: C, start: Size, edit pixels:
     }
 
     roughness = blend(left.roughness, above_left.roughness, above.roughness, above_right.roughness)
+    prove -(1 << 39) <= value <= (1 << 39) - 256 and 0 <= roughness <= 31 << fraction_bits
     guess = i32((value + (1 << (fraction_bits - 1))) >> fraction_bits)
     pixel = @errors[roughness / roughness_per_context].code_near(edit coder, guess, pixel)
     left = Nearby {
@@ -112,6 +113,8 @@ fn Model.code_span<C: Coder>(edit self, edit coder: C, start: Size, edit pixels:
 
 // Moves an average by 1 / 2^smoothing of the way to a new number.
 inline fn moved(average: Int, number: Int, smoothing: Int) -> Int {
+  proved require 0 <= smoothing <= 4, average.abs() <= 1 << 39, number.abs() <= 1 << 39
+  claim never panics
   claim min(average, number) <= result <= max(average, number)
 
   average + ((number - average) >> smoothing)
@@ -127,7 +130,12 @@ pub inline fn plane_or_edge(left: Int, above: Int, above_left: Int) -> Int {
 }
 
 // Exact at powers of two, and a straight line between them.
-inline fn rough_log2(number: Int) -> Int {
+inline fn rough_log2(number: Int) -> Roughness {
+  proved require 1 <= number <= (1 << 31) + 1
+  claim never panics
+
   whole = number.bit_width() - 1
-  ((whole - 1) << fraction_bits) + ((number << fraction_bits) >> whole)
+  fraction = (number << fraction_bits) >> whole
+  prove 256 <= fraction < 512 and (whole < 31 or fraction == 256) by { cases whole }
+  ((whole - 1) << fraction_bits) + fraction
 }

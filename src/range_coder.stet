@@ -12,6 +12,11 @@ pub const max_symbols = 256
 // Each call takes the value to encode and returns the value that was coded. An Encoder returns what
 // it was given, and a Decoder ignores that and returns what it read.
 pub trait Coder {
+  spec interval(self) -> Interval
+
+  // The bytes that are being decoded, or none for an Encoder.
+  spec source(self) -> [u8]?
+
   symbol(edit self, table: Table, symbol: u8) -> u8
     proved require symbol < table.size
     claim result < table.size
@@ -132,6 +137,13 @@ pub fn Encoder.new() -> Encoder {
 }
 
 pub Encoder is Coder {
+  spec fn interval(self) -> Interval {
+    low = ((number_of(@words) + Int(@has_carry)) << 64) + @low
+    Interval { words: @words.size, low, range: @range }
+  }
+
+  spec fn source(self) -> [u8]? { none }
+
   inline fn symbol(edit self, table: Table, symbol: u8) -> u8 {
     claim result == symbol and @interval() == (old self).interval().after_symbol(table, symbol)
 
@@ -245,6 +257,14 @@ inline fn word_at(bytes: [u8], at: Int) -> u64 {
 
 // Only damaged bytes can put the offset beyond the last slot, which is what each `min` is for.
 pub Decoder is Coder {
+  // Once it has run past its bytes, they aren't in its interval.
+  spec fn interval(self) -> Interval {
+    words = (@at + 3) / 4 - 2
+    Interval { words, low: leading_words(@bytes, words + 2) - @offset, range: @range }
+  }
+
+  spec fn source(self) -> [u8]? { @bytes }
+
   inline fn symbol(edit self, table: Table, _symbol: u8) -> u8 {
     claim never panics
     claim @input() == (old self).input()

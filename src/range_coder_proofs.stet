@@ -13,6 +13,13 @@ pub spec fn Interval.holds(self, bytes: [u8]) -> Bool {
   bytes.size >= 4 * (@words + 1) and @low <= leading_words(bytes, @words + 2) < @low + @range
 }
 
+pub spec fn Interval.narrows_to(self, later: Interval) -> Bool {
+  not @is_valid()
+    or later.is_valid() and every bytes: List<u8> {
+      if later.holds(bytes) { @holds(bytes) }
+    }
+}
+
 // A part that's too narrow takes in another word.
 spec fn Interval.part(self, skipped: Int, range: Int) -> Interval {
   if range < least_range {
@@ -37,15 +44,10 @@ pub spec fn Interval.after_bits(self, count: BitCount, bits: Int) -> Interval {
   @part(unit * bits, unit)
 }
 
-pub spec fn Encoder.interval(self) -> Interval {
-  low = ((number_of(@words) + Int(@has_carry)) << 64) + @low
-  Interval { words: @words.size, low, range: @range }
-}
-
-// Once it has run past its bytes, no bytes are in its interval.
-pub spec fn Decoder.interval(self) -> Interval {
-  words = (@at + 3) / 4 - 2
-  Interval { words, low: leading_words(@bytes, words + 2) - @offset, range: @range }
+// Whether a coder is about to code the value that leads to `next`. An Encoder is if it was given
+// that value, and a Decoder is if its bytes are in that interval.
+pub spec fn is_bound_for<C: Coder>(coder: C, next: Interval, was_given: Bool) -> Bool {
+  if coder.source() is some(bytes) { next.holds(bytes) } else { was_given }
 }
 
 pub spec fn Decoder.input(self) -> [u8] { @bytes }
@@ -121,6 +123,8 @@ proof fn bits_fit(range: Int, count: BitCount, bits: Int) {
 pub proof fn symbol_narrows(before: Interval, table: Table, symbol: Int, bytes: [u8]) {
   require before.is_valid(), 0 <= symbol < table.size
 
+  about before.after_symbol(table, symbol).holds(bytes)
+
   claim if before.after_symbol(table, symbol).holds(bytes) { before.holds(bytes) }
 
   unit = before.range / slots
@@ -131,6 +135,8 @@ pub proof fn symbol_narrows(before: Interval, table: Table, symbol: Int, bytes: 
 
 pub proof fn bits_narrow(before: Interval, count: BitCount, bits: Int, bytes: [u8]) {
   require before.is_valid(), 0 <= bits < 1 << count
+
+  about before.after_bits(count, bits).holds(bytes)
 
   claim if before.after_bits(count, bits).holds(bytes) { before.holds(bytes) }
 

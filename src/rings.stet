@@ -1,5 +1,7 @@
 // Codes each count by its band's table. A count that the table doesn't cover is a spot, and is
 // coded from the spots beside it.
+part rings_proofs
+
 import ./adaptive { Flag, Number }
 import ./bands { Pattern, is_in_band }
 import ./geometry { Coordinate, Geometry }
@@ -7,7 +9,7 @@ import ./image { Side }
 import ./mask
 import ./neighbors { plane_or_edge }
 import ./noise { Forecast, average_count }
-import ./range_coder { Coder, Table }
+import ./range_coder { Coder, Interval, Table, is_bound_for }
 
 // A pattern, made ready for coding. All strips share one.
 pub type Lookup {
@@ -50,13 +52,6 @@ pub fn Lookup.new(pattern: Pattern) -> Lookup {
     forecasts,
     tables: tables.all,
     pattern: proof_only(pattern),
-  }
-}
-
-// Whether this is the forecast of the band that the pixel is in.
-spec fn Lookup.is_for(self, forecast: Forecast, x: Coordinate, y: Coordinate) -> Bool {
-  any band in 0..@forecasts.size {
-    is_in_band(@pattern.bands, band, @geometry.step_of(x, y)) and forecast == @forecasts[band]
   }
 }
 
@@ -131,16 +126,7 @@ pub fn Model.code_row<C: Coder>(
   }
 }
 
-spec fn was_coded<C: Coder>(x: Int) -> Bool {
-  any Model.code_pixel<C>(_, _, coded, _, _, _) returned _ { coded == x }
-}
-
-spec fn is_coded_up_to<C: Coder>(masked: mask.Row, end: Int) -> Bool {
-  (every x in 0..end { masked.covers(x) or was_coded<C>(x) })
-    and every Model.code_pixel<C>(_, _, x, _, _, _) returned _ { x < end }
-}
-
-inline fn Model.code_pixel<C: Coder>(
+pub inline fn Model.code_pixel<C: Coder>(
   edit self,
   edit coder: C,
   x: Int,
@@ -150,17 +136,31 @@ inline fn Model.code_pixel<C: Coder>(
 ) -> i32 {
   proved require 0 <= x < @width(), table.size == forecast.spot_symbol + 1
   claim never panics
-  claim @steps == old @steps
+  claim coder.source() == (old coder).source() and @steps == old @steps
+  claim every value: i32 {
+    next = (old self).interval_after_pixel((old coder).interval(), x, forecast, table, value)
+    if is_bound_for(coder, next, pixel == value) {
+      result == value
+        and coder.interval() == next
+        and self == (old self).after_pixel(x, forecast, value)
+    }
+  }
 
-  if @current[x] | @above[x] | @above[x + 1] | @above[x + 2] != 0 {
+  if @is_beside_spot(x) {
     return @code_beside_spot(edit coder, x, forecast, table, pixel)
   }
 
   code_count(edit coder, forecast, table, pixel) else @code_spot(edit coder, x, forecast, pixel)
 }
 
+inline fn offset_of(forecast: Forecast, pixel: i32) -> u32 { u32.wrap(pixel -% forecast.lowest) }
+
 inline fn symbol_for(forecast: Forecast, pixel: i32) -> u8 {
-  u8(min(u32.wrap(pixel -% forecast.lowest) >> forecast.shift, u32(forecast.spot_symbol)))
+  u8(min(offset_of(forecast, pixel) >> forecast.shift, u32(forecast.spot_symbol)))
+}
+
+inline fn is_spot_count(forecast: Forecast, pixel: i32) -> Bool {
+  symbol_for(forecast, pixel) == forecast.spot_symbol
 }
 
 // Returns none for a spot, whose count is still to be coded.
@@ -171,16 +171,49 @@ inline fn code_count<C: Coder>(
   pixel: i32,
 ) -> i32? {
   proved require table.size == forecast.spot_symbol + 1
-
-  symbol = coder.symbol(table, symbol_for(forecast, pixel))
-  if symbol == forecast.spot_symbol { return none }
-
-  var offset = u32(symbol) << forecast.shift
-  if forecast.shift > 0 {
-    offset |= coder.bits(forecast.shift, u32.wrap(pixel -% forecast.lowest))
+  claim coder.source() == (old coder).source()
+  claim every value: i32 {
+    next = interval_after_count((old coder).interval(), forecast, table, value)
+    if is_bound_for(coder, next, pixel == value) {
+      coder.interval() == next
+        and result == if is_spot_count(forecast, value) { none } else { some(value) }
+    }
   }
 
-  forecast.lowest +% i32.wrap(offset)
+  spec start = coder.interval()
+  symbol = coder.symbol(table, symbol_for(forecast, pixel))
+  prove every value: i32 {
+    if is_bound_for(coder, interval_after_count(start, forecast, table, value), pixel == value) {
+      symbol == symbol_for(forecast, value)
+        and coder.interval() == start.after_symbol(table, symbol)
+    }
+  }
+
+  if symbol == forecast.spot_symbol { return none }
+
+  spec between = coder.interval()
+  bits = if forecast.shift > 0 { coder.bits(forecast.shift, offset_of(forecast, pixel)) } else { 0 }
+  prove every value: i32 {
+    next = interval_after_count(start, forecast, table, value)
+    if is_bound_for(coder, next, pixel == value) {
+      bits == offset_of(forecast, value) % (1 << forecast.shift) and coder.interval() == next
+    }
+  }
+
+  count_from(forecast, symbol, bits)
+}
+
+inline fn count_from(forecast: Forecast, symbol: u8, bits: u32) -> i32 {
+  proved require symbol < forecast.spot_symbol, bits < 1 << forecast.shift
+  claim never panics
+  claim every value: i32 {
+    if symbol == symbol_for(forecast, value)
+        and bits == offset_of(forecast, value) % (1 << forecast.shift) {
+      result == value
+    }
+  }
+
+  forecast.lowest +% i32.wrap((u32(symbol) << forecast.shift) | bits)
 }
 
 // Beside a spot, another is far likelier than the band's table says.
@@ -192,11 +225,19 @@ fn Model.code_beside_spot<C: Coder>(
   table: Table,
   pixel: i32,
 ) -> i32 {
-  proved require table.size == forecast.spot_symbol + 1
+  proved require table.size == forecast.spot_symbol + 1, 0 <= x < @width()
+  claim coder.source() == (old coder).source() and @steps == old @steps
+  claim every value: i32 {
+    next = (old self).interval_beside_spot((old coder).interval(), x, forecast, table, value)
+    if is_bound_for(coder, next, pixel == value) {
+      result == value
+        and coder.interval() == next
+        and self == (old self).after_beside_spot(x, forecast, value)
+    }
+  }
 
-  var context = 0
-  for excess in @around(x) { context = 2 * context + Int(excess != 0) }
-  is_spot = @is_spot[context].code(edit coder, symbol_for(forecast, pixel) == forecast.spot_symbol)
+  context = @context(x)
+  is_spot = @is_spot[context].code(edit coder, is_spot_count(forecast, pixel))
   if not is_spot and code_count(edit coder, forecast, table, pixel) is some(count) { return count }
   @code_spot(edit coder, x, forecast, pixel)
 }
@@ -208,12 +249,48 @@ fn Model.code_spot<C: Coder>(
   forecast: Forecast,
   pixel: i32,
 ) -> i32 {
-  [left, above_left, above, above_right] = @around(x)
-  brightest = max(max(left.abs(), above_left.abs()), max(above.abs(), above_right.abs()))
-  guess = forecast.average +% i32(plane_or_edge(left, above, above_left))
-  count = @errors[(brightest.bit_width() + 1) / 2].code_near(edit coder, guess, pixel)
+  proved require 0 <= x < @width()
+  claim coder.source() == (old coder).source() and @steps == old @steps
+  claim every value: i32 {
+    next = (old self).interval_after_spot((old coder).interval(), x, forecast, value)
+    if is_bound_for(coder, next, pixel == value) {
+      result == value
+        and coder.interval() == next
+        and self == (old self).after_spot(x, forecast, value)
+    }
+  }
+
+  (guess, brightness) = @guess_spot(x, forecast)
+  count = @errors[brightness].code_near(edit coder, guess, pixel)
   @current[x + 1] = count -% forecast.average
   count
 }
 
+// Returns the likeliest count, and which model of errors suits it.
+fn Model.guess_spot(self, x: Int, forecast: Forecast) -> (i32, Int) {
+  require 0 <= x < @steps.size
+  claim never panics
+  claim 0 <= result.1 < 17
+
+  [left, above_left, above, above_right] = @around(x)
+  brightest = max(max(left.abs(), above_left.abs()), max(above.abs(), above_right.abs()))
+  (forecast.average +% i32(plane_or_edge(left, above, above_left)), (brightest.bit_width() + 1) / 2)
+}
+
+fn Model.context(self, x: Int) -> Int {
+  require 0 <= x < @steps.size
+  claim never panics
+  claim 0 <= result < 16
+
+  [a, b, c, d] = @around(x)
+  8 * Int(a != 0) + 4 * Int(b != 0) + 2 * Int(c != 0) + Int(d != 0)
+}
+
 fn Model.around(self, x: Int) -> [Int; 4] { [@current[x], @above[x], @above[x + 1], @above[x + 2]] }
+
+inline fn Model.is_beside_spot(self, x: Int) -> Bool {
+  proved require 0 <= x < @width()
+  claim never panics
+
+  @current[x] | @above[x] | @above[x + 1] | @above[x + 2] != 0
+}

@@ -1,6 +1,9 @@
 // Proofs that decoding undoes encoding. The program doesn't call these functions: each runs the
 // real encoder and then the real decoder, and claims what comes out.
+import ./adaptive { Flag, Number }
+import ./noise { Forecast }
 import ./range_coder { BitCount, Coder, Decoder, Encoder, Interval, Table, whole_interval }
+import ./rings
 
 pub type Step = symbol(Table, u8) | bits(BitCount, u32)
 
@@ -68,4 +71,80 @@ proof fn earlier_intervals_hold(steps: [Step], count: Int, bytes: [u8]) {
 
     earlier_intervals_hold(steps[..steps.size - 1], count, bytes)
   }
+}
+
+// The rest are about one value, anywhere in a stream. Each supposes that the coders have got to the
+// same place with equal models, and that the decoder has the bytes that the encoder goes on to
+// write. It claims that the value comes back, and that the coders and the models then agree again.
+// `blank` is whatever the decoder is passed in place of the value.
+spec fn are_in_step(encoder: Encoder, decoder: Decoder) -> Bool {
+  encoder.interval() == decoder.interval()
+}
+
+pub fn flag_comes_back(
+  edit encoder: Encoder,
+  edit decoder: Decoder,
+  model: Flag,
+  flag: Bool,
+  blank: Bool,
+) -> Bool {
+  proved require are_in_step(encoder, decoder)
+  claim if encoder.interval().holds(decoder.input()) { result and are_in_step(encoder, decoder) }
+
+  var writing = model, reading = model
+  written = writing.code(edit encoder, flag)
+  reading.code(edit decoder, blank) == flag and written == flag and reading == writing
+}
+
+pub fn number_comes_back(
+  edit encoder: Encoder,
+  edit decoder: Decoder,
+  model: Number,
+  number: u32,
+  blank: u32,
+) -> Bool {
+  proved require are_in_step(encoder, decoder)
+  claim if encoder.interval().holds(decoder.input()) { result and are_in_step(encoder, decoder) }
+
+  var writing = model, reading = model
+  written = writing.code(edit encoder, number)
+  reading.code(edit decoder, blank) == number and written == number and reading == writing
+}
+
+// Every predictor codes its pixels in this way.
+pub fn guessed_pixel_comes_back(
+  edit encoder: Encoder,
+  edit decoder: Decoder,
+  model: Number,
+  guess: i32,
+  pixel: i32,
+  blank: i32,
+) -> Bool {
+  proved require are_in_step(encoder, decoder)
+  claim if encoder.interval().holds(decoder.input()) { result and are_in_step(encoder, decoder) }
+
+  var writing = model, reading = model
+  written = writing.code_near(edit encoder, guess, pixel)
+  reading.code_near(edit decoder, guess, blank) == pixel and written == pixel and reading == writing
+}
+
+// Whatever its band expects, and whether or not it's a spot or beside one.
+pub fn ring_pixel_comes_back(
+  edit encoder: Encoder,
+  edit decoder: Decoder,
+  model: rings.Model,
+  x: Size,
+  forecast: Forecast,
+  table: Table,
+  pixel: i32,
+  blank: i32,
+) -> Bool {
+  proved require are_in_step(encoder, decoder)
+  proved require x < model.width(), table.size == forecast.spot_symbol + 1
+  claim if encoder.interval().holds(decoder.input()) { result and are_in_step(encoder, decoder) }
+
+  var writing = model, reading = model
+  written = writing.code_pixel(edit encoder, x, forecast, table, pixel)
+  read = reading.code_pixel(edit decoder, x, forecast, table, blank)
+  read == pixel and written == pixel and reading == writing
 }
