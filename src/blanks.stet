@@ -22,6 +22,8 @@ inline fn Streak.extend(edit self, surprise: F64) -> Int {
 
 // Returns the mask with the blanks added, or none if there aren't any.
 pub fn add_to(masks: [mask.Row], image: Image, pattern: Pattern) -> List<mask.Row>? {
+  claim if result is some(wider) { mask.is_mask_of(wider, image) }
+
   width = image.width
   by_band = pattern.bands.map(band => surprise_of_zero(band))
   by_step = pattern.band_by_step().map(band => by_band[band])

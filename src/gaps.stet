@@ -23,6 +23,8 @@ inline fn Marker.matches(self, pixel: i32) -> Bool {
 
 // Masks the markers, and the rows and columns that are all one value.
 pub fn find(image: Image) -> List<mask.Row> {
+  claim mask.is_mask_of(result, image)
+
   in_use = parallel.map(Marker.all, marker => is_in_use(image, marker))
   (row_changes, column_changes) = count_changes(image)
   (is_gap_row, is_gap_column) = (gap_lines(row_changes), gap_lines(column_changes))

@@ -27,8 +27,18 @@ pub table PixelType | size: Int | is_signed: Bool | is_big_endian: Bool {
   i32be             | 4         | true            | true
 }
 
+// The byte that a file of these pixels has at some position.
+spec fn PixelType.byte_at(self, pixels: [i32], at: Int) -> Int {
+  require 0 <= at < pixels.size * @size
+
+  place = if @is_big_endian { @size - 1 - at % @size } else { at % @size }
+  (u32.wrap(pixels[at / @size]) >> (8 * place)) % 256
+}
+
 pub fn PixelType.read(self, bytes: [u8]) -> List<i32> {
   require bytes.size % @size == 0
+  claim result.size * @size == bytes.size
+  claim every at, byte in bytes { byte == @byte_at(result, at) } by { cases self }
 
   match self {
     :u8 => bytes.map(byte => i32(byte))
@@ -45,6 +55,7 @@ pub fn PixelType.read(self, bytes: [u8]) -> List<i32> {
 // Stores each pixel's low bits, which is the reverse of `read`.
 pub fn PixelType.write(self, pixels: [i32], edit bytes: [u8]) {
   require bytes.size == pixels.size * @size
+  claim every at, byte in bytes { byte == @byte_at(pixels, at) } by { cases self }
 
   match self {
     :u8 | :i8 => for i, pixel in pixels { bytes[i] = u8.wrap(pixel) }

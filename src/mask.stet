@@ -1,7 +1,7 @@
 // The mask holds the pixels that counted nothing, such as panel gaps and dead pixels. It's stored
 // as runs of one value, and the models of counts only see the spans between them.
 import ./adaptive { Flag, Number }
-import ./image { Side }
+import ./image { Image, Side }
 import ./range_coder { Decoder, Encoder }
 
 pub data Run { start: Int, end: Int, value: i32 }
@@ -21,6 +21,13 @@ pub spec fn Row.covers(self, x: Int) -> Bool {
 pub spec fn Row.matches(self, pixels: [i32]) -> Bool {
   pixels.size == @width and every run in @runs {
     every x in run.start..run.end { pixels[x] == run.value }
+  }
+}
+
+// Whether there's a row for each of the image's, whose runs have its pixels' values.
+pub spec fn is_mask_of(rows: [Row], image: Image) -> Bool {
+  rows.size == image.height and every y, row in rows {
+    row.matches(image.pixels[y * image.width..(y + 1) * image.width])
   }
 }
 

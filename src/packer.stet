@@ -46,6 +46,8 @@ fn smallest_packing(file: [u8], layout: Layout) -> List<u8> {
 }
 
 fn pack_by_rings(file: [u8], layout: Layout, image: Image, masks: [mask.Row]) -> List<u8> {
+  proved require mask.is_mask_of(masks, image)
+
   pattern = banding.fit(image, masks, search.find(image, masks))
   wider = blanks.add_to(masks, image, pattern)
     else return pack_by(:rings(pattern), file, layout, image, masks)
@@ -55,6 +57,8 @@ fn pack_by_rings(file: [u8], layout: Layout, image: Image, masks: [mask.Row]) ->
 }
 
 fn pack_by_neighbors(file: [u8], layout: Layout, image: Image, masks: [mask.Row]) -> List<u8> {
+  proved require mask.is_mask_of(masks, image)
+
   pack_by(:neighbors(strips.best_predictor(image, masks)), file, layout, image, masks)
 }
 
@@ -65,5 +69,8 @@ fn pack_by(
   image: Image,
   masks: [mask.Row],
 ) -> List<u8> {
+  // However the gaps were guessed, the mask never changes a count.
+  proved require mask.is_mask_of(masks, image)
+
   archive.write(file, layout, masks, method, strips.encode(image, masks, method))
 }

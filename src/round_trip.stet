@@ -1,6 +1,7 @@
 // Proofs that decoding undoes encoding. The program doesn't call these functions: each runs the
 // real encoder and then the real decoder, and claims what comes out.
 import ./adaptive { Flag, Number }
+import ./image { PixelType }
 import ./noise { Forecast }
 import ./range_coder { BitCount, Coder, Decoder, Encoder, Interval, Table, whole_interval }
 import ./rings
@@ -147,4 +148,14 @@ pub fn ring_pixel_comes_back(
   written = writing.code_pixel(edit encoder, x, forecast, table, pixel)
   read = reading.code_pixel(edit decoder, x, forecast, table, blank)
   read == pixel and written == pixel and reading == writing
+}
+
+// The pixels that are coded lose nothing of the file's bytes.
+pub fn pixel_bytes_come_back(pixel_type: PixelType, bytes: [u8]) -> Bool {
+  require bytes.size % pixel_type.size == 0
+  claim result
+
+  var written = List.filled(bytes.size, u8(0))
+  pixel_type.write(pixel_type.read(bytes), edit written)
+  written == bytes
 }
