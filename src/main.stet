@@ -10,6 +10,9 @@ import ./report
 import ./sample { Scene }
 import ./unpacker
 
+// A file only changes by being replaced whole.
+claim never uses files except [files.read, write]
+
 // Packs scattering images without loss. A file named - is standard input or output.
 type Command =
   | pack(input: cli.FileOrDash, output: cli.FileOrDash, Raw)  // pack a PGM, .npy or raw image
@@ -54,6 +57,8 @@ fn read(input: cli.FileOrDash) -> List<u8> {
 
 // A file is replaced all at once, or not at all.
 fn write<E>(output: cli.FileOrDash, fill: fn(fn([u8]) fails io.Error) fails E | io.Error) {
+  claim never uses files except [io.save_or_print]
+
   io.save_or_print(output.path(), fill) catch io.Error(e) { fail failure(:unwritable, "{e}") }
 }
 
@@ -84,6 +89,13 @@ fn Raw.layout(self) -> Layout? {
 }
 
 fn pack(input: cli.FileOrDash, output: cli.FileOrDash, raw: Raw) {
+  claim before write(_, _) { packer.pack returned _ }
+  claim before write(to, _) {
+    any refuse_to_overwrite(from, checked) returned _ {
+      identical(from, input) and identical(checked, to)
+    }
+  }
+
   given = raw.layout()
   refuse_to_overwrite(input, output)
   file = read(input)
@@ -107,6 +119,12 @@ fn pack(input: cli.FileOrDash, output: cli.FileOrDash, raw: Raw) {
 
 fn unpack(input: cli.FileOrDash, output: cli.FileOrDash) {
   claim never panics
+  claim before write(_, _) { unpacker.unpack returned _ }
+  claim before write(to, _) {
+    any refuse_to_overwrite(from, checked) returned _ {
+      identical(from, input) and identical(checked, to)
+    }
+  }
 
   refuse_to_overwrite(input, output)
   {

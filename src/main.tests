@@ -87,3 +87,11 @@ test "whatever fails, the output is the old file or the new one" with scenarios 
     check_all_or_nothing("pack in.pgm packed", reads: ["unpack packed -"])
   })
 }
+
+test "whatever fails, unpack leaves the old file or the new one, and its input" with scenarios {
+  with_tool(() => {
+    _ = run_command("pack in.pgm packed")
+    write_file("out.pgm", "P5 1 1 255 a")
+    check_all_or_nothing("unpack packed out.pgm", reads: ["pack out.pgm -", "unpack packed -"])
+  })
+}

@@ -35,6 +35,10 @@ pub fn restores(packed: [u8], file: [u8]) -> Bool {
 
 // Packs the image both ways, since only that tells for sure whether its rings are useful.
 fn smallest_packing(file: [u8], layout: Layout) -> List<u8> {
+  // Looking for rings never costs a byte.
+  spec pixels = layout.read(file)
+  claim result.size <= pack_by_neighbors(file, layout, pixels, gaps.find(pixels)).size
+
   image = layout.read(file)
   masks = gaps.find(image)
   (by_rings, by_neighbors) = parallel.both_complete(

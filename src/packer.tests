@@ -1,6 +1,8 @@
 import random
 import ./archive { Refusal }
-import ./image { PixelType }
+import ./geometry { Geometry, Stretch }
+import ./image { PixelType, Side }
+import ./neighbors { Predictor }
 import ./sample { Scene }
 import ./unpacking { resealed, unpacked }
 
@@ -49,6 +51,76 @@ test "any file comes back, with the bytes around its pixels" (
   expect unpacked(pack(file, layout)) == file
 }
 
+type DrawnSide = Int where 1 <= it <= 60
+type Ground = rings(background: u16) | noise(bits: u8) | flat(i32)
+data Patch { x: u8, y: u8, width: u8, height: u8, value: i32, is_hatched: Bool }
+
+// Patches stand for gaps, dead pixels, spots and counts that no detector would give.
+fn drawn_image(width: Side, height: Side, ground: Ground, patches: [Patch]) -> Image {
+  var rng = random.new(1)
+  var image = match ground {
+    :rings(counts) =>
+      Scene { width, height, rings: 3, background: 0.05 + F64(counts) }.expose().image
+    :noise(bits) => Image.filled_by(width, height, (_, _) => i32.wrap(rng.below(2 << (bits % 32))))
+    :flat(value) => Image.filled_by(width, height, (_, _) => value)
+  }
+
+  for patch in patches {
+    (left, top) = (patch.x % width, patch.y % height)
+    for y in top..min(top + 1 + patch.height, height) {
+      for x in left..min(left + 1 + patch.width, width) by 1 + Int(patch.is_hatched) {
+        image.pixels[y * width + x] = patch.value
+      }
+    }
+  }
+
+  image
+}
+
+// `pack` only checks the smaller packing, so a fault in another would stay hidden until it won.
+test "any image comes back by every method, and with any center" (
+  width: DrawnSide,
+  height: DrawnSide,
+  ground: Ground,
+  patches: List<Patch>,
+  pixel_type: PixelType,
+  predictor: Predictor,
+  center: (i16, i16),
+  stretch: (Stretch, Stretch),
+) {
+  layout = Layout { start: 3, width, height, pixel_type }
+  var file = List.filled(layout.end() + 2, u8(7))
+  pixels = drawn_image(width, height, ground, patches).pixels
+  pixel_type.write(pixels, edit file[3..layout.end()])
+
+  image = layout.read(file)
+  masks = gaps.find(image)
+  placed = Geometry { x: center.0, y: center.1, stretch: stretch.0, shear: stretch.1 }
+  expect unpacked(pack_by_rings(file, layout, image, masks)) == file
+  for method in [Method.neighbors(predictor), :rings(banding.fit(image, masks, placed))] {
+    expect unpacked(pack_by(method, file, layout, image, masks)) == file
+  }
+}
+
+// Runs end, go on and begin on each side of the strips' edge, and spots cross it.
+test "rings and their mask come back across strips" {
+  patches = List.filled_by(40, i => Patch {
+    x: u8(6 * i),
+    y: u8(58 + i % 8),
+    width: u8(i % 5),
+    height: u8(i % 7),
+    value: i32([-1, 65_535, 9000][i % 3]),
+    is_hatched: i % 2 == 0,
+  })
+
+  image = drawn_image(4100, 70, :rings(3), patches)
+  masks = gaps.find(image)
+  method = Method.rings(banding.fit(image, masks, Geometry { x: 482_816, y: 9498 }))
+  packed = pack_by(method, file_of(image), layout_of(image), image, masks)
+  expect archive.parse(packed).strips.size == 2
+  expect unpacked(packed, each(0, 1 << 28)) == file_of(image)
+}
+
 test "an image with several strips comes back" {
   packed = packed_image(Image.filled_by(4100, 65, (x, y) => i32(x ^ y)))
   expect archive.parse(packed).strips.size == 2
@@ -57,6 +129,9 @@ test "an image with several strips comes back" {
 test "the check tells a wrong file from the right one" {
   packed = packed_image(ramp_with_a_gap())
   expect restores(packed, file_of(ramp_with_a_gap()))
+  file = file_of(ramp_with_a_gap())
+  expect not restores(packed, file + [0]) and not restores(packed, file[..file.size - 1])
+  expect not restores(packed, file[..file.size - 1] + [file[file.size - 1] ^ 1])
   expect not restores(packed, "other") and not restores("other", "other")
 }
 
