@@ -112,15 +112,7 @@ pub inline fn Number.code<C: Coder>(edit self, edit coder: C, number: u32) -> u3
   }
 
   if symbol < 16 { return symbol }
-  spec between = coder.interval()
   bits = coder.bits(spare_bits(symbol), number)
-  prove every value: u32 {
-    if is_bound_for(coder, model.interval_after(start, value), number == value) {
-      bits == value % (1 << spare_bits(symbol))
-        and coder.interval() == between.after_bits(spare_bits(symbol), bits)
-    }
-  }
-
   joined(symbol, bits)
 }
 

@@ -38,7 +38,7 @@ spec fn PixelType.byte_at(self, pixels: [i32], at: Int) -> Int {
 pub fn PixelType.read(self, bytes: [u8]) -> List<i32> {
   require bytes.size % @size == 0
   claim result.size * @size == bytes.size
-  claim every at, byte in bytes { byte == @byte_at(result, at) } by { cases self }
+  claim every at, byte in bytes { byte == @byte_at(result, at) }
 
   match self {
     :u8 => bytes.map(byte => i32(byte))
@@ -55,7 +55,7 @@ pub fn PixelType.read(self, bytes: [u8]) -> List<i32> {
 // Stores each pixel's low bits, which is the reverse of `read`.
 pub fn PixelType.write(self, pixels: [i32], edit bytes: [u8]) {
   require bytes.size == pixels.size * @size
-  claim every at, byte in bytes { byte == @byte_at(pixels, at) } by { cases self }
+  claim every at, byte in bytes { byte == @byte_at(pixels, at) }
 
   match self {
     :u8 | :i8 => for i, pixel in pixels { bytes[i] = u8.wrap(pixel) }

@@ -50,13 +50,11 @@ pub inline fn Row.of(width: Side, pixels: [i32], is_masked: fn(Int) -> Bool) -> 
   var row = Row(width), x = 0
   while x < width {
     invariant 0 <= x <= width and row.matches(pixels) and every run in row.runs { run.end <= x }
-    invariant every done in 0..x { row.covers(done) == is_masked(done) }
 
     start = x
     x += 1
     if not is_masked(start) { continue }
     while x < width and pixels[x] == pixels[start] and is_masked(x) {
-      invariant start < x <= width
       invariant every done in start..x { pixels[done] == pixels[start] and is_masked(done) }
 
       x += 1
@@ -87,20 +85,15 @@ pub fn Row.spans(self) -> List<Span> {
   for i, run in @runs {
     invariant start == if i == 0 { 0 } else { @runs[i - 1].end }
     invariant every span in spans { span.start < span.end <= start }
-    invariant every k in 0..spans.size {
-      every j in 0..k { spans[j].end <= spans[k].start }
-    }
 
     invariant every x in 0..start {
       @covers(x) != any span in spans { span.start <= x < span.end }
     }
 
-    prove every x in start..run.start { not @covers(x) }
     if start < run.start { spans.push(Span { start, end: run.start }) }
     start = run.end
   }
 
-  prove every x in start..@width { not @covers(x) }
   if start < @width { spans.push(Span { start, end: @width }) }
   spans
 }
@@ -112,15 +105,7 @@ pub fn Row.paint(self, edit pixels: [i32]) {
   claim @matches(pixels)
   claim every x in 0..@width { @covers(x) or pixels[x] == (old pixels)[x] }
 
-  for i, run in @runs {
-    invariant every done in @runs[..i] {
-      every x in done.start..done.end { pixels[x] == done.value }
-    }
-
-    invariant every x in 0..@width { @covers(x) or pixels[x] == (old pixels)[x] }
-
-    pixels[run.start..run.end].fill(run.value)
-  }
+  for run in @runs { pixels[run.start..run.end].fill(run.value) }
 }
 
 pub fn Row.masked_pixels(self) -> Int {

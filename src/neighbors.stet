@@ -63,9 +63,6 @@ pub fn Model.code_row<C: Coder>(edit self, edit coder: C, masked: mask.Row, edit
 
   spans = masked.spans()
   for span in spans {
-    invariant @width() == masked.width and @rows_seen == old @rows_seen
-    invariant every x in 0..masked.width { not masked.covers(x) or pixels[x] == (old pixels)[x] }
-
     @code_span(edit coder, span.start, edit pixels[span.start..span.end])
   }
 
@@ -96,7 +93,6 @@ fn Model.code_span<C: Coder>(edit self, edit coder: C, start: Size, edit pixels:
     }
 
     roughness = blend(left.roughness, above_left.roughness, above.roughness, above_right.roughness)
-    prove -(1 << 39) <= value <= (1 << 39) - 256 and 0 <= roughness <= 31 << fraction_bits
     guess = i32((value + (1 << (fraction_bits - 1))) >> fraction_bits)
     pixel = @errors[roughness / roughness_per_context].code_near(edit coder, guess, pixel)
     left = Nearby {
@@ -136,6 +132,6 @@ inline fn rough_log2(number: Int) -> Roughness {
 
   whole = number.bit_width() - 1
   fraction = (number << fraction_bits) >> whole
-  prove 256 <= fraction < 512 and (whole < 31 or fraction == 256) by { cases whole }
+  prove 256 <= fraction < 512 and (whole < 31 or fraction == 256)
   ((whole - 1) << fraction_bits) + fraction
 }

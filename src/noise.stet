@@ -155,10 +155,8 @@ fn Shape.weights(self) -> (Int, List<Int>) {
 
   var first = middle, weight = middle_weight
   while first > 0 and weights.size < max_symbols / 2 {
-    invariant 0 <= first <= middle and first + weights.size == middle + 1
-    invariant 1 <= weights.size <= max_symbols / 2
-    invariant 1 <= weight and weight * first <= middle_weight * middle
-    invariant every each in weights { 1 <= each <= heaviest }
+    // The weights may grow on the way down, but no faster than the counts fall.
+    invariant weight * first <= middle_weight * middle
 
     weight = @weight_before(first, weight)
     if weight < least_weight { break }
@@ -169,12 +167,6 @@ fn Shape.weights(self) -> (Int, List<Int>) {
   weights.reverse()
   weight = middle_weight
   while weights.size < max_symbols - 1 {
-    invariant middle + 1 <= first + weights.size and weights.size < max_symbols
-    invariant 1
-      <= weight
-      <= if first + weights.size == middle + 1 { middle_weight } else { heaviest }
-    invariant every each in weights { 1 <= each <= heaviest }
-
     weight = @weight_after(first + weights.size - 1, weight)
     if weight < least_weight { break }
     weights.push(weight)

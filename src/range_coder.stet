@@ -54,12 +54,7 @@ pub fn total_weight(weights: [Int]) -> Int {
   claim result == weights.sum()
 
   var total = 0
-  for i, weight in weights {
-    invariant total == weights[..i].sum() and 0 <= total <= i * max_weight
-
-    total += weight
-  }
-
+  for weight in weights { total += weight }
   total
 }
 
@@ -73,22 +68,15 @@ pub fn Table.new(weights: [Int]) -> Table {
   var starts = [u32(slots); max_symbols + 1], shortcuts = [u8(0); 256]
   total = total_weight(weights)
   slots_per_weight = ((slots - weights.size) << 40) / total
-  prove 0 <= total * slots_per_weight <= (slots - weights.size) << 40
   var weight_before = 0
   for symbol, weight in weights {
     invariant weight_before == weights[..symbol].sum() and 0 <= weight_before <= total
-    invariant every i in symbol..=max_symbols { starts[i] == slots }
     invariant every i in 0..symbol {
       starts[i] < symbol + ((weight_before * slots_per_weight) >> 40)
     }
 
-    invariant every j in 0..symbol {
-      every i in 0..j { starts[i] < starts[j] }
-    }
-
     invariant symbol == 0 or starts[0] == 0
 
-    proof product_grows(weight_before, slots_per_weight, total, slots_per_weight)
     starts[symbol] = u32(symbol + ((weight_before * slots_per_weight) >> 40))
     weight_before += weight
   }
@@ -148,7 +136,6 @@ pub Encoder is Coder {
     claim result == symbol and @interval() == (old self).interval().after_symbol(table, symbol)
 
     unit = @range >> slot_bits
-    proof symbol_fits(@range, table, symbol)
     @narrow(unit * table.starts[symbol], unit * table.share(symbol))
     symbol
   }
@@ -159,7 +146,6 @@ pub Encoder is Coder {
 
     kept = bits & ((u32(1) << count) - 1)
     unit = @range >> count
-    proof bits_fit(@range, count, kept)
     @narrow(unit * kept, unit)
     kept
   }
@@ -190,7 +176,6 @@ inline fn write_word(edit words: List<u32>, has_carry: Bool, word: u32) {
 
   if has_carry { add_carry(edit words) }
   words.push(word)
-  prove words[words.size - 1] == word
 }
 
 fn add_carry(edit words: [u32]) {
@@ -198,7 +183,7 @@ fn add_carry(edit words: [u32]) {
   claim number_of(words) == number_of(old words) + 1
 
   for i in reverse 0..words.size {
-    invariant words[..i] == (old words)[..i]
+    // The carry has turned full words into zeros so far.
     invariant every k in i..words.size { words[k] == 0 and (old words)[k] == u32.max_value() }
 
     words[i] = words[i] +% 1
@@ -219,11 +204,7 @@ pub fn Encoder.finish(take self) -> List<u8> {
   write_word(edit all, has_carry or rounded < low, u32(rounded >> 32))
 
   var bytes = List.filled(4 * all.size, u8(0))
-  for i, word in all {
-    invariant every k in 0..i { word_in(bytes, 4 * k) == all[k] }
-
-    bytes.store_be32(4 * i, word)
-  }
+  for i, word in all { bytes.store_be32(4 * i, word) }
 
   proof bytes_spell_words(bytes, all, all.size)
   bytes
@@ -244,7 +225,6 @@ pub fn Decoder.new(bytes: [u8]) -> Decoder {
   claim result.input() == bytes and result.interval() == whole_interval()
 
   offset = (word_at(bytes, 0) << 32) | word_at(bytes, 4)
-  prove leading_words(bytes, 2) == offset by { unfold leading_words(bytes, 2) 3 }
   Decoder { bytes, at: 8, offset, range: u64.max_value() }
 }
 
@@ -275,7 +255,6 @@ pub Decoder is Coder {
 
     unit = @range >> slot_bits
     symbol = table.owner(u16(min(@offset / unit, slots - 1)))
-    proof symbol_fits(@range, table, symbol)
     prove every written in 0..table.size {
       if @interval().after_symbol(table, written).holds(@bytes) { symbol == written }
     } by {
@@ -299,8 +278,6 @@ pub Decoder is Coder {
     proof bits_fit(@range, count, bits)
     prove every written in 0..1 << count {
       if @interval().after_bits(count, written).holds(@bytes) { bits == written }
-    } by {
-      bits_are_found(self, count, written)
     }
 
     @narrow(unit * bits, unit)

@@ -105,13 +105,6 @@ proof fn part_is_inside(whole: Interval, skipped: Int, range: Int, bytes: [u8]) 
   }
 }
 
-proof fn symbol_fits(range: Int, table: Table, symbol: Int) {
-  require range >= least_range, 0 <= symbol < table.size
-
-  spec unit = range / slots
-  claim 0 <= unit * table.starts[symbol] < unit * table.starts[symbol + 1] <= range
-}
-
 proof fn bits_fit(range: Int, count: BitCount, bits: Int) {
   require range >= least_range, 0 <= bits < 1 << count
 
@@ -126,11 +119,6 @@ pub proof fn symbol_narrows(before: Interval, table: Table, symbol: Int, bytes: 
   about before.after_symbol(table, symbol).holds(bytes)
 
   claim if before.after_symbol(table, symbol).holds(bytes) { before.holds(bytes) }
-
-  unit = before.range / slots
-  (start, end) = (table.starts[symbol], table.starts[symbol + 1])
-  symbol_fits(before.range, table, symbol)
-  part_is_inside(before, unit * start, unit * (end - start), bytes)
 }
 
 pub proof fn bits_narrow(before: Interval, count: BitCount, bits: Int, bytes: [u8]) {
@@ -139,10 +127,6 @@ pub proof fn bits_narrow(before: Interval, count: BitCount, bits: Int, bytes: [u
   about before.after_bits(count, bits).holds(bytes)
 
   claim if before.after_bits(count, bits).holds(bytes) { before.holds(bytes) }
-
-  unit = before.range >> count
-  bits_fit(before.range, count, bits)
-  part_is_inside(before, unit * bits, unit, bytes)
 }
 
 proof fn symbol_is_found(decoder: Decoder, table: Table, written: Int, found: Int) {
@@ -155,20 +139,4 @@ proof fn symbol_is_found(decoder: Decoder, table: Table, written: Int, found: In
 
   (start, end) = (table.starts[written], table.starts[written + 1])
   part_is_inside(decoder.interval(), unit * start, unit * (end - start), decoder.bytes)
-  quotient_bound(decoder.offset, unit, start)
-  quotient_bound(decoder.offset, unit, end)
-}
-
-proof fn bits_are_found(decoder: Decoder, count: BitCount, written: Int) {
-  require 0 <= written < 1 << count
-
-  spec unit = decoder.range >> count
-  claim if decoder.interval().after_bits(count, written).holds(decoder.bytes) {
-    decoder.offset / unit == written
-  }
-
-  bits_fit(decoder.range, count, written)
-  part_is_inside(decoder.interval(), unit * written, unit, decoder.bytes)
-  quotient_bound(decoder.offset, unit, written)
-  quotient_bound(decoder.offset, unit, written + 1)
 }

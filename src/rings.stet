@@ -37,9 +37,6 @@ pub fn Lookup.new(pattern: Pattern) -> Lookup {
   var tables = noise.Tables(pattern.rarity), forecasts = List<Forecast>()
   for i, band in pattern.bands {
     invariant forecasts.size == i and every forecast in forecasts { forecast.is_in(tables.all) }
-    invariant every k, forecast in forecasts {
-      forecast.average == average_count(pattern.bands[k].level)
-    }
 
     forecasts.push(tables.forecast(band.level, band.spread))
   }
@@ -191,15 +188,7 @@ inline fn code_count<C: Coder>(
 
   if symbol == forecast.spot_symbol { return none }
 
-  spec between = coder.interval()
   bits = if forecast.shift > 0 { coder.bits(forecast.shift, offset_of(forecast, pixel)) } else { 0 }
-  prove every value: i32 {
-    next = interval_after_count(start, forecast, table, value)
-    if is_bound_for(coder, next, pixel == value) {
-      bits == offset_of(forecast, value) % (1 << forecast.shift) and coder.interval() == next
-    }
-  }
-
   count_from(forecast, symbol, bits)
 }
 

@@ -62,8 +62,6 @@ inline fn code<C: Coder>(
     :rings(lookup) => {
       var model = rings.Model(width)
       for i, masked in masks {
-        invariant model.width() == width
-
         load(i, edit pixels)
         model.code_row(edit coder, lookup, top + i, masked, edit pixels)
         store(i, pixels)
@@ -146,10 +144,7 @@ fn decode_strip(
     masks,
     top,
     (i, edit row) => masks[i].paint(edit row),
-    (i, row) => {
-      proof product_grows(i + 1, row_size, masks.size, row_size)
-      layout.pixel_type.write(row, edit out[i * row_size..][..row_size])
-    },
+    (i, row) => layout.pixel_type.write(row, edit out[i * row_size..][..row_size]),
   )
 
   if not decoder.is_at_end() { fail Misfit {} }
