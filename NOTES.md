@@ -36,4 +36,5 @@
   about 28% longer one way than the other, or more in some directions.
 - `info` counts x and y from 0 at the first pixel. For a .npy file in Fortran order, x and y are
   swapped, and so are the width and the height.
-- `info` tests the packed file's checksum, but doesn't decode its pixels.
+- `info` tests the packed file's checksum and its structure, but doesn't decode its pixels. So it
+  may describe a forged file that `unpack` refuses.
