@@ -1,5 +1,9 @@
 // These tests run the real main on a simulated machine.
-import server/scenarios { CommandResult, check_all_or_nothing, read_file, run_command, write_file }
+import unix { SignalKind }
+import server/scenarios {
+  CommandResult, check_all_or_nothing, main_host, read_file, run_command, set_disk_fault,
+  start_command, wait, write_file,
+}
 
 const picture = "P5\n# a comment\n3 2\n255\nabcdef\n"
 
@@ -93,5 +97,25 @@ test "whatever fails, unpack leaves the old file or the new one, and its input" 
     _ = run_command("pack in.pgm packed")
     write_file("out.pgm", "P5 1 1 255 a")
     check_all_or_nothing("unpack packed out.pgm", reads: ["pack out.pgm -", "unpack packed -"])
+  })
+}
+
+fn file_names() -> List<Text> { main_host().edit_disk(disk => disk.files.keys()).sorted() }
+
+test "a run that's interrupted as it saves leaves no other file behind" with scenarios {
+  command = each("pack in.pgm out", "unpack packed out", "sample out --side 4")
+  signal = each(SignalKind.int, :term, :hup)
+  with_tool(() => {
+    _ = run_command("pack in.pgm packed")
+    write_file("out", "old")
+    before = file_names()
+    set_disk_fault(:slow(1s))
+    running = start_command(command)
+    wait(500ms)
+    expect file_names().size == before.size + 1
+
+    running.signal(signal)
+    expect running.wait_for_exit(4s) == signal.exit_code()
+    expect file_names() == before
   })
 }
