@@ -1,6 +1,7 @@
 // The command line. Only this module touches files.
 import cli
 import io
+import sockets
 import system
 import ./archive
 import ./formats
@@ -57,9 +58,24 @@ fn read(input: cli.FileOrDash) -> List<u8> {
 
 // A file is replaced all at once, or not at all.
 fn write<E>(output: cli.FileOrDash, fill: fn(fn([u8]) fails io.Error) fails E | io.Error) {
-  claim never uses files except [io.save_or_print]
+  claim never uses files except [files.read, io.save_or_print]
 
-  io.save_or_print(output.path(), fill) catch io.Error(e) { fail failure(:unwritable, "{e}") }
+  {
+    // A stream leaves nothing to clean up, and catching a signal would only delay it.
+    if is_stream(output) { return io.save_or_print(output.path(), fill) }
+
+    // A save that's canceled removes its temporary file, and one that's killed can't.
+    (_, received) =
+      sockets.until_signal([:int, :term, :hup], 5s, () => io.save_or_print(output.path(), fill))
+    if received is some(signal) { Signals.exit_with_signal(signal) }
+  } catch io.Error(e) {
+    fail failure(:unwritable, "{e}")
+  }
+}
+
+fn is_stream(output: cli.FileOrDash) -> Bool {
+  path = output.path() else return true
+  io.stat(path) is some(found) and found.kind is not :file
 }
 
 fn print(text: Str) {
