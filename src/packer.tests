@@ -211,3 +211,45 @@ test "spots and gaps add little" {
 test "gaps of zeros add little to a faint pattern" {
   expect size_against_noise(Scene { width: 512, height: 512, background: 2.0, gap: 0 }) < 1.02
 }
+
+// Returns how much larger an image packs if its gaps hold this marker than if they hold -1.
+fn cost_of_marker(background: F64, marker: i32, is_gap: fn(Int, Int) -> Bool) -> F64 {
+  counts = Scene { width: 256, height: 256, rings: 6, background }.expose().image
+  [marked, plain] = [marker, -1].map(value => {
+    packed_image(Image.filled_by(256, 256, (x, y) => if is_gap(x, y) {
+      value
+    } else {
+      counts.row(y)[x]
+    }))
+  }) else panic("there are two")
+
+  F64(marked.size) / F64(plain.size)
+}
+
+fn is_between_tilted_panels(x: Int, y: Int) -> Bool {
+  (x + y / 20) % 100 < 6 or (y + x / 20) % 100 < 6
+}
+
+test "gaps that hold the largest number of any type cost no more than others" {
+  expect cost_of_marker(2.0, i32(each(127, 255, 32_767, 2_147_483_647)), is_between_tilted_panels)
+    < 1.001
+}
+
+test "gaps are still masked if one pixel in 30 is dead" {
+  marker = i32(each(-1, 0, 65_535))
+  var image = Scene { width: 256, height: 256, rings: 6 }.expose().image, rng = random.new(1)
+  for i in 0..image.pixels.size {
+    if rng.below(30) == 0 or is_between_tilted_panels(i % 256, i / 256) { image.pixels[i] = marker }
+  }
+
+  stored = archive.parse(packed_image(image))
+  expect stored.masked_pixels == image.pixels.count(pixel => pixel == marker)
+  expect stored.method is :rings(_)
+}
+
+test "zeros around a round detector, or in place of a panel, don't hide the rings" {
+  background = each(3.0, 20.0)
+  expect cost_of_marker(background, 0, (x, y) => (x - 128).pow(2) + (y - 128).pow(2) > 10_000)
+    < 1.02
+  expect cost_of_marker(background, 0, (x, y) => x < 160 and y < 160) < 1.02
+}
