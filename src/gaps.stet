@@ -10,44 +10,67 @@ const least_changes = 16
 // A marker that starts more runs than one for this many pixels is really part of the noise.
 const pixels_per_marker_run = 50
 
-// The values that detectors write where they have no count.
-type Marker = negative | full_scale | zero
+// A value that could be a count is only a marker if it's this many times as common as the next.
+const least_excess = 16
 
-inline fn Marker.matches(self, pixel: i32) -> Bool {
-  match self {
-    :negative => pixel < 0
-    :full_scale => pixel >> 1 == 65_535 >> 1
-    :zero => pixel == 0
-  }
-}
+// Values that a detector writes where it has no count.
+type Marker { low: i32, high: i32 }
+
+const negative = Marker { low: i32.min_value(), high: -1 }
+const zero = Marker { low: 0, high: 0 }
+
+// Wider pixels often keep these from a 16-bit detector, and may have larger counts too.
+const full_16_bits = Marker { low: 65_534, high: 65_535 }
+
+inline fn Marker.matches(self, pixel: i32) -> Bool { (@low <= pixel) & (pixel <= @high) }
 
 // Masks the markers, and the rows and columns that are all one value.
 pub fn find(image: Image) -> List<mask.Row> {
   claim mask.is_mask_of(result, image)
 
-  in_use = parallel.map(Marker.all, marker => is_in_use(image, marker))
+  markers = markers_in(image)
   (row_changes, column_changes) = count_changes(image)
   (is_gap_row, is_gap_column) = (gap_lines(row_changes), gap_lines(column_changes))
   parallel.filled_by(image.height, y => {
     row = image.row(y)
-    mask.Row.of(image.width, row, x => is_gap_row[y] | is_gap_column[x] | is_marker(in_use, row[x]))
+    mask.Row.of(image.width, row, x => {
+      is_gap_row[y] | is_gap_column[x] | markers.any(marker => marker.matches(row[x]))
+    })
   })
 }
 
-inline fn is_marker(in_use: [Bool], pixel: i32) -> Bool {
-  (in_use[Int(Marker.negative)] & Marker.negative.matches(pixel))
-    | (in_use[Int(Marker.full_scale)] & Marker.full_scale.matches(pixel))
-    | (in_use[Int(Marker.zero)] & Marker.zero.matches(pixel))
+fn markers_in(image: Image) -> List<Marker> {
+  (zeros, largest) =
+    parallel.both_complete(() => zero_marker(image.pixels), () => largest_marker(image.pixels))
+  parallel
+    .map([some(negative), some(full_16_bits), zeros, largest], candidate => {
+      marker = try candidate
+      if is_scattered(image, marker) { none } else { some(marker) }
+    })
+    .filter_map(marker => marker)
 }
 
-simd fn is_in_use(image: Image, marker: Marker) -> Bool {
-  pixels = image.pixels
-  if marker is :zero {
-    // Where zeros are real counts, either they come with ones or they're most of the image.
-    zeros = pixels.count(pixel => pixel == 0)
-    if 16 * pixels.count(pixel => pixel == 1) > zeros or 2 * zeros > pixels.size { return false }
-  }
+// Where zeros are real counts, either they come with ones or they're most of the image.
+simd fn zero_marker(pixels: [i32]) -> Marker? {
+  zeros = pixels.count(pixel => pixel == 0)
+  ones = pixels.count(pixel => pixel == 1)
+  if least_excess * ones > zeros or 2 * zeros > pixels.size { none } else { zero }
+}
 
+// A detector's full scale depends on its bits, and it may use the value below for bad pixels. Real
+// counts thin out toward the largest.
+simd fn largest_marker(pixels: [i32]) -> Marker? {
+  var high = i32(0)
+  for pixel in pixels { high = max(high, pixel) }
+  if high <= 2 { return none }
+
+  marker = Marker { low: high - 1, high }
+  marked = pixels.count(pixel => marker.matches(pixel))
+  below = pixels.count(pixel => pixel == marker.low - 1)
+  if marked > least_excess * (below + 1) { marker } else { none }
+}
+
+simd fn is_scattered(image: Image, marker: Marker) -> Bool {
   var runs = 0
   for y in 1..image.height {
     (above, row) = (image.row(y - 1), image.row(y))
@@ -56,7 +79,7 @@ simd fn is_in_use(image: Image, marker: Marker) -> Bool {
     }
   }
 
-  runs * pixels_per_marker_run <= pixels.size
+  runs * pixels_per_marker_run > image.pixels.size
 }
 
 // Returns how often the value changes along each row, and down each column.
