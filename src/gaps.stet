@@ -7,8 +7,9 @@ import ./mask
 // Beside a line whose value changes less often than this, another could be all one value by chance.
 const least_changes = 16
 
-// A marker that starts more runs than one for this many pixels is really part of the noise.
-const pixels_per_marker_run = 50
+// A marker that starts more runs than one for this many pixels is really part of the noise. It's
+// low because masking some noise costs 2% or so, and leaving a gap unmasked can lose the rings.
+const pixels_per_marker_run = 8
 
 // A value that could be a count is only a marker if it's this many times as common as the next.
 const least_excess = 16
