@@ -32,7 +32,8 @@
 - The mask takes negative values, 65,534 and 65,535, zeros in a bright image, and the image's two
   largest values if they're far commoner than the next, as saturated pixels are too. It leaves any
   of those that are scattered over more than an eighth of the image, as noise. It also takes rows
-  and columns of one value, and runs of zeros that the rings make all but impossible.
+  and columns of one value, runs of zeros that the rings make all but impossible, and large areas of
+  zeros if that makes the file smaller.
 - The center may be up to four of the image's longer sides from its middle. The rings may be up to
   about 28% longer one way than the other, or more in some directions.
 - `info` counts x and y from 0 at the first pixel. For a .npy file in Fortran order, x and y are

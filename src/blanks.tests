@@ -32,3 +32,8 @@ test "part of a row and part of a column are found, up to the image's edges" {
   // A real zero at a blank's end goes with it.
   expect masks.sum(row => row.masked_pixels()) <= 81 + 4
 }
+
+test "an image that's evenly faint, or all zeros, has no void" {
+  image = each(faint_counts(), Image.filled_by(96, 96, (_, _) => 0))
+  expect add_voids(gaps.find(image), image) is none
+}

@@ -52,6 +52,15 @@ fn smallest_packing(file: [u8], layout: Layout) -> List<u8> {
 fn pack_by_rings(file: [u8], layout: Layout, image: Image, masks: [mask.Row]) -> List<u8> {
   proved require mask.is_mask_of(masks, image)
 
+  plain = fit_and_pack(file, layout, image, masks)
+  wider = blanks.add_voids(masks, image) else return plain
+  without_voids = fit_and_pack(file, layout, image, wider)
+  if without_voids.size < plain.size { without_voids } else { plain }
+}
+
+fn fit_and_pack(file: [u8], layout: Layout, image: Image, masks: [mask.Row]) -> List<u8> {
+  proved require mask.is_mask_of(masks, image)
+
   pattern = banding.fit(image, masks, search.find(image, masks))
   wider = blanks.add_to(masks, image, pattern)
     else return pack_by(:rings(pattern), file, layout, image, masks)

@@ -253,3 +253,18 @@ test "zeros around a round detector, or in place of a panel, don't hide the ring
     < 1.02
   expect cost_of_marker(background, 0, (x, y) => x < 160 and y < 160) < 1.02
 }
+
+test "the empty space between real rings isn't masked as a void" {
+  scene = Scene {
+    width: 512,
+    height: 256,
+    rings: 2,
+    ring_width: 8.0,
+    background: 0.0001,
+    contrast: 1e5,
+  }
+
+  image = scene.expose().image
+  expect blanks.add_voids(gaps.find(image), image) is not none
+  expect archive.parse(packed_image(image)).masked_pixels == 0
+}
