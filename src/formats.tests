@@ -34,6 +34,11 @@ test "a .npy file of version 2 has a longer size" {
     == Layout { start: 12 + header.size, width: 2, height: 1, pixel_type: :u8 }
 }
 
+test "a .npy file from Python 2 has long numbers in its shape" {
+  expect find_layout(npy("'<u2'", "(3L, 4L)"))
+    == Layout { start: 72, width: 4, height: 3, pixel_type: :u16 }
+}
+
 test "bad .npy files" {
   expect find_layout(npy(each("'<f4'", "'<i8'", "[('a', '<u2')]"), "(1, 1)")) fails :not_counts
   expect find_layout(npy("'<u2'", each("()", "(4,)", "(1, 2, 3)"))) fails :not_2d
