@@ -39,6 +39,37 @@ test "a .npy file from Python 2 has long numbers in its shape" {
     == Layout { start: 72, width: 4, height: 3, pixel_type: :u16 }
 }
 
+// The header may be any Python literal of its dictionary, and other programs write them too.
+data Spelling {
+  has_double_quotes: Bool,
+  has_spaces: Bool,
+  has_last_commas: Bool,
+  has_long_numbers: Bool,
+  first_key: u8,
+}
+
+test "a .npy header means the same however it's spelled" (spelling: Spelling, is_by_columns: Bool) {
+  quote = if spelling.has_double_quotes { "\"" } else { "'" }
+  space = if spelling.has_spaces { " " } else { "" }
+  comma = if spelling.has_last_commas { "," } else { "" }
+  long = if spelling.has_long_numbers { "L" } else { "" }
+  entries: List<(Text, Text)> = [
+    ("descr", "{quote}>i2{quote}"),
+    ("fortran_order", if is_by_columns { "True" } else { "False" }),
+    ("shape", "({space}3{long}{space},{space}4{long}{comma}{space})"),
+  ]
+
+  spelled = List.filled_by(3, i => {
+    (key, value) = entries[(i + spelling.first_key) % 3]
+    "{space}{quote}{key}{quote}{space}:{space}{value}"
+  })
+
+  header = "\{{spelled.join(",")}{comma}{space}}\n"
+  file = concat([npy_magic, [1, 0], u16(header.size).le_bytes(), header, [u8(0); 24]])
+  (width, height) = if is_by_columns { (3, 4) } else { (4, 3) }
+  expect find_layout(file) == Layout { start: 10 + header.size, width, height, pixel_type: :i16be }
+}
+
 test "bad .npy files" {
   expect find_layout(npy(each("'<f4'", "'<i8'", "[('a', '<u2')]"), "(1, 1)")) fails :not_counts
   expect find_layout(npy("'<u2'", each("()", "(4,)", "(1, 2, 3)"))) fails :not_2d
