@@ -69,7 +69,7 @@ fn npy_layout(file: [u8]) -> Layout {
   }
 
   start = header_start + header_size
-  header = file.slice(header_start, start) else fail Unreadable.bad_header
+  header = (file.slice(header_start, start) else fail Unreadable.bad_header).replace("\"", "'")
   pixel_type = npy_pixel_type(npy_value(header, "descr"))
 
   shape = npy_value(header, "shape").strip_prefix("(") else fail Unreadable.bad_header
@@ -77,7 +77,7 @@ fn npy_layout(file: [u8]) -> Layout {
     else fail Unreadable.not_2d
 
   // An array that's stored by columns is packed as its transpose.
-  (height, width) = (side(rows.trim()), side(columns.trim()))
+  (height, width) = (npy_side(rows), npy_side(columns))
   if npy_value(header, "fortran_order").starts_with("True") {
     Layout { start, width: height, height: width, pixel_type }
   } else {
@@ -87,9 +87,12 @@ fn npy_layout(file: [u8]) -> Layout {
 
 // Returns the rest of the header, from the start of a key's value.
 fn npy_value(header: [u8], key: Str) -> [u8] {
-  (_, some(rest)) = header.cut_bytes("'{key}':") else fail Unreadable.bad_header
-  rest.trim_start()
+  (_, some(rest)) = header.cut_bytes("'{key}'") else fail Unreadable.bad_header
+  (rest.trim_start().strip_prefix(":") else fail Unreadable.bad_header).trim_start()
 }
+
+// Python 2 wrote a long number as 3L.
+fn npy_side(text: [u8]) -> Side { side(text.trim().strip_suffix("L") else text.trim()) }
 
 fn npy_pixel_type(value: [u8]) -> PixelType {
   ['\'', order, kind, size, '\'', ..] = value else fail Unreadable.not_counts
