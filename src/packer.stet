@@ -16,10 +16,17 @@ pub type FailedCheck {}
 pub fn pack(file: [u8], layout: Layout) -> List<u8> fails FailedCheck {
   require layout.end() <= file.size
   claim if succeeds { restores(result, file) }
+  claim if succeeds { result.size <= size_by_neighbors(file, layout) }
 
   packed = smallest_packing(file, layout)
   if not restores(packed, file) { fail FailedCheck {} }
   packed
+}
+
+// Looking for rings never costs a byte more than this.
+spec fn size_by_neighbors(file: [u8], layout: Layout) -> Int {
+  pixels = layout.read(file)
+  pack_by_neighbors(file, layout, pixels, gaps.find(pixels)).size
 }
 
 pub fn restores(packed: [u8], file: [u8]) -> Bool {
@@ -35,9 +42,7 @@ pub fn restores(packed: [u8], file: [u8]) -> Bool {
 
 // Packs the image both ways, since only that tells for sure whether its rings are useful.
 fn smallest_packing(file: [u8], layout: Layout) -> List<u8> {
-  // Looking for rings never costs a byte.
-  spec pixels = layout.read(file)
-  claim result.size <= pack_by_neighbors(file, layout, pixels, gaps.find(pixels)).size
+  claim result.size <= size_by_neighbors(file, layout)
 
   image = layout.read(file)
   masks = gaps.find(image)
