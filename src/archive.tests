@@ -2,6 +2,8 @@
 // unpacking, so don't make the files or the digests again.
 import codec
 import sha256
+import ./formats
+import ./packer
 import ./unpacking { resealed, unpacked }
 
 // Faint, bright and widely spread rings, each predictor, each type of pixel, and several strips.
@@ -37,6 +39,13 @@ test "files that were packed earlier still unpack to their checksums" {
 test "they unpack to the files that were packed" {
   for (name, digest) in originals {
     expect codec.hex(sha256.sha256(unpacked(golden_file(name)))).starts_with(digest)
+  }
+}
+
+test "those originals still pack to the same bytes" {
+  for (name, _) in originals {
+    file = unpacked(golden_file(name))
+    expect packer.pack(file, formats.find_layout(file)) == golden_file(name)
   }
 }
 
