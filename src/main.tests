@@ -1,9 +1,10 @@
 // These tests run the real main on a simulated machine.
 import unix { SignalKind }
 import server/scenarios {
-  CommandResult, check_all_or_nothing, main_host, read_file, run_command, set_disk_fault,
-  start_command, wait, write_file,
+  CommandResult, check_all_or_nothing, main_host, read_file, read_file_bytes, run_command,
+  set_disk_fault, start_command, wait, write_file,
 }
+import ./counting { NumberType }
 
 const picture = "P5\n# a comment\n3 2\n255\nabcdef\n"
 
@@ -117,5 +118,38 @@ test "a run that's interrupted as it saves leaves no other file behind" with sce
     running.signal(signal)
     expect running.wait_for_exit(4s) == signal.exit_code()
     expect file_names() == before
+  })
+}
+
+// Packs the file "in" as "packed", and expects it to come back.
+fn round_trip(file: [u8], options: Str = "") -> List<u8> {
+  write_file("in", file)
+  expect run_command("pack in packed {options}") == CommandResult {}
+  expect run_command("unpack packed again") == CommandResult {}
+  expect read_file_bytes("again") == copy file
+  read_file_bytes("packed") else panic("it was unpacked")
+}
+
+test "NumPy's default of 64-bit counts comes back" with scenarios {
+  with_tool(() => {
+    _ = round_trip(NumberType { size: 8, is_signed: true }.npy(2, [1, 2, 3, -1]))
+    expect run_command("info packed").stdout.starts_with("image:   2 by 2 pixels of i64\n")
+  })
+}
+
+test "raw 64-bit counts come back, even from 2^31 up" with scenarios {
+  with_tool(() => {
+    little = NumberType { size: 8, is_signed: true }
+    _ = round_trip(little.raw([5, 0, 300, 7]), "--width 2 --height 2 --type i64")
+    big = NumberType { ..little, is_big_endian: true }
+    _ = round_trip(big.raw([0x6162_c3a9, 0xc3a9_6162]), "--width 2 --height 1 --type i64be")
+  })
+}
+
+test "a count that needs more than 32 bits is refused" with scenarios {
+  with_tool(() => {
+    write_file("in", NumberType { size: 8 }.raw([7, 1 << 32]))
+    expect run_command("pack in - --width 2 --height 1 --type u64")
+      == refused(1, "in: its pixels run from 7 to 4294967296, which doesn't fit in 32 bits")
   })
 }
