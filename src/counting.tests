@@ -1,10 +1,40 @@
 // Helpers that write whole numbers as NumPy does. They share no code with the program.
 
-pub type NumberSize = Int where it is 1 | 2 | 4 | 8
-pub data NumberType { size: NumberSize, is_signed: Bool = false, is_big_endian: Bool = false }
+pub data NumberType { size: Int, is_signed: Bool = false, is_big_endian: Bool = false }
+
+pub fn all_types() -> List<NumberType> {
+  List.filled_by(16, i => NumberType {
+    size: 1 << (i / 4),
+    is_signed: i % 2 == 1,
+    is_big_endian: i % 4 >= 2,
+  })
+}
 
 fn NumberType.letter(self) -> Str {
   if @is_signed { "i" } else { "u" }
+}
+
+// As --type and info spell it.
+pub fn NumberType.name(self) -> Text {
+  "{@letter()}{8 * @size}{if @is_big_endian and @size > 1 { "be" } else { "" }}"
+}
+
+pub fn NumberType.smallest(self) -> i128 {
+  if @is_signed { -@values() / 2 } else { 0 }
+}
+
+pub fn NumberType.largest(self) -> i128 { @smallest() + @values() - 1 }
+fn NumberType.values(self) -> i128 { i128(1 << (4 * @size)) * (1 << (4 * @size)) }
+
+// The numbers of this type that are on each side of the end of any type's range.
+pub fn NumberType.edges(self) -> List<i128> {
+  var edges: List<i128> = [@smallest(), @largest(), 0]
+  for bits in [0, 7, 8, 15, 16, 31, 32, 62] {
+    power = i128(1 << bits)
+    edges.extend([power - 1, power, -power, -power - 1])
+  }
+
+  edges.filter(edge => @smallest() <= edge <= @largest())
 }
 
 pub fn NumberType.raw(self, counts: [i128]) -> List<u8> {

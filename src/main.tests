@@ -1,4 +1,5 @@
 // These tests run the real main on a simulated machine.
+import random
 import unix { SignalKind }
 import server/scenarios {
   CommandResult, check_all_or_nothing, main_host, read_file, read_file_bytes, run_command,
@@ -151,5 +152,54 @@ test "a count that needs more than 32 bits is refused" with scenarios {
     write_file("in", NumberType { size: 8 }.raw([7, 1 << 32]))
     expect run_command("pack in - --width 2 --height 1 --type u64")
       == refused(1, "in: its pixels run from 7 to 4294967296, which doesn't fit in 32 bits")
+  })
+}
+
+// Returns a file of these counts, and the options that describe it.
+fn file_of(number: NumberType, width: Int, counts: [i128], is_raw: Bool) -> (List<u8>, Text) {
+  if not is_raw { return (number.npy(width, counts), "") }
+  (number.raw(counts), "--width {width} --height {counts.size / width} --type {number.name()}")
+}
+
+// Expects counts that fit in 32 bits to come back, and to pack as they would in 32 bits. Any others
+// have to be refused.
+fn check_counts(number: NumberType, width: Int, counts: [i128], is_raw: Bool) {
+  (file, options) = file_of(number, width, counts, is_raw)
+  (some(low), some(high)) = (counts.min(), counts.max()) else panic("there are counts")
+  narrow = NumberType { size: 4, is_signed: low < 0 }
+  if low < narrow.smallest() or high > narrow.largest() {
+    write_file("in", file)
+    expect run_command("pack in refused {options}")
+      == refused(1, "in: its pixels run from {low} to {high}, which doesn't fit in 32 bits")
+    expect read_file_bytes("refused") is none
+    return
+  }
+
+  packed = round_trip(file, options)
+  expect run_command("info packed").stdout.contains(" pixels of {number.name()}\n")
+  (narrow_file, narrow_options) = file_of(narrow, width, counts, is_raw)
+  expect packed.size <= round_trip(narrow_file, narrow_options).size + 16
+}
+
+test "any of NumPy's whole numbers is packed just if the counts fit in 32 bits" with scenarios {
+  number = each(counting.all_types())
+  edges = number.edges()
+  var rng = random.new(1)
+  with_tool(() => {
+    for edge in edges {
+      var counts = List.filled_by(12 * 9, _ => i128(20 + rng.below(9)))
+      for odd in [edge, edges[rng.below(edges.size)]] { counts[rng.below(counts.size)] = odd }
+      check_counts(number, 12, counts, rng.below(2) == 0)
+    }
+  })
+}
+
+test "64-bit counts on each side of each limit, together" with scenarios {
+  number = NumberType { size: 8, is_signed: each(true, false), is_big_endian: each(true, false) }
+  edges = number.edges().filter(edge => edge.abs() <= 1 or edge.abs() > 1 << 30)
+  with_tool(() => {
+    for i, first in edges {
+      for second in edges[i..] { check_counts(number, 2, [first, second], true) }
+    }
   })
 }
