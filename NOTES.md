@@ -2,8 +2,7 @@
 
 ## Open questions about the spec
 - **Which files hold the images?** SPEC.md names no format. The program reads binary PGM, NumPy's
-  .npy and raw pixels, all of whole numbers of up to 32 bits. It doesn't read NeXus, TIFF or CBF,
-  and it refuses 64-bit integers, which are NumPy's default.
+  .npy and raw pixels, all of whole numbers. It doesn't read NeXus, TIFF or CBF.
 - **How is a panel gap marked?** SPEC.md doesn't say, and there's no mask file. The program finds
   gaps from the pixels' values. A wrong guess only costs bytes, but it can hide the rings: gaps of
   9,999 among brighter spots pack about 23% above the noise. Gaps of 0 in a background of 0.1 are
@@ -26,7 +25,8 @@
   `pack f - >> f` adds that to its end. Only files that the command names are compared.
 
 ## Rules that must always hold
-1. Unpacking gives me back the file that I packed, byte for byte, so every count is exact.
+1. Unpacking gives me back the file that I packed, byte for byte, so every count is exact. A 64-bit
+   count is never cut down to fit.
 2. Every pixel belongs to exactly one band, or to the mask.
 3. A packed file unpacks the same on every machine: whatever decoding depends on is worked out in
    integers.
@@ -34,6 +34,8 @@
 5. A powder pattern packs to nearly the size that its counting noise allows.
 6. Looking for rings never costs me: without useful ones, pixels are predicted from neighbors.
 7. A run that fails never harms my input, or leaves half an output file.
+8. Files that were packed earlier still unpack, and an image that was accepted before packs to the
+   same bytes.
 
 ## Other rules that a user would notice
 - Rings are "useful" if they make the file smaller. Flat noise may get a single band, which `info`
@@ -44,6 +46,8 @@
 - A header, and any bytes after the pixels, are stored uncompressed. So only the first image of a
   PGM that has several is compressed.
 - A raw file has to be exactly the size that its options describe.
+- A 64-bit image packs to at most 16 bytes more than the same counts in the 32-bit type that holds
+  them, with a header of the same length. A build from before 64-bit types calls its file damaged.
 - The mask takes negative values, 65,534 and 65,535, zeros in a bright image, and the image's two
   largest values if they're far commoner than the next, as saturated pixels are too. Any of those
   that starts a new patch at more than one pixel in eight is left as noise.

@@ -2,6 +2,7 @@
 //
 //   4 bytes    "RPK" and the version, which is 1
 //   3 numbers  the width, the height and the type of pixel
+//   1 number   only for i64 and i64be: 1 if some count is from 2^31 up, or else 0
 //   section    the original file's bytes before its pixels
 //   section    its bytes after them
 //   section    range-coded: the mask, and then the method
@@ -60,6 +61,7 @@ pub fn write(
     leb128.put(edit out, u64(number))
   }
 
+  if layout.pixel_type is :i64 | :i64be { leb128.put(edit out, u64(layout.has_large_counts)) }
   cursor.put_length_prefixed(edit out, file[..layout.start])
   cursor.put_length_prefixed(edit out, file[layout.end()..])
 
@@ -94,9 +96,10 @@ fn parse_body(edit input: Cursor) -> Archive? {
   width = try Side.of(input.varint_size())
   height = try Side.of(input.varint_size())
   pixel_type = try PixelType.all.get(input.varint_size())
+  has_large_counts = pixel_type is :i64 | :i64be and try [false, true].get(input.varint_size())
   header = copy input.length_prefixed()
   trailer = copy input.length_prefixed()
-  layout = Layout { start: header.size, width, height, pixel_type }
+  layout = Layout { start: header.size, width, height, pixel_type, has_large_counts }
 
   coded_mask = input.length_prefixed()
   var decoder = Decoder(coded_mask), rows = mask.Reader(width), masked_pixels = 0

@@ -23,6 +23,11 @@ const originals = [
   ("i32be.rpk", "5ecc755316617a2f"),
   ("tall.rpk", "b1acd9040124b793"),
   ("far.rpk", "9414dc83a50184af"),
+  ("u64.rpk", "a01ff15714bad49c"),
+  ("i64.rpk", "ea2b0461a2cee399"),
+  ("u64be.rpk", "3b20ef9acd56caed"),
+  ("i64be.rpk", "fc5c5313c9fb8627"),
+  ("large.rpk", "4c5323e9eec18bb0"),
 ]
 
 fn golden_file(name: Str) -> List<u8> {
@@ -31,9 +36,9 @@ fn golden_file(name: Str) -> List<u8> {
 }
 
 test "files that were packed earlier still unpack to their checksums" {
-  expect golden.size == 20
+  expect golden.size == 25
   for (_, packed) in golden { expect unpacked(packed) succeeds }
-  expect golden.count(((_, packed)) => parse(packed).method is :rings(_)) == 15
+  expect golden.count(((_, packed)) => parse(packed).method is :rings(_)) == 20
 }
 
 test "they unpack to the files that were packed" {
@@ -54,6 +59,10 @@ test "each type of pixel has a pinned file, with rings, a header and a trailer" 
   stored = parse(golden_file("{pixel_type.name}.rpk"))
   expect stored.layout.pixel_type == pixel_type and stored.method is :rings(_)
   expect not stored.header.is_empty() and not stored.trailer.is_empty()
+}
+
+test "a pinned file of i64 has counts from 2^31 up" {
+  expect parse(golden_file("large.rpk")).layout.has_large_counts
 }
 
 test "pinned rings cross strips, with a strong stretch and with a center far off the detector" {

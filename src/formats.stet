@@ -6,7 +6,7 @@ pub table Unreadable | message: Str {
   unknown_format     | "it isn't a binary PGM or a .npy file. For raw pixels, see pack --help"
   bad_header         | "its header is damaged"
   not_2d             | "its array doesn't have two dimensions"
-  not_counts         | "its pixels aren't whole numbers of 8, 16 or 32 bits"
+  not_counts         | "its pixels aren't whole numbers of 8, 16, 32 or 64 bits"
   bad_size           | "its width and height have to be from 1 to 65,535"
   cut_short          | "it ends before its last pixel"
 }

@@ -71,7 +71,9 @@ test "a .npy header means the same however it's spelled" (spelling: Spelling, is
 }
 
 test "bad .npy files" {
-  expect find_layout(npy(each("'<f4'", "'<i8'", "[('a', '<u2')]"), "(1, 1)")) fails :not_counts
+  expect find_layout(
+    npy(each("'<f4'", "'<f8'", "'<i16'", "[('a', '<u2')]"), "(1, 1)")
+  ) fails :not_counts
   expect find_layout(npy("'<u2'", each("()", "(4,)", "(1, 2, 3)"))) fails :not_2d
   expect find_layout(npy("'<u2'", "(0, 3)")) fails :bad_size
   expect find_layout(npy("'<u2'", "(5, 3)")) fails :cut_short

@@ -5,7 +5,7 @@ import sockets
 import system
 import ./archive
 import ./formats
-import ./image { Layout, PixelType, Side }
+import ./image { Layout, PixelType, Side, TooWide }
 import ./packer
 import ./report
 import ./sample { Scene }
@@ -126,8 +126,15 @@ fn pack(input: cli.FileOrDash, output: cli.FileOrDash, raw: Raw) {
     fail failure(:bad_input, "{input.text()}: {reason.message}")
   })
 
-  packed = packer.pack(file, layout) catch _ {
-    fail failure(:failed_check, "the packed image failed its check, so nothing was written")
+  packed = packer.pack(file, layout) catch e {
+    fail match e {
+      TooWide(counts) => {
+        range = "its pixels run from {counts.smallest} to {counts.largest}"
+        failure(:bad_input, "{input.text()}: {range}, which doesn't fit in 32 bits")
+      }
+      packer.FailedCheck(_) =>
+        failure(:failed_check, "the packed image failed its check, so nothing was written")
+    }
   }
 
   write(output, add => add(packed))

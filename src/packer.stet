@@ -4,7 +4,7 @@ import ./archive
 import ./banding
 import ./blanks
 import ./gaps
-import ./image { Image, Layout }
+import ./image { Image, Layout, TooWide }
 import ./mask
 import ./search
 import ./strips { Method }
@@ -13,12 +13,14 @@ import ./unpacker
 // The packed bytes didn't unpack to the original, which would take a bug or faulty memory.
 pub type FailedCheck {}
 
-pub fn pack(file: [u8], layout: Layout) -> List<u8> fails FailedCheck {
+pub fn pack(file: [u8], layout: Layout) -> List<u8> fails TooWide | FailedCheck {
   require layout.end() <= file.size
   claim if succeeds { restores(result, file) }
-  claim if succeeds { result.size <= size_by_neighbors(file, layout) }
+  claim if succeeds {
+    result.size <= size_by_neighbors(file, layout.fitted_to(file))
+  }
 
-  packed = smallest_packing(file, layout)
+  packed = smallest_packing(file, layout.fitted_to(file))
   if not restores(packed, file) { fail FailedCheck {} }
   packed
 }

@@ -48,6 +48,12 @@ test "any file comes back, with the bytes around its pixels" (
   layout = Layout { start: header.size, width, height, pixel_type }
   var file = header + rest
   file.grow_to(layout.end(), 255)
+
+  // Drawn bytes are hardly ever 64-bit counts that fit. main.tests has the ones that are refused.
+  if pixel_type.size == 8 {
+    pixel_type.write(layout.read(file).pixels, edit file[layout.start..layout.end()])
+  }
+
   expect unpacked(pack(file, layout)) == file
 }
 

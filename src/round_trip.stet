@@ -1,7 +1,7 @@
 // Proofs that decoding undoes encoding. The program doesn't call these functions: each runs the
 // real encoder and then the real decoder, and claims what comes out.
 import ./adaptive { Flag, Number }
-import ./image { PixelType }
+import ./image { Layout }
 import ./noise { Forecast }
 import ./range_coder { BitCount, Coder, Decoder, Encoder, Interval, Table, whole_interval }
 import ./rings
@@ -150,12 +150,14 @@ pub fn ring_pixel_comes_back(
   read == pixel and written == pixel and reading == writing
 }
 
-// The pixels that are coded lose nothing of the file's bytes.
-pub fn pixel_bytes_come_back(pixel_type: PixelType, bytes: [u8]) -> Bool {
-  require bytes.size % pixel_type.size == 0
-  claim result
+// The pixels that are coded lose nothing of the file's bytes. Only 64-bit ones can be refused.
+pub fn pixel_bytes_come_back(layout: Layout, file: [u8]) -> Bool {
+  require layout.end() <= file.size
+  claim if succeeds { result } else { layout.pixel_type.size == 8 }
 
+  fitted = layout.fitted_to(file)
+  bytes = file[layout.start..layout.end()]
   var written = List.filled(bytes.size, u8(0))
-  pixel_type.write(pixel_type.read(bytes), edit written)
+  fitted.coded_type().write(fitted.read(file).pixels, edit written)
   written == bytes
 }

@@ -144,7 +144,7 @@ fn decode_strip(
     masks,
     top,
     (i, edit row) => masks[i].paint(edit row),
-    (i, row) => layout.pixel_type.write(row, edit out[i * row_size..][..row_size]),
+    (i, row) => layout.coded_type().write(row, edit out[i * row_size..][..row_size]),
   )
 
   if not decoder.is_at_end() { fail Misfit {} }

@@ -13,10 +13,23 @@ noise=$("$PROGRAM" sample large.npy --side 4096 2>&1 | tr -cd 0-9)
 round_trip large.npy
 [ "$(wc -c < packed)" -le $((noise + noise / 100)) ]
 
+# The same counts in 64 bits.
+narrow=$(wc -c < packed)
+python3 -c '
+import array, sys
+file = sys.stdin.buffer.read()
+counts = array.array("q", array.array("i", file[128:]))
+sys.stdout.buffer.write(file[:128].replace(b"<i4", b"<i8") + counts.tobytes())
+' < large.npy > wide.npy
+round_trip wide.npy
+[ "$(wc -c < packed)" -le $((narrow + 16)) ]
+
 head -c $((65535 * 40 * 4)) large.npy > raw
 round_trip raw --width 65535 --height 40 --type i32
 round_trip raw --width 40 --height 65535 --type u32be
 round_trip raw --width 65535 --height 1 --type u8 --skip $((65535 * 159))
+head -c $((128 + 65535 * 70 * 8)) wide.npy > raw
+round_trip raw --width 65535 --height 70 --type i64 --skip 128
 
 # This small file stands for more than unpack keeps in memory, so it's decoded twice.
 unpacked=$("$PROGRAM" unpack "$(dirname "$0")/blank.rpk" - | cksum)
