@@ -6,6 +6,7 @@ import server/scenarios {
   set_disk_fault, start_command, wait, write_file,
 }
 import ./counting { NumberType }
+import ./image { Image }
 
 const picture = "P5\n# a comment\n3 2\n255\nabcdef\n"
 
@@ -201,5 +202,43 @@ test "64-bit counts on each side of each limit, together" with scenarios {
     for i, first in edges {
       for second in edges[i..] { check_counts(number, 2, [first, second], true) }
     }
+  })
+}
+
+fn masked_line() -> Text { run_command("info packed").stdout.lines()[1] }
+
+test "--gap masks a value that the program wouldn't" with scenarios {
+  with_tool(() => {
+    _ = round_trip("P5\n4 2\n255\nabxxcxde", "--gap 120")
+    expect masked_line() == "masked:  3 of them"
+    expect run_command("pack in - --gap 256")
+      == refused(2, "--gap has to be from 0 to 255 for pixels of u8")
+  })
+}
+
+// A powder pattern with a dozen bright spots, and slanted gaps that hold `marker`.
+fn slanted_gaps(background: F64, marker: i32) -> List<u8> {
+  counts = Scene { width: 512, height: 512, background }.expose().image
+  var image = Image.filled_by(512, 512, (x, y) => if (x + y / 7) % 100 >= 92 {
+    marker
+  } else {
+    counts.row(y)[x]
+  })
+
+  for spot in 0..12 {
+    image.pixels[(20 + 41 * spot) * 512 + 10] = i32(21_000 + 997 * spot)
+  }
+
+  formats.to_npy(image)
+}
+
+test "with --gap, gaps of 9,999 among brighter spots cost no more than gaps of -1" with scenarios {
+  background = each(20.0, 1.0)
+  with_tool(() => {
+    plain = round_trip(slanted_gaps(background, -1))
+    masked = masked_line()
+    named = round_trip(slanted_gaps(background, 9999), "--gap 9999")
+    expect 100 * named.size <= 101 * plain.size and masked_line() == masked
+    expect archive.parse(named).method is :rings(_)
   })
 }
