@@ -24,6 +24,13 @@ pub fn NumberType.smallest(self) -> i128 {
 }
 
 pub fn NumberType.largest(self) -> i128 { @smallest() + @values() - 1 }
+pub fn NumberType.holds(self, number: i128) -> Bool { @smallest() <= number <= @largest() }
+
+// The number of this type that has the same low bits.
+pub fn NumberType.wrap(self, number: i128) -> i128 {
+  (number - @smallest()).floor_mod(@values()) + @smallest()
+}
+
 fn NumberType.values(self) -> i128 { i128(1 << (4 * @size)) * (1 << (4 * @size)) }
 
 // The numbers of this type that are on each side of the end of any type's range.
@@ -34,7 +41,7 @@ pub fn NumberType.edges(self) -> List<i128> {
     edges.extend([power - 1, power, -power, -power - 1])
   }
 
-  edges.filter(edge => @smallest() <= edge <= @largest())
+  edges.filter(edge => @holds(edge))
 }
 
 pub fn NumberType.raw(self, counts: [i128]) -> List<u8> {

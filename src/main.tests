@@ -7,6 +7,7 @@ import server/scenarios {
 }
 import ./counting { NumberType }
 import ./image { Image }
+import ./unpacking { masked_in }
 
 const picture = "P5\n# a comment\n3 2\n255\nabcdef\n"
 
@@ -240,5 +241,52 @@ test "with --gap, gaps of 9,999 among brighter spots cost no more than gaps of -
     named = round_trip(slanted_gaps(background, 9999), "--gap 9999")
     expect 100 * named.size <= 101 * plain.size and masked_line() == masked
     expect archive.parse(named).method is :rings(_)
+  })
+}
+
+// A third of the pixels hold `common`, at random, so that it's too scattered to be guessed. One
+// column is a gap that's found anyway.
+fn scattered_counts(common: i128) -> List<i128> {
+  var rng = random.new(1)
+  List.filled_by(8 * 24, i => if i % 8 == 5 {
+    9
+  } else if rng.below(3) == 0 {
+    common
+  } else {
+    i128(20 + rng.below(50))
+  })
+}
+
+fn check_gap(number: NumberType, counts: [i128], gap: i128, is_raw: Bool) {
+  (file, options) = file_of(number, 8, counts, is_raw)
+  plain = round_trip(file, options)
+  if not number.holds(gap) {
+    range = "from {number.smallest()} to {number.largest()}"
+    expect run_command("pack in refused {options} --gap {gap}")
+      == refused(2, "--gap has to be {range} for pixels of {number.name()}")
+    expect read_file_bytes("refused") is none
+    return
+  }
+
+  named = round_trip(file, "{options} --gap {gap}")
+  found = masked_in(plain)
+  expected = List.filled_by(counts.size, i => found[i] or counts[i] == gap)
+  expect found[5] and masked_in(named) == expected
+  expect masked_line() == "masked:  {expected.count(is_masked => is_masked)} of them"
+  if not counts.has(gap) { expect named == plain }
+}
+
+// The image holds the gap's low bits, which are often another number.
+test "--gap adds just the pixels that hold its number, in any type that has it" with scenarios {
+  number = each(counting.all_types())
+  narrow = NumberType { size: min(number.size, 4), is_signed: number.is_signed }
+  gaps = number.edges() + [number.smallest() - 1, number.largest() + 1, 100]
+  with_tool(() => {
+    for i, gap in gaps {
+      check_gap(number, scattered_counts(narrow.wrap(gap)), gap, i % 2 == 0)
+      if number.size == 8 and number.is_signed {
+        check_gap(number, scattered_counts(NumberType { size: 4 }.wrap(gap)), gap, i % 2 == 0)
+      }
+    }
   })
 }

@@ -1,11 +1,28 @@
 // Helpers for the tests of whole files.
 import crc
+import ./archive
+import ./mask
+import ./range_coder { Decoder }
 import ./unpacker
 
 pub fn unpacked(packed: [u8], room: Size = unpacker.usual_room) -> List<u8> {
   var file = List<u8>()
   unpacker.unpack(packed, room).each_piece(piece => file.extend(piece))
   file
+}
+
+// Says of each pixel whether a packed file's mask has it.
+pub fn masked_in(packed: [u8]) -> List<Bool> {
+  stored = archive.parse(packed)
+  width = stored.layout.width
+  var decoder = Decoder(stored.coded_mask), reader = mask.Reader(width)
+  var is_masked = List.filled(width * stored.layout.height, false)
+  for y in 0..stored.layout.height {
+    row = reader.next(edit decoder) else panic("it was parsed")
+    for run in row.runs { is_masked[y * width..][run.start..run.end].fill(true) }
+  }
+
+  is_masked
 }
 
 // Mends the last checksum, as someone who forged a file would.
