@@ -25,8 +25,8 @@
   `pack f - >> f` adds that to its end. Only files that the command names are compared.
 
 ## Rules that must always hold
-1. Unpacking gives me back the file that I packed, byte for byte, so every count is exact. A 64-bit
-   count is never cut down to fit.
+1. Unpacking gives me back the file that I packed, byte for byte, so every count is exact, with or
+   without `--gap`. A 64-bit count is never cut down to fit.
 2. Every pixel belongs to exactly one band, or to the mask.
 3. A packed file unpacks the same on every machine: whatever decoding depends on is worked out in
    integers.
@@ -35,7 +35,7 @@
 6. Looking for rings never costs me: without useful ones, pixels are predicted from neighbors.
 7. A run that fails never harms my input, or leaves half an output file.
 8. Files that were packed earlier still unpack, and an image that was accepted before packs to the
-   same bytes.
+   same bytes when I give no `--gap`.
 
 ## Other rules that a user would notice
 - Rings are "useful" if they make the file smaller. Flat noise may get a single band, which `info`
@@ -48,6 +48,10 @@
 - A raw file has to be exactly the size that its options describe.
 - A 64-bit image packs to at most 16 bytes more than the same counts in the 32-bit type that holds
   them, with a header of the same length. A build from before 64-bit types calls its file damaged.
+- A `--gap` that the pixels' type can't hold is a wrong command. The type decides, and not a PGM's
+  stated maximum or the limit of 32 bits. If no pixel holds it, the file is the same as without it.
+- `--gap` doesn't excuse a 64-bit pixel from the limit of 32 bits.
+- `info` counts the pixels that `--gap` named as masked.
 - The mask takes negative values, 65,534 and 65,535, zeros in a bright image, and the image's two
   largest values if they're far commoner than the next, as saturated pixels are too. Any of those
   that starts a new patch at more than one pixel in eight is left as noise.

@@ -25,11 +25,13 @@ const full_16_bits = Marker { low: 65_534, high: 65_535 }
 
 inline fn Marker.matches(self, pixel: i32) -> Bool { (@low <= pixel) & (pixel <= @high) }
 
-// Masks the markers, and the rows and columns that are all one value.
-pub fn find(image: Image) -> List<mask.Row> {
+// Masks the markers, and the rows and columns that are all one value. A marker that the user has
+// `named` is masked however scattered it is.
+pub fn find(image: Image, named: i32? = none) -> List<mask.Row> {
   claim mask.is_mask_of(result, image)
 
-  markers = markers_in(image)
+  var markers = markers_in(image)
+  if named is some(value) { markers.push(Marker { low: value, high: value }) }
   (row_changes, column_changes) = count_changes(image)
   (is_gap_row, is_gap_column) = (gap_lines(row_changes), gap_lines(column_changes))
   parallel.filled_by(image.height, y => {

@@ -31,6 +31,12 @@ pub table PixelType | size: Int | is_signed: Bool | is_big_endian: Bool {
   i64be             | 8         | true            | true
 }
 
+pub fn PixelType.smallest(self) -> i128 {
+  if @is_signed { -@largest() - 1 } else { 0 }
+}
+
+pub fn PixelType.largest(self) -> i128 { u64.max_value() >> (64 - 8 * @size + Int(@is_signed)) }
+
 // The byte that a file of these pixels has at some position.
 spec fn PixelType.byte_at(self, pixels: [i32], at: Int) -> Int {
   require 0 <= at < pixels.size * @size
@@ -134,8 +140,16 @@ pub fn PixelType.write(self, pixels: [i32], edit bytes: [u8]) {
   }
 }
 
-inline fn PixelType.count_of(self, pixel: i32) -> Int {
+pub inline fn PixelType.count_of(self, pixel: i32) -> Int {
   if @is_signed { Int(pixel) } else { Int(u32.wrap(pixel)) }
+}
+
+// Returns none if no pixel in memory stands for this count.
+pub fn PixelType.pixel_for(self, count: i128) -> i32? {
+  claim every pixel: i32 { (result == some(pixel)) == (@count_of(pixel) == count) }
+
+  pixel = i32.wrap(count)
+  if @count_of(pixel) == count { pixel } else { none }
 }
 
 // Where a file keeps its pixels. They begin at the byte `start`, and have no padding.

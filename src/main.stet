@@ -16,16 +16,17 @@ claim never uses files except [files.read, write]
 
 // Packs scattering images without loss. A file named - is standard input or output.
 type Command =
-  | pack(input: cli.FileOrDash, output: cli.FileOrDash, Raw)  // pack a PGM, .npy or raw image
+  | pack(input: cli.FileOrDash, output: cli.FileOrDash, Pack)  // pack a PGM, .npy or raw image
   | unpack(input: cli.FileOrDash, output: cli.FileOrDash)  // restore the file, byte for byte
   | info(input: cli.FileOrDash)  // say what was found in a packed image
   | sample(output: cli.FileOrDash, Sample)  // simulate a powder pattern, as a .npy file
 
-data Raw {
-  width: Side?,            // of a raw image, in pixels
-  height: Side?,           // of a raw image, in pixels
+data Pack {
+  width: Side?,  // of a raw image, in pixels
+  height: Side?,  // of a raw image, in pixels
   pixel_type: PixelType?,  // of a raw image: little-endian, unless it ends in be
-  skip: Size?,             // the size of a raw image's header, in bytes
+  skip: Size?,  // the size of a raw image's header, in bytes
+  gap: i128?,  // mask every pixel that holds this number, besides the gaps that are found
 }
 
 data Sample {
@@ -38,7 +39,7 @@ type Background = F64 where 0.001 <= it <= 10_000.0, "has to be from 0.001 to 10
 
 Command is cli.Cli
 Sample is cli.Cli
-Raw is cli.Cli { pixel_type as "--type" }
+Pack is cli.Cli { pixel_type as "--type", gap as "--gap N" }
 
 table Outcome  | exit_code: u8 {
   bad_input    | 1
@@ -91,7 +92,7 @@ fn refuse_to_overwrite(input: cli.FileOrDash, output: cli.FileOrDash) {
 }
 
 // Returns none if the file is to describe itself.
-fn Raw.layout(self) -> Layout? {
+fn Pack.raw_layout(self) -> Layout? {
   match (@width, @height, @pixel_type, @skip) {
     (none, none, none, none) => none
     (some(width), some(height), some(pixel_type), _) => Layout {
@@ -104,7 +105,15 @@ fn Raw.layout(self) -> Layout? {
   }
 }
 
-fn pack(input: cli.FileOrDash, output: cli.FileOrDash, raw: Raw) {
+fn check_gap(gap: i128, pixel_type: PixelType) {
+  (smallest, largest) = (pixel_type.smallest(), pixel_type.largest())
+  if not (smallest <= gap <= largest) {
+    range = "from {smallest} to {largest}"
+    fail failure(:bad_usage, "--gap has to be {range} for pixels of {pixel_type.name}")
+  }
+}
+
+fn pack(input: cli.FileOrDash, output: cli.FileOrDash, options: Pack) {
   claim before write(_, _) { packer.pack returned _ }
   claim before write(to, _) {
     any refuse_to_overwrite(from, checked) returned _ {
@@ -112,7 +121,7 @@ fn pack(input: cli.FileOrDash, output: cli.FileOrDash, raw: Raw) {
     }
   }
 
-  given = raw.layout()
+  given = options.raw_layout()
   refuse_to_overwrite(input, output)
   file = read(input)
 
@@ -126,7 +135,8 @@ fn pack(input: cli.FileOrDash, output: cli.FileOrDash, raw: Raw) {
     fail failure(:bad_input, "{input.text()}: {reason.message}")
   })
 
-  packed = packer.pack(file, layout) catch e {
+  if options.gap is some(gap) { check_gap(gap, layout.pixel_type) }
+  packed = packer.pack(file, layout, options.gap) catch e {
     fail match e {
       TooWide(counts) => {
         range = "its pixels run from {counts.smallest} to {counts.largest}"
@@ -181,7 +191,7 @@ fn simulate_sample(output: cli.FileOrDash, options: Sample) {
 
 fn run(command: Command) fails Failure {
   match command {
-    :pack(input, output, raw) => pack(input, output, raw)
+    :pack(input, output, options) => pack(input, output, options)
     :unpack(input, output) => unpack(input, output)
     :info(input) => info(input)
     :sample(output, options) => simulate_sample(output, options)

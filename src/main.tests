@@ -257,7 +257,7 @@ fn scattered_counts(common: i128) -> List<i128> {
   })
 }
 
-fn check_gap(number: NumberType, counts: [i128], gap: i128, is_raw: Bool) {
+fn check_named_gap(number: NumberType, counts: [i128], gap: i128, is_raw: Bool) {
   (file, options) = file_of(number, 8, counts, is_raw)
   plain = round_trip(file, options)
   if not number.holds(gap) {
@@ -283,9 +283,9 @@ test "--gap adds just the pixels that hold its number, in any type that has it" 
   gaps = number.edges() + [number.smallest() - 1, number.largest() + 1, 100]
   with_tool(() => {
     for i, gap in gaps {
-      check_gap(number, scattered_counts(narrow.wrap(gap)), gap, i % 2 == 0)
+      check_named_gap(number, scattered_counts(narrow.wrap(gap)), gap, i % 2 == 0)
       if number.size == 8 and number.is_signed {
-        check_gap(number, scattered_counts(NumberType { size: 4 }.wrap(gap)), gap, i % 2 == 0)
+        check_named_gap(number, scattered_counts(NumberType { size: 4 }.wrap(gap)), gap, i % 2 == 0)
       }
     }
   })

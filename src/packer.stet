@@ -13,23 +13,26 @@ import ./unpacker
 // The packed bytes didn't unpack to the original, which would take a bug or faulty memory.
 pub type FailedCheck {}
 
-pub fn pack(file: [u8], layout: Layout) -> List<u8> fails TooWide | FailedCheck {
+// Every pixel whose count is `gap` is masked, even if that makes the file larger.
+pub fn pack(file: [u8], layout: Layout, gap: i128? = none) -> List<u8> fails TooWide | FailedCheck {
   require layout.end() <= file.size
   claim if succeeds { restores(result, file) }
   claim if succeeds {
-    result.size <= size_by_neighbors(file, layout.fitted_to(file))
+    result.size <= size_by_neighbors(file, layout.fitted_to(file), gap)
   }
 
-  packed = smallest_packing(file, layout.fitted_to(file))
+  packed = smallest_packing(file, layout.fitted_to(file), gap)
   if not restores(packed, file) { fail FailedCheck {} }
   packed
 }
 
 // Looking for rings never costs a byte more than this.
-spec fn size_by_neighbors(file: [u8], layout: Layout) -> Int {
+spec fn size_by_neighbors(file: [u8], layout: Layout, gap: i128?) -> Int {
   pixels = layout.read(file)
-  pack_by_neighbors(file, layout, pixels, gaps.find(pixels)).size
+  pack_by_neighbors(file, layout, pixels, gaps.find(pixels, marker_for(layout, gap))).size
 }
+
+fn marker_for(layout: Layout, gap: i128?) -> i32? { layout.coded_type().pixel_for(try gap) }
 
 pub fn restores(packed: [u8], file: [u8]) -> Bool {
   var rest = file
@@ -43,11 +46,11 @@ pub fn restores(packed: [u8], file: [u8]) -> Bool {
 }
 
 // Packs the image both ways, since only that tells for sure whether its rings are useful.
-fn smallest_packing(file: [u8], layout: Layout) -> List<u8> {
-  claim result.size <= size_by_neighbors(file, layout)
+fn smallest_packing(file: [u8], layout: Layout, gap: i128?) -> List<u8> {
+  claim result.size <= size_by_neighbors(file, layout, gap)
 
   image = layout.read(file)
-  masks = gaps.find(image)
+  masks = gaps.find(image, marker_for(layout, gap))
   (by_rings, by_neighbors) = parallel.both_complete(
     () => pack_by_rings(file, layout, image, masks),
     () => pack_by_neighbors(file, layout, image, masks),

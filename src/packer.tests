@@ -4,7 +4,7 @@ import ./geometry { Geometry, Stretch }
 import ./image { PixelType, Side }
 import ./neighbors { Predictor }
 import ./sample { Scene }
-import ./unpacking { resealed, unpacked }
+import ./unpacking { masked_in, resealed, unpacked }
 
 fn layout_of(image: Image) -> Layout {
   Layout { start: 0, width: image.width, height: image.height, pixel_type: :i32 }
@@ -106,6 +106,21 @@ test "any image comes back by every method, and with any center" (
   for method in [Method.neighbors(predictor), :rings(banding.fit(image, masks, placed))] {
     expect unpacked(pack_by(method, file, layout, image, masks)) == file
   }
+}
+
+test "any image comes back with any of its counts named as the gap, which is masked" (
+  width: DrawnSide,
+  height: DrawnSide,
+  ground: Ground,
+  patches: List<Patch>,
+  which: u16,
+) {
+  image = drawn_image(width, height, ground, patches)
+  gap = image.pixels[which % image.pixels.size]
+  packed = pack(file_of(image), layout_of(image), i128(gap))
+  expect unpacked(packed) == file_of(image)
+  is_masked = masked_in(packed)
+  for i, pixel in image.pixels { expect pixel != gap or is_masked[i] }
 }
 
 // Runs end, go on and begin on each side of the strips' edge, and spots cross it.
@@ -273,4 +288,11 @@ test "the empty space between real rings isn't masked as a void" {
   image = scene.expose().image
   expect blanks.add_voids(gaps.find(image), image) is not none
   expect archive.parse(packed_image(image)).masked_pixels == 0
+}
+
+test "a named gap is obeyed even if it's a common count, and the file grows" {
+  image = Scene { width: 128, height: 128, rings: 4, background: 0.5 }.expose().image
+  named = pack(file_of(image), layout_of(image), 0)
+  expect masked_in(named) == image.pixels.map(pixel => pixel == 0)
+  expect named.size > packed_image(image).size
 }
