@@ -24,6 +24,7 @@ inline fn Streak.extend(edit self, surprise: F64) -> Int {
 // expect.
 pub fn add_to(masks: [mask.Row], image: Image, pattern: Pattern) -> List<mask.Row>? {
   claim if result is some(wider) { mask.is_mask_of(wider, image) }
+  claim if mask.is_mask_of(masks, image) and result is some(wider) { mask.is_within(masks, wider) }
 
   by_band = pattern.bands.map(band => surprise_of_zero(band))
   by_step = pattern.band_by_step().map(band => by_band[band])
@@ -45,6 +46,7 @@ const counts_per_one = 1000
 // real rings can be as empty. Returns none if there's no sign of a void.
 pub fn add_voids(masks: [mask.Row], image: Image) -> List<mask.Row>? {
   claim if result is some(wider) { mask.is_mask_of(wider, image) }
+  claim if mask.is_mask_of(masks, image) and result is some(wider) { mask.is_within(masks, wider) }
 
   unmasked = sum_over_spans(masks, image, pixels => pixels.size)
   zeros = sum_over_spans(masks, image, pixels => pixels.count(pixel => pixel == 0))
@@ -85,6 +87,7 @@ fn add_surprising(
   set_row: fn(Int, edit [F64]),
 ) -> List<mask.Row>? {
   claim if result is some(wider) { mask.is_mask_of(wider, image) }
+  claim if mask.is_mask_of(masks, image) and result is some(wider) { mask.is_within(masks, wider) }
 
   width = image.width
   var is_blank = List<Bool>(), columns = List.filled(width, Streak {})
@@ -115,11 +118,26 @@ fn add_surprising(
   }
 
   if is_blank.is_empty() { return none }
-  List.filled_by(image.height, y => {
-    edit row = is_blank[y * width..][..width]
-    for run in masks[y].runs { row[run.start..run.end].fill(true) }
-    mask.Row.of(width, image.row(y), x => row[x])
-  })
+  List.filled_by(image.height, y => widened(masks[y], image.row(y), is_blank[y * width..][..width]))
+}
+
+fn widened(masked: mask.Row, pixels: [i32], is_blank: [Bool]) -> mask.Row {
+  require pixels.size == masked.width, is_blank.size == masked.width
+  claim result.matches(pixels)
+  claim every x in 0..masked.width {
+    if masked.covers(x) { result.covers(x) }
+  }
+
+  var is_masked = copy is_blank
+  for i, run in masked.runs {
+    invariant every done in masked.runs[..i] {
+      every x in done.start..done.end { is_masked[x] }
+    }
+
+    is_masked[run.start..run.end].fill(true)
+  }
+
+  mask.Row.of(masked.width, pixels, x => is_masked[x])
 }
 
 // Minus the logarithm of a zero's probability. A wide spread makes zeros likelier.

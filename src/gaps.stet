@@ -1,7 +1,7 @@
 // Guesses which pixels are panel gaps or dead. A wrong guess costs bytes, but never changes a
 // count.
 import parallel
-import ./image { Image }
+import ./image { Image, Side }
 import ./mask
 
 // Beside a line whose value changes less often than this, another could be all one value by chance.
@@ -29,16 +29,35 @@ inline fn Marker.matches(self, pixel: i32) -> Bool { (@low <= pixel) & (pixel <=
 // `named` is masked however scattered it is.
 pub fn find(image: Image, named: i32? = none) -> List<mask.Row> {
   claim mask.is_mask_of(result, image)
+  claim if named is some(value) { mask.takes_all(result, image, value) }
 
   var markers = markers_in(image)
   if named is some(value) { markers.push(Marker { low: value, high: value }) }
   (row_changes, column_changes) = count_changes(image)
   (is_gap_row, is_gap_column) = (gap_lines(row_changes), gap_lines(column_changes))
-  parallel.filled_by(image.height, y => {
-    row = image.row(y)
-    mask.Row.of(image.width, row, x => {
-      is_gap_row[y] | is_gap_column[x] | markers.any(marker => marker.matches(row[x]))
-    })
+  parallel.filled_by(
+    image.height,
+    y => mask_row(image.width, image.row(y), markers, is_gap_row[y], is_gap_column),
+  )
+}
+
+fn mask_row(
+  width: Side,
+  row: [i32],
+  markers: [Marker],
+  is_gap_row: Bool,
+  is_gap_column: [Bool],
+) -> mask.Row {
+  require row.size == width, is_gap_column.size == width
+  claim result.matches(row)
+  claim every x in 0..width {
+    every marker in markers {
+      if marker.matches(row[x]) { result.covers(x) }
+    }
+  }
+
+  mask.Row.of(width, row, x => {
+    is_gap_row | is_gap_column[x] | markers.any(marker => marker.matches(row[x]))
   })
 }
 

@@ -31,6 +31,24 @@ pub spec fn is_mask_of(rows: [Row], image: Image) -> Bool {
   }
 }
 
+// Whether every pixel that holds this value is masked.
+pub spec fn takes_all(rows: [Row], image: Image, value: i32) -> Bool {
+  rows.size == image.height and every y, row in rows {
+    every x in 0..image.width {
+      if image.pixels[y * image.width + x] == value { row.covers(x) }
+    }
+  }
+}
+
+// Whether every pixel that `rows` masks is in `wider` too.
+pub spec fn is_within(rows: [Row], wider: [Row]) -> Bool {
+  rows.size == wider.size and every y, row in rows {
+    every x in 0..row.width {
+      if row.covers(x) { wider[y].covers(x) }
+    }
+  }
+}
+
 pub fn Row.new(width: Side) -> Row { Row { width, runs: [] } }
 
 // Returns false unless the run is inside the row, and after those that it has.

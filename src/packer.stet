@@ -61,6 +61,7 @@ fn smallest_packing(file: [u8], layout: Layout, gap: i128?) -> List<u8> {
 
 fn pack_by_rings(file: [u8], layout: Layout, image: Image, masks: [mask.Row]) -> List<u8> {
   proved require mask.is_mask_of(masks, image)
+  claim before pack_by(_, _, _, _, used) { mask.is_within(masks, used) }
 
   plain = fit_and_pack(file, layout, image, masks)
   wider = blanks.add_voids(masks, image) else return plain
