@@ -48,13 +48,25 @@ fn any_gaps(counts: Image, background: F64, edit rng: Rng) -> Gaps {
   }
 }
 
-fn fault(seed: Int) -> Text? {
+// Adds a dozen hot pixels, and returns a marker that's between them and the rings.
+fn middling_marker(edit counts: Image, edit rng: Rng) -> i32 {
+  marker = (counts.pixels.max() else panic("an image has pixels")) + i32(1 + rng.below(10_000))
+  for _ in 0..12 {
+    counts.pixels[rng.below(side * side)] = 2 * marker + i32(rng.below(10_000))
+  }
+
+  marker
+}
+
+// If `is_named`, the marker is one that can't be guessed, and the packer is given it.
+fn fault(seed: Int, is_named: Bool) -> Text? {
   var rng = random.new(seed)
   (x, y) = (0.2 + 0.6 * rng.float(), 0.2 + 0.6 * rng.float())
   background = 0.1 * F64(10_000).pow(rng.float())
   scene = Scene { width: side, height: side, seed, center: (x, y), background }
   var image = scene.expose().image
-  gaps = any_gaps(image, background, edit rng)
+  var gaps = any_gaps(image, background, edit rng)
+  if is_named { gaps.marker = middling_marker(edit image, edit rng) }
   is_gap =
     List.filled_by(side * side, i => gaps.covers(i % side, i / side) or rng.float() < gaps.dead)
   for i in 0..is_gap.size {
@@ -63,7 +75,8 @@ fn fault(seed: Int) -> Text? {
 
   file = formats.to_npy(image)
   layout = formats.find_layout(file) catch _ { return "it can't be read" }
-  packed = packer.pack(file, layout) catch _ { return "it can't be packed" }
+  named = if is_named { some(i128(gaps.marker)) } else { none }
+  packed = packer.pack(file, layout, named) catch _ { return "it can't be packed" }
 
   masks =
     List.filled_by(side, row => mask.Row.of(side, image.row(row), i => is_gap[row * side + i]))
@@ -85,7 +98,8 @@ fn fault(seed: Int) -> Text? {
 
 fn main() -> u8 {
   // The last two have dead pixels of 0 in an image that's mostly gap, which few seeds draw.
-  faults = (List.filled_by(120, seed => seed) + [426, 1156]).filter_map(seed => fault(seed))
+  faults = (List.filled_by(120, seed => seed) + [426, 1156]).filter_map(seed => fault(seed, false))
+    + List.filled_by(30, seed => seed).filter_map(seed => fault(seed, true))
   for why in faults { Console.print(why) }
   u8(not faults.is_empty())
 }
