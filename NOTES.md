@@ -1,28 +1,18 @@
 # Notes
 
 ## Open questions about the spec
-- **Which files hold the images?** SPEC.md names no format. The program reads binary PGM, NumPy's
-  .npy and raw pixels, all of whole numbers. It doesn't read NeXus, TIFF or CBF.
-- **How is a panel gap marked?** SPEC.md doesn't say, and there's no mask file. The program finds
-  gaps from the pixels' values. A wrong guess only costs bytes, but it can hide the rings: gaps of
-  9,999 among brighter spots pack about 23% above the noise. Gaps of 0 in a background of 0.1 are
-  commonly 3 to 8% above, and 23% if they're most of the image. Is an option that names the marker,
-  or a mask file, wanted?
-- **How near is "approach the size that counting noise allows"?** It's taken to mean within 2% of
-  the Poisson entropy of the true intensities, for a clean pattern of 512 by 512 pixels or more, with
-  a background of 0.1 to 1,000 counts. In a smaller or brighter one, the bands are a larger share.
-  Steep rings miss that today at 512 by 512, even with the right center. On a background of 1,000,
-  25 to 40 rings can be 2.6% above. Rings that peak at 40,000 to 200,000 counts were 2.2 to 3.6%
-  above, on a background of 20 to 1,000. Those tried at 1024 by 1024 were under 2%. Mending it would
-  take a new version of the format, such as bands with a slope. Is that wanted?
-- **Are the pixels plain counts?** They're taken to be. With 1,000 added to each, a pattern lost its
-  rings and was 12% above its noise, and with each multiplied by 4 it was 43% above. An offset and a
-  gain would take a new version of the format too.
-- **Will files come from strangers?** A forged file of 17 KB, whose mask has 4 billion runs, keeps
-  `info` busy for two and a half minutes, and `unpack` parses it in the same way. It's within the
-  format's limits, so refusing it would take a limit on an image's size or on its runs.
-- **Should a redirected input be protected too?** `pack - f < f` replaces f with its packed form, and
-  `pack f - >> f` adds that to its end. Only files that the command names are compared.
+None. The owner has settled these, and README.md has the limits that were measured.
+- **Formats.** PGM, .npy and raw pixels are the formats for now.
+- **Gaps.** They're guessed from the pixels' values, and `--gap` names a marker. No mask file is
+  asked for, and the guessing needn't get sharper.
+- **"Approach the size that counting noise allows"** means within 2% of the Poisson entropy of the
+  true intensities, for a clean pattern of 512 by 512 pixels or more, with a background of 0.1 to
+  1,000 counts. Up to 4% is accepted for steep or very bright rings at 512 by 512, and the format
+  isn't to change for that.
+- **Pixels are plain counts,** with no offset or gain.
+- **Packed files come from our own instruments.** A forged one may be slow to refuse, and there's to
+  be no limit on size.
+- **Only files that the command names are protected.** What the shell redirects is up to the user.
 
 ## Rules that must always hold
 1. Unpacking gives me back the file that I packed, byte for byte, so every count is exact, with or
