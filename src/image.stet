@@ -119,7 +119,7 @@ fn PixelType.read_wide(self, bytes: [u8]) -> List<i32> {
 proof fn word_is_kept(pixel_type: PixelType, stored: u64, pixel: i32, at: Int) {
   require pixel_type.size == 8, 0 <= at < 8
   require pixel_type.count_of(pixel) == pixel_type.wide_count(stored)
-  claim byte_of(stored, at) == pixel_type.byte_in(pixel, at) by { cases at }
+  claim byte_of(stored, at) == pixel_type.byte_in(pixel, at)
 }
 
 // The reverse of `read`.
