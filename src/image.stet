@@ -122,6 +122,14 @@ proof fn word_is_kept(pixel_type: PixelType, stored: u64, pixel: i32, at: Int) {
   claim byte_of(stored, at) == pixel_type.byte_in(pixel, at)
 }
 
+// A count that fits in 32 bits is read as itself, so `fitted_to` never refuses it by misreading it.
+// another.
+pub proof fn fitting_count_is_read(pixel_type: PixelType, stored: u64, pixel: i32) {
+  require pixel_type.size == 8
+  require every at in 0..8 { byte_of(stored, at) == pixel_type.byte_in(pixel, at) }
+  claim pixel_type.wide_count(stored) == pixel_type.count_of(pixel)
+}
+
 // The reverse of `read`.
 pub fn PixelType.write(self, pixels: [i32], edit bytes: [u8]) {
   require bytes.size == pixels.size * @size
