@@ -16,25 +16,39 @@ None. The owner has settled these, and README.md has the limits that were measur
 
 ## Rules that must always hold
 1. Unpacking gives me back the file that I packed, byte for byte, so every count is exact, with or
-   without `--gap`. A 64-bit count is never cut down to fit.
+   without `--gap`. A 64-bit count is never cut down to fit. A frame that's taken alone has exactly
+   the counts that it had in its run.
 2. Every pixel belongs to exactly one band, or to the mask.
 3. A packed file unpacks the same on every machine: whatever decoding depends on is worked out in
    integers.
-4. A damaged file is refused. It never crashes the program or gives me wrong counts.
-5. A powder pattern packs to nearly the size that its counting noise allows.
-6. Looking for rings never costs me: without useful ones, pixels are predicted from neighbors.
-7. A run that fails never harms my input, or leaves half an output file.
-8. Files that were packed earlier still unpack, and an image that was accepted before packs to the
-   same bytes when I give no `--gap`.
+4. A damaged file is refused, even if the damage is in a frame that I didn't ask for. It never
+   crashes the program or gives me wrong counts.
+5. A powder pattern packs to nearly the size that its counting noise allows. So does a run of them,
+   within 5%, even if its frames are small and the detector has gaps or uneven pixels.
+6. Looking for rings never costs me: without useful ones, an image's or a frame's pixels are
+   predicted from neighbors.
+7. A command that fails never harms my input, or leaves half an output file.
+8. Files that were packed earlier still unpack. Whatever was accepted before packs to the same
+   bytes, except a PGM that's now a run.
+9. A run never packs larger than its frames do one by one, as raw pixels with the same `--gap`, plus
+   its headers and trailing bytes, plus 32 bytes.
+10. In a run of 200 frames of 512 by 512, any one unpacks in at most a fifth of the time of all.
 
 ## Other rules that a user would notice
 - Rings are "useful" if they make the file smaller. Flat noise may get a single band, which `info`
   calls one average for the whole image.
 - An output file that already exists is replaced, unless it's the named input.
 - Ctrl-C, SIGTERM and SIGHUP remove a half-written output. SIGKILL or a power loss can leave it in a
-  hidden file beside the output, until the next run that writes that output.
-- A header, and any bytes after the pixels, are stored uncompressed. So only the first image of a
-  PGM that has several is compressed.
+  hidden file beside the output, until the next command that writes that output.
+- Headers, and any bytes after the last pixel, are stored uncompressed.
+- A three-dimensional .npy, or raw pixels with `--frames`, is a run even if it has one frame. A PGM
+  with one image is a single image.
+- A PGM's run ends at the first thing that isn't a whole image of the same size and type, even a
+  blank line. Its frames may state different maximums, if those mean the same type.
+- A frame from a .npy gets a new header of version 1, with the type spelled as the run's was.
+- `info --frame 0` on a single image prints the same lines as for a frame, so it has no `size:`.
+- A damaged file exits with 1 even if `--frame` names a frame that isn't there.
+- A build from before runs says that a packed run is from another version.
 - A raw file has to be exactly the size that its options describe.
 - A 64-bit image packs to at most 16 bytes more than the same counts in the 32-bit type that holds
   them, with a header of the same length. A build from before 64-bit types calls its file damaged.
