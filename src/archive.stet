@@ -1,4 +1,4 @@
-// The packed file. Numbers are LEB128, and a section is its size and then its bytes.
+// The packed file of one image. Numbers are LEB128, and a section is its size and then its bytes.
 //
 //   4 bytes    "RPK" and the version, which is 1
 //   3 numbers  the width, the height and the type of pixel
@@ -20,7 +20,7 @@ import ./range_coder { Coder, Decoder, Encoder }
 import ./strips { Method }
 
 const magic = "RPK"
-const version = 1
+const image_version = 1
 
 pub table Refusal | message: Str {
   not_packed      | "it isn't a packed image"
@@ -56,12 +56,7 @@ pub fn write(
   method: Method,
   coded: [List<u8>],
 ) -> List<u8> {
-  var out = concat([magic, [u8(version)]])
-  for number in [layout.width, layout.height, Int(layout.pixel_type)] {
-    leb128.put(edit out, u64(number))
-  }
-
-  if layout.pixel_type is :i64 | :i64be { leb128.put(edit out, u64(layout.has_large_counts)) }
+  var out = opening(image_version, layout)
   cursor.put_length_prefixed(edit out, file[..layout.start])
   cursor.put_length_prefixed(edit out, file[layout.end()..])
 
@@ -71,36 +66,95 @@ pub fn write(
   cursor.put_length_prefixed(edit out, encoder.finish())
 
   for strip in coded { cursor.put_length_prefixed(edit out, strip) }
-  out.put_le32(crc.crc32c(start_checksum(file.size), file))
-  out.put_le32(crc.crc32c(0, out))
+  seal(edit out, file)
   out
 }
+
+// The bytes before the first section.
+pub fn opening(version: u8, layout: Layout) -> List<u8> {
+  var out = concat([magic, [version]])
+  for number in [layout.width, layout.height, Int(layout.pixel_type)] {
+    leb128.put(edit out, u64(number))
+  }
+
+  if layout.pixel_type is :i64 | :i64be { leb128.put(edit out, u64(layout.has_large_counts)) }
+  out
+}
+
+// Adds the two checksums.
+pub fn seal(edit out: List<u8>, file: [u8]) {
+  out.put_le32(crc.crc32c(start_checksum(file.size), file))
+  out.put_le32(crc.crc32c(0, out))
+}
+
+// Given raw pixels that this program has packed, returns the part that a run needs to keep.
+pub fn as_frame(packed: [u8]) -> [u8] {
+  var input = cursor.new(packed[magic.size + 1..packed.size - 4])
+  {
+    _ = read_layout(edit input)
+    _ = input.length_prefixed()
+    _ = input.length_prefixed()
+  } catch _ {
+    panic("it was just written")
+  }
+
+  input.rest
+}
+
+pub fn version_of(packed: [u8]) -> u8? { (try packed.strip_prefix(magic)).first() }
 
 pub fn parse(packed: [u8]) -> Archive fails Refusal {
   claim never panics
 
+  var input = cursor.new(unsealed(packed, image_version))
+  archive = parse_body(edit input) catch _ { fail :damaged }
+  archive else fail :damaged
+}
+
+// Returns the bytes between the version and the last checksum.
+pub fn unsealed(packed: [u8], version: u8) -> [u8] fails Refusal {
   if not packed.starts_with(magic) { fail :not_packed }
-  if (packed.get(magic.size) else fail :damaged) != version { fail :other_version }
+  if (version_of(packed) else fail :damaged) != version { fail :other_version }
 
   // No size is believed until the checksum has passed.
   end = packed.size - 4
   body = packed.slice(magic.size + 1, end) else fail :damaged
   if packed.le32(end) != crc.crc32c(0, packed[..end]) { fail :damaged }
-
-  var input = cursor.new(body)
-  archive = parse_body(edit input) catch _ { fail :damaged }
-  archive else fail :damaged
+  body
 }
 
-fn parse_body(edit input: Cursor) -> Archive? {
+pub fn read_layout(edit input: Cursor) -> Layout? {
   width = try Side.of(input.varint_size())
   height = try Side.of(input.varint_size())
   pixel_type = try PixelType.all.get(input.varint_size())
   has_large_counts = pixel_type is :i64 | :i64be and try [false, true].get(input.varint_size())
-  header = copy input.length_prefixed()
-  trailer = copy input.length_prefixed()
-  layout = Layout { start: header.size, width, height, pixel_type, has_large_counts }
+  Layout { start: 0, width, height, pixel_type, has_large_counts }
+}
 
+fn parse_body(edit input: Cursor) -> Archive? {
+  layout = try read_layout(edit input)
+  header = input.length_prefixed()
+  trailer = input.length_prefixed()
+  parse_pixels(edit input, Layout { ..layout, start: header.size }, header, trailer)
+}
+
+// Steps over a frame's sections and checksum, and returns them.
+pub fn take_frame(edit input: Cursor, layout: Layout) -> [u8] {
+  var ahead = copy input
+  for _ in 0..=strips.count(layout.width, layout.height) { _ = ahead.length_prefixed() }
+  input.bytes(input.remaining() - ahead.remaining() + 4)
+}
+
+pub fn parse_frame(coded: [u8], layout: Layout) -> Archive fails Refusal {
+  var input = cursor.new(coded)
+  archive = parse_pixels(edit input, layout, [], []) catch _ { fail :damaged }
+  archive else fail :damaged
+}
+
+fn parse_pixels(edit input: Cursor, layout: Layout, header: [u8], trailer: [u8]) -> Archive? {
+  proved require layout.start == header.size
+
+  Layout { width, height, .. } = layout
   coded_mask = input.length_prefixed()
   var decoder = Decoder(coded_mask), rows = mask.Reader(width), masked_pixels = 0
   for y in 0..height {

@@ -203,6 +203,11 @@ pub fn Layout.fitted_to(self, file: [u8]) -> Layout fails TooWide {
 
   if @pixel_type.size < 8 { return self }
   (smallest, largest) = @pixel_type.wide_range(file[@start..@end()])
+  @for_counts(smallest, largest)
+}
+
+// The same, given the smallest and the largest count of a 64-bit type.
+pub fn Layout.for_counts(self, smallest: i128, largest: i128) -> Layout fails TooWide {
   is_large = largest > i32.max_value()
   if smallest < (if is_large { 0 } else { i32.min_value() }) or largest > u32.max_value() {
     fail TooWide { smallest, largest }
@@ -212,7 +217,7 @@ pub fn Layout.fitted_to(self, file: [u8]) -> Layout fails TooWide {
 }
 
 // Returns the smallest and the largest count, of a 64-bit type.
-fn PixelType.wide_range(self, bytes: [u8]) -> (i128, i128) {
+pub fn PixelType.wide_range(self, bytes: [u8]) -> (i128, i128) {
   require bytes.size >= 8
   claim @all_within(bytes, result.0, result.1)
   claim any i in 0..bytes.size / 8 { @wide_count(bytes.load_le64(8 * i)) == result.0 }

@@ -8,6 +8,8 @@ import ./formats
 import ./image { Layout, PixelType, Side, TooWide }
 import ./packer
 import ./report
+import ./run_packer
+import ./runs { Contents, FrameCount, Run }
 import ./sample { Scene }
 import ./unpacker
 
@@ -26,6 +28,7 @@ data Pack {
   height: Side?,  // of a raw image, in pixels
   pixel_type: PixelType?,  // of a raw image: little-endian, unless it ends in be
   skip: Size?,  // the size of a raw image's header, in bytes
+  frames: FrameCount?,  // how many raw frames follow each other, in a run
   gap: i128?,  // mask every pixel that holds this number, besides the gaps that are found
 }
 
@@ -39,7 +42,10 @@ type Background = F64 where 0.001 <= it <= 10_000.0, "has to be from 0.001 to 10
 
 Command is cli.Cli
 Sample is cli.Cli
-Pack is cli.Cli { pixel_type as "--type", gap as "--gap N" }
+
+Pack is cli.Cli {
+  pixel_type as "--type", frames as "--frames N", gap as "--gap N"
+}
 
 table Outcome  | exit_code: u8 {
   bad_input    | 1
@@ -93,16 +99,32 @@ fn refuse_to_overwrite(input: cli.FileOrDash, output: cli.FileOrDash) {
 
 // Returns none if the file is to describe itself.
 fn Pack.raw_layout(self) -> Layout? {
-  match (@width, @height, @pixel_type, @skip) {
-    (none, none, none, none) => none
-    (some(width), some(height), some(pixel_type), _) => Layout {
+  match (@width, @height, @pixel_type, @skip, @frames) {
+    (none, none, none, none, none) => none
+    (some(width), some(height), some(pixel_type), _, _) => Layout {
       start: @skip else 0,
       width,
       height,
       pixel_type,
     }
+    (_, _, _, _, some(_)) =>
+      fail failure(:bad_usage, "--frames needs all of --width, --height and --type")
     else => fail failure(:bad_usage, "a raw image needs all of --width, --height and --type")
   }
+}
+
+fn contents_of(file: [u8], name: Str, raw: Layout?, frames: FrameCount?) -> Contents {
+  first = raw else return Contents.image(formats.find_layout(file)) catch reason {
+    fail failure(:bad_input, "{name}: {reason.message}")
+  }
+
+  // A raw file of another size is most likely being described wrongly.
+  size = first.start + (frames else 1) * first.height * first.row_size()
+  if size != file.size {
+    fail failure(:bad_input, "{name}: it has {file.size} bytes, but the options describe {size}")
+  }
+
+  if frames is some(count) { :run(Run.in_a_row(:raw, first, count)) } else { :image(first) }
 }
 
 fn check_gap(gap: i128, pixel_type: PixelType) {
@@ -114,7 +136,7 @@ fn check_gap(gap: i128, pixel_type: PixelType) {
 }
 
 fn pack(input: cli.FileOrDash, output: cli.FileOrDash, options: Pack) {
-  claim before write(_, _) { packer.pack returned _ }
+  claim before write(_, _) { packer.pack returned _ or run_packer.pack returned _ }
   claim before write(to, _) {
     any refuse_to_overwrite(from, checked) returned _ {
       identical(from, input) and identical(checked, to)
@@ -124,19 +146,12 @@ fn pack(input: cli.FileOrDash, output: cli.FileOrDash, options: Pack) {
   given = options.raw_layout()
   refuse_to_overwrite(input, output)
   file = read(input)
-
-  // A raw file of another size is most likely being described wrongly.
-  if given is some(layout) and layout.end() != file.size {
-    sizes = "it has {file.size} bytes, but the options describe {layout.end()}"
-    fail failure(:bad_input, "{input.text()}: {sizes}")
-  }
-
-  layout = given else (formats.find_layout(file) catch reason {
-    fail failure(:bad_input, "{input.text()}: {reason.message}")
-  })
-
-  if options.gap is some(gap) { check_gap(gap, layout.pixel_type) }
-  packed = packer.pack(file, layout, options.gap) catch e {
+  contents = contents_of(file, input.text(), given, options.frames)
+  if options.gap is some(gap) { check_gap(gap, contents.pixel_type()) }
+  packed = match contents {
+    :image(layout) => packer.pack(file, layout, options.gap)
+    :run(run) => run_packer.pack(file, run, options.gap)
+  } catch e {
     fail match e {
       TooWide(counts) => {
         range = "its pixels run from {counts.smallest} to {counts.largest}"
@@ -160,8 +175,9 @@ fn unpack(input: cli.FileOrDash, output: cli.FileOrDash) {
   }
 
   refuse_to_overwrite(input, output)
+  packed = read(input)
   {
-    original = unpacker.unpack(read(input))
+    original = unpacker.unpack(packed)
     write(output, add => original.each_piece(add))
   } catch archive.Refusal(reason) {
     fail failure(:bad_input, "{input.text()}: {reason.message}")
@@ -172,11 +188,11 @@ fn info(input: cli.FileOrDash) {
   claim never panics
 
   packed = read(input)
-  stored = archive.parse(packed) catch reason {
+  text = report.describe(unpacker.parse(packed), packed.size) catch reason {
     fail failure(:bad_input, "{input.text()}: {reason.message}")
   }
 
-  print(report.describe(stored, packed.size))
+  print(text)
 }
 
 const pixels_per_spot = 20_000

@@ -290,3 +290,55 @@ test "--gap adds just the pixels that hold its number, in any type that has it" 
     }
   })
 }
+
+const raw_run = "HHabcdefghijkl"
+const raw_frame = "--width 2 --height 2 --type u8 --skip 2"
+
+test "a run of raw frames comes back, and info counts over all of them" with scenarios {
+  with_tool(() => {
+    packed = round_trip(raw_run, "{raw_frame} --frames 3")
+    expect run_command("unpack packed -") == CommandResult { stdout: raw_run }
+    bits = (F64(8 * packed.size) / 12.0).to_fixed(3)
+    expect run_command("info packed").stdout == """
+      image:   2 by 2 pixels of u8
+      frames:  3
+      masked:  0 of them
+      size:    {packed.size} bytes from 14, or {bits} bits a pixel
+
+      """
+  })
+}
+
+test "--frames has to be in range, beside the raw options, and match the file" with scenarios {
+  with_tool(() => {
+    write_file("in", raw_run)
+    expect run_command("pack in - {raw_frame} --frames 2")
+      == refused(1, "in: it has 14 bytes, but the options describe 10")
+    expect run_command("pack in - {raw_frame} --frames 65535").exit_code == 1
+    expect run_command(
+      "pack in - --width 2 --height 2 --type u8 --skip {1 << 56} --frames 2"
+    ).exit_code == 1
+    for count in [-1, 0, 65_536] {
+      expect run_command("pack in - {raw_frame} --frames {count}").exit_code == 2
+    }
+
+    for others in ["", "--skip 2", "--width 3 --height 2"] {
+      expect run_command("pack in.pgm - --frames 1 {others}")
+        == refused(2, "--frames needs all of --width, --height and --type")
+    }
+  })
+}
+
+test "the limit on 64-bit counts is for the whole run" with scenarios {
+  number = NumberType { size: 8, is_signed: true, is_big_endian: each(true, false) }
+  options = "--width 2 --height 1 --type {number.name()} --frames 3"
+  with_tool(() => {
+    _ = round_trip(number.raw([5, 6, 7, -(1 << 31), (1 << 31) - 1, 0]), options)
+    _ = round_trip(number.raw([5, 6, 1 << 31, (1 << 32) - 1, 7, 0]), options)
+    for (low, high) in [(-1, 1 << 31), (0, 1 << 32)] {
+      write_file("in", number.raw([5, low, 6, 7, 8, high]))
+      expect run_command("pack in - {options}")
+        == refused(1, "in: its pixels run from {low} to {high}, which doesn't fit in 32 bits")
+    }
+  })
+}

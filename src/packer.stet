@@ -11,7 +11,7 @@ import ./strips { Method }
 import ./unpacker
 
 // The packed bytes didn't unpack to the original, which would take a bug or faulty memory.
-pub type FailedCheck {}
+pub data FailedCheck {}
 
 // Every pixel whose count is `gap` is masked, even if that makes the file larger.
 pub fn pack(file: [u8], layout: Layout, gap: i128? = none) -> List<u8> fails TooWide | FailedCheck {
@@ -36,9 +36,8 @@ fn marker_for(layout: Layout, gap: i128?) -> i32? { layout.coded_type().pixel_fo
 
 pub fn restores(packed: [u8], file: [u8]) -> Bool {
   var rest = file
-  unpacker.decode(archive.parse(packed), piece => {
-    rest = rest.strip_prefix(piece) else fail FailedCheck {}
-  }) catch _ {
+  unpacker.parse(packed)
+      .decode(piece => { rest = rest.strip_prefix(piece) else fail FailedCheck {} }) catch _ {
     return false
   }
 

@@ -1,23 +1,44 @@
 // Describes a packed file to a person.
+import parallel
 import ./archive { Archive }
 import ./bands { Pattern }
 import ./geometry { stretch_scale, units_per_pixel }
+import ./image { Layout }
+import ./run_archive { RunArchive }
+import ./runs { FrameCount }
+import ./unpacker { Stored }
 
-pub fn describe(stored: Archive, packed_size: Int) -> Text {
-  layout = stored.layout
-  original_size = stored.original_size()
-  bits = F64(8 * packed_size) / F64(layout.width * layout.height)
+pub fn describe(stored: Stored, packed_size: Int) -> Text {
+  match stored {
+    :image(image) => describe_image(image) + size_line(stored, image.layout, 1, packed_size)
+    :run(run) => describe_run(run) + size_line(stored, run.layout, run.count(), packed_size)
+  }
+}
 
-  var text = "image:   {layout.width} by {layout.height} pixels of {layout.pixel_type.name}\n"
-  text.add("masked:  {stored.masked_pixels.with_commas()} of them\n")
-  text.add(match stored.method {
+fn describe_image(image: Archive) -> Text {
+  method = match image.method {
     :neighbors(_) => "method:  neighbors\n"
     :rings(pattern) => describe_rings(pattern)
-  })
+  }
 
-  text.add("size:    {packed_size.with_commas()} bytes from {original_size.with_commas()}, ")
-  text.add("or {bits.to_fixed(3)} bits a pixel\n")
-  text
+  image_line(image.layout) + masked_line(image.masked_pixels) + method
+}
+
+fn describe_run(run: RunArchive) -> Text {
+  masked = parallel.filled_by(run.count(), k => run.frame(k).masked_pixels).sum()
+  image_line(run.layout) + "frames:  {run.count().with_commas()}\n" + masked_line(masked)
+}
+
+fn image_line(layout: Layout) -> Text {
+  "image:   {layout.width} by {layout.height} pixels of {layout.pixel_type.name}\n"
+}
+
+fn masked_line(pixels: Int) -> Text { "masked:  {pixels.with_commas()} of them\n" }
+
+fn size_line(stored: Stored, layout: Layout, frames: FrameCount, packed_size: Int) -> Text {
+  bits = F64(8 * packed_size) / F64(frames * layout.width * layout.height)
+  sizes = "{packed_size.with_commas()} bytes from {stored.original_size().with_commas()}"
+  "size:    {sizes}, or {bits.to_fixed(3)} bits a pixel\n"
 }
 
 fn describe_rings(pattern: Pattern) -> Text {

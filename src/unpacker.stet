@@ -4,28 +4,47 @@
 // A small file can stand for a huge image, whether it's honest or forged. So the size that it
 // states never decides how much memory is taken.
 import crc
+import parallel
 import ./archive { Archive, Refusal }
 import ./mask
 import ./range_coder { Decoder }
+import ./run_archive { RunArchive }
 import ./strips
 
 // About how many bytes of pixels and mask are decoded at once. Only tests choose another.
 pub const usual_room = 1 << 28
 const bytes_per_run = 24
 
+pub type Stored = image(Archive) | run(RunArchive)
+
+pub fn parse(packed: [u8]) -> Stored fails Refusal {
+  if run_archive.is_run(packed) {
+    :run(run_archive.parse(packed))
+  } else {
+    :image(archive.parse(packed))
+  }
+}
+
+pub fn Stored.original_size(self) -> Int {
+  match self {
+    :image(image) => image.original_size()
+    :run(run) => run.original_size()
+  }
+}
+
 // An original whose checksum has passed. If it was too large to keep, it's decoded again.
-pub type Original { stored: Archive, room: Size, kept: List<List<u8>>? }
+pub type Original { stored: Stored, room: Size, kept: List<List<u8>>? }
 
 pub fn unpack(packed: [u8], room: Size = usual_room) -> Original fails Refusal {
   claim never panics
   claim terminates
 
-  stored = archive.parse(packed)
+  stored = parse(packed)
 
   // The second term saves an ordinary image, however large, from being decoded twice.
   is_kept = stored.original_size() <= 2 * room + 16 * packed.size
   var pieces = List<List<u8>>()
-  decode(stored, (take piece) => if is_kept { pieces.push(piece) }, room)
+  stored.decode((take piece) => if is_kept { pieces.push(piece) }, room)
   Original { stored, room, kept: if is_kept { pieces } else { none } }
 }
 
@@ -34,12 +53,56 @@ pub fn Original.each_piece<E>(self, emit: fn([u8]) fails E) {
 
   match @kept {
     some(pieces) => for piece in pieces { emit(piece) }
-    none => decode(@stored, piece => emit(piece), @room)
+    none => @stored.decode(piece => emit(piece), @room)
   }
 }
 
 // Passes on the original a piece at a time. The pieces can't be trusted unless this succeeds.
-pub fn decode<E>(stored: Archive, emit: fn(take List<u8>) fails E, room: Size = usual_room) {
+pub fn Stored.decode<E>(self, emit: fn(take List<u8>) fails E, room: Size = usual_room) {
+  claim never panics
+
+  match self {
+    :image(image) => decode_image(image, emit, room)
+    :run(run) => decode_run(run, emit, room)
+  }
+}
+
+fn decode_run<E>(run: RunArchive, emit: fn(take List<u8>) fails E, room: Size) {
+  var checksum = archive.start_checksum(run.original_size())
+  each_piece_of(run, room, (take piece) => {
+    checksum = crc.crc32c(checksum, piece)
+    emit(piece)
+  })
+
+  if checksum != run.checksum { fail Refusal.damaged }
+}
+
+// Frames that fit in the room together are decoded together, since one may be too small to keep
+// every core busy.
+fn each_piece_of<E>(run: RunArchive, room: Size, emit: fn(take List<u8>) fails E) {
+  at_once = max(room / run.layout.end(), 1)
+  for first in 0..run.count() by at_once {
+    if at_once == 1 {
+      emit(run.header(first))
+      decode_image(run.frame(first), emit, room)
+      continue
+    }
+
+    frames = parallel.filled_by(min(at_once, run.count() - first), i => {
+      var pieces: List<List<u8>> = [run.header(first + i)]
+      decode_image(run.frame(first + i), (take piece) => pieces.push(piece), room)
+      pieces
+    })
+
+    for pieces in take frames {
+      for piece in take pieces { emit(piece) }
+    }
+  }
+
+  emit(run.trailer)
+}
+
+fn decode_image<E>(stored: Archive, emit: fn(take List<u8>) fails E, room: Size) {
   claim never panics
 
   layout = stored.layout

@@ -1,0 +1,86 @@
+import ./image { Image, Layout, PixelType }
+import ./sample { Scene }
+import ./unpacking { resealed, unpacked }
+
+// Raw frames of i32, after a header of three bytes.
+fn run_of(images: [Image]) -> (List<u8>, Run) {
+  first = Layout { start: 3, width: images[0].width, height: images[0].height, pixel_type: :i32 }
+  run = Run.in_a_row(:raw, first, images.size)
+  var file = List.filled(run.end(), u8(7))
+  PixelType.i32.write(images.flat_map(image => image.pixels), edit file[3..])
+  (file, run)
+}
+
+// Expects the run to come back, and to be no larger than the owner's bound.
+fn checked_pack(file: [u8], run: Run, gap: i128? = none) -> List<u8> {
+  packed = pack(file, run, gap)
+  for room in [0, 2 * run.layout.end(), 1 << 28] { expect unpacked(packed, room) == file }
+
+  var bound = file.size - run.count() * run.layout.end() + 32
+  for start in run.starts {
+    bound += packer.pack(file[start..][..run.layout.end()], run.layout, gap).size
+  }
+
+  expect packed.size <= bound
+  packed
+}
+
+type SmallSide = Int where 1 <= it <= 4
+data DrawnFrame { header: List<u8>, pixels: [i32; 16] }
+
+test "any run comes back with the bytes around its frames, within the bound" (
+  first: DrawnFrame,
+  others: List<DrawnFrame>,
+  trailer: List<u8>,
+  width: SmallSide,
+  height: SmallSide,
+  pixel_type: PixelType,
+  gap: i8?,
+) {
+  layout = Layout { start: 0, width, height, pixel_type }
+  var file = List<u8>(), starts = List<Size>()
+  for frame in [first] + others.first_items(6) {
+    file.extend(frame.header)
+    start = file.size
+    starts.push(start)
+    file.grow_by(layout.end(), 0)
+    pixel_type.write(frame.pixels[..width * height], edit file[start..])
+  }
+
+  _ = checked_pack(file + trailer, Run { container: :pgm, layout, starts }, gap.map(n => i128(n)))
+}
+
+test "frames with several strips come back" {
+  (file, run) =
+    run_of(List.filled_by(3, k => Image.filled_by(4100, 65, (x, y) => i32(x ^ (y * k)))))
+  expect run_archive.parse(checked_pack(file, run)).frame(2).strips.size == 2
+}
+
+fn small_run() -> (List<u8>, Run) {
+  run_of(List.filled_by(3, seed => {
+    Scene { width: 20, height: 16, seed, rings: 2, background: 300.0 }.expose().image
+  }))
+}
+
+test "a run that's cut, longer or changed anywhere is refused" {
+  (file, run) = small_run()
+  packed = pack(file, run)
+  expect unpacked(packed + [0]) fails :damaged
+  for at in 4..packed.size {
+    var changed = copy packed
+    changed[at] ^= 1 << (at % 8)
+    expect unpacked(packed[..at]) fails :damaged
+    expect unpacked(changed) fails :damaged
+  }
+}
+
+test "a forged run is refused, or still gives the right counts" {
+  (file, run) = small_run()
+  packed = pack(file, run)
+  for at in 0..packed.size {
+    var forged = copy packed
+    forged[at] ^= 1 << (at % 8)
+    restored = unpacked(resealed(forged)) catch _ { continue }
+    expect restored == file
+  }
+}

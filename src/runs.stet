@@ -1,0 +1,56 @@
+// A run is a file with several frames of one size and type. This says where their pixels are.
+import ./image { Layout, PixelType, TooWide }
+
+pub const max_frames = 65_535
+pub type FrameCount = Int where 1 <= it <= max_frames
+
+// The kind of file that a run came in. A packed run names it by its position here.
+pub type Container = raw | pgm | npy
+
+// `layout` is that of a frame's pixels by themselves, and `starts` has their places in the file.
+pub data Run { container: Container, layout: Layout, starts: List<Size> }
+  where layout.start == 0 and 1 <= starts.size <= max_frames
+
+// Each frame's pixels directly follow the last one's.
+pub fn Run.in_a_row(container: Container, first: Layout, count: FrameCount) -> Run {
+  layout = Layout { ..first, start: 0 }
+  Run { container, layout, starts: List.filled_by(count, k => first.start + k * layout.end()) }
+}
+
+pub fn Run.count(self) -> FrameCount { @starts.size }
+
+fn Run.end_of(self, frame: Int) -> Int { @starts[frame] + @layout.end() }
+
+pub fn Run.end(self) -> Int { @end_of(@count() - 1) }
+
+// The bytes between a frame's pixels and the last frame's, or the start of the file.
+pub fn Run.header(self, file: [u8], frame: Int) -> [u8] {
+  file[if frame == 0 { 0 } else { @end_of(frame - 1) }..@starts[frame]]
+}
+
+pub fn Run.pixels(self, file: [u8], frame: Int) -> [u8] { file[@starts[frame]..@end_of(frame)] }
+
+// Returns the run whose layout loses nothing of this file. All of its counts have to fit in the
+// same 32-bit type.
+pub fn Run.fitted_to(self, file: [u8]) -> Run fails TooWide {
+  pixel_type = @layout.pixel_type
+  if pixel_type.size < 8 { return self }
+
+  var (smallest, largest) = pixel_type.wide_range(@pixels(file, 0))
+  for frame in 1..@count() {
+    (low, high) = pixel_type.wide_range(@pixels(file, frame))
+    (smallest, largest) = (min(smallest, low), max(largest, high))
+  }
+
+  Run { ..self, layout: @layout.for_counts(smallest, largest) }
+}
+
+// What a file holds. A run of one frame isn't the same as an image.
+pub type Contents = image(Layout) | run(Run)
+
+pub fn Contents.pixel_type(self) -> PixelType {
+  match self {
+    :image(layout) => layout.pixel_type
+    :run(run) => run.layout.pixel_type
+  }
+}
