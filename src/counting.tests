@@ -52,8 +52,11 @@ pub fn NumberType.raw(self, counts: [i128]) -> List<u8> {
 }
 
 pub fn NumberType.npy(self, width: Int, counts: [i128]) -> List<u8> {
+  @array("({counts.size / width}, {width})", "False", counts)
+}
+
+pub fn NumberType.array(self, shape: Str, fortran_order: Str, counts: [i128]) -> List<u8> {
   descr = "{if @is_big_endian { ">" } else { "<" }}{@letter()}{@size}"
-  shape = "({counts.size / width}, {width})"
-  header = "\{'descr': '{descr}', 'fortran_order': False, 'shape': {shape}, }\n"
+  header = "\{'descr': '{descr}', 'fortran_order': {fortran_order}, 'shape': {shape}, }\n"
   concat([[0x93], "NUMPY", [1, 0], u16(header.size).le_bytes(), header, @raw(counts)])
 }

@@ -1,11 +1,13 @@
 // Finds the pixels in an image file. All of its other bytes are packed as they are, so nothing here
 // has to understand or rebuild them.
 import ./image { Image, Layout, PixelType, Side }
+import ./runs { Contents, FrameCount, Run, max_frames }
 
 pub table Unreadable | message: Str {
   unknown_format     | "it isn't a binary PGM or a .npy file. For raw pixels, see pack --help"
   bad_header         | "its header is damaged"
-  not_2d             | "its array doesn't have two dimensions"
+  bad_dimensions     | "its array doesn't have two or three dimensions"
+  bad_frame_count    | "its number of frames has to be from 1 to 65,535"
   not_counts         | "its pixels aren't whole numbers of 8, 16, 32 or 64 bits"
   bad_size           | "its width and height have to be from 1 to 65,535"
   cut_short          | "it ends before its last pixel"
@@ -15,13 +17,24 @@ const npy_magic: [u8] = [0x93, 'N', 'U', 'M', 'P', 'Y']
 const digits = ascii_set("0123456789")
 const line_ends = ascii_set("\r\n")
 
+pub fn find_contents(file: [u8]) -> Contents {
+  first = find_layout(file)
+  if file.starts_with("P5") { return pgm_contents(file, first) }
+
+  count = npy_array(file).frames else return :image(first)
+  run = Run.in_a_row(:npy, first, count)
+  if run.end() > file.size { fail Unreadable.cut_short }
+  :run(run)
+}
+
+// Finds the file's first image.
 pub fn find_layout(file: [u8]) -> Layout {
   claim if succeeds { result.end() <= file.size }
 
   layout = if file.starts_with("P5") {
     pgm_layout(file)
   } else if file.starts_with(npy_magic) {
-    npy_layout(file)
+    npy_array(file).first
   } else {
     fail Unreadable.unknown_format
   }
@@ -33,6 +46,20 @@ pub fn find_layout(file: [u8]) -> Layout {
 fn side(text: [u8]) -> Side {
   number = text.parse_digits(10) else fail Unreadable.bad_header
   Side.of(number) else fail Unreadable.bad_size
+}
+
+// A run ends at the first thing that isn't another whole image of the same size and type.
+fn pgm_contents(file: [u8], first: Layout) -> Contents {
+  layout = Layout { ..first, start: 0 }
+  var starts: List<Size> = [first.start], end = first.end()
+  while starts.size < max_frames and file[end..].starts_with("P5") {
+    next = find_layout(file[end..]) catch _ { break }
+    if next != Layout { ..layout, start: next.start } { break }
+    starts.push(end + next.start)
+    end += next.end()
+  }
+
+  if starts.size == 1 { :image(first) } else { :run(Run { container: :pgm, layout, starts }) }
 }
 
 fn pgm_layout(file: [u8]) -> Layout {
@@ -60,8 +87,11 @@ fn pgm_field(file: [u8], edit at: Size) -> [u8] {
   file[start..at]
 }
 
+// `frames` is none if the array has two dimensions.
+type Array { first: Layout, frames: FrameCount? }
+
 // The header is a Python dictionary: {'descr': '<u2', 'fortran_order': False, 'shape': (3, 4), }
-fn npy_layout(file: [u8]) -> Layout {
+fn npy_array(file: [u8]) -> Array {
   (header_start, header_size) = match file.get(6) {
     some(1) => (10, Int(file.le16(8) else fail Unreadable.bad_header))
     some(2 | 3) => (12, Int(file.le32(8) else fail Unreadable.bad_header))
@@ -73,16 +103,21 @@ fn npy_layout(file: [u8]) -> Layout {
   pixel_type = npy_pixel_type(npy_value(header, "descr"))
 
   shape = npy_value(header, "shape").strip_prefix("(") else fail Unreadable.bad_header
-  [rows, columns] = shape.cut(')').0.trim().split(',').filter(part => not part.is_empty())
-    else fail Unreadable.not_2d
+  var axes = shape.cut(')').0.trim().split(',').filter(part => not part.is_empty())
+  if axes.size is not 2 | 3 { fail Unreadable.bad_dimensions }
+
+  // The frames are along the axis that changes most slowly.
+  is_by_columns = npy_value(header, "fortran_order").starts_with("True")
+  frames = if axes.size == 3 {
+    some(npy_frame_count(axes.remove(if is_by_columns { 2 } else { 0 })))
+  } else {
+    none
+  }
 
   // An array that's stored by columns is packed as its transpose.
-  (height, width) = (npy_side(rows), npy_side(columns))
-  if npy_value(header, "fortran_order").starts_with("True") {
-    Layout { start, width: height, height: width, pixel_type }
-  } else {
-    Layout { start, width, height, pixel_type }
-  }
+  (rows, columns) = (side(npy_digits(axes[0])), side(npy_digits(axes[1])))
+  (width, height) = if is_by_columns { (rows, columns) } else { (columns, rows) }
+  Array { first: Layout { start, width, height, pixel_type }, frames }
 }
 
 // Returns the rest of the header, from the start of a key's value.
@@ -92,7 +127,12 @@ fn npy_value(header: [u8], key: Str) -> [u8] {
 }
 
 // Python 2 wrote a long number as 3L.
-fn npy_side(text: [u8]) -> Side { side(text.trim().strip_suffix("L") else text.trim()) }
+fn npy_digits(text: [u8]) -> [u8] { text.trim().strip_suffix("L") else text.trim() }
+
+fn npy_frame_count(text: [u8]) -> FrameCount {
+  number = npy_digits(text).parse_digits(10) else fail Unreadable.bad_header
+  FrameCount.of(number) else fail Unreadable.bad_frame_count
+}
 
 fn npy_pixel_type(value: [u8]) -> PixelType {
   ['\'', order, kind, size, '\'', ..] = value else fail Unreadable.not_counts

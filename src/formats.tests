@@ -74,7 +74,7 @@ test "bad .npy files" {
   expect find_layout(
     npy(each("'<f4'", "'<f8'", "'<i16'", "[('a', '<u2')]"), "(1, 1)")
   ) fails :not_counts
-  expect find_layout(npy("'<u2'", each("()", "(4,)", "(1, 2, 3)"))) fails :not_2d
+  expect find_layout(npy("'<u2'", each("()", "(4,)", "(1, 2, 3, 1)"))) fails :bad_dimensions
   expect find_layout(npy("'<u2'", "(0, 3)")) fails :bad_size
   expect find_layout(npy("'<u2'", "(5, 3)")) fails :cut_short
 }
@@ -89,4 +89,51 @@ test "a .npy file that's written can be read" (pixels: [i32; 6]) {
   image = Image { width: 3, height: 2, pixels: copy pixels[..] }
   file = to_npy(image)
   expect find_layout(file).start == 128 and find_layout(file).read(file) == image
+}
+
+fn run_in(file: [u8]) -> Run {
+  :run(run) = find_contents(file) else panic("it's a single image")
+  run
+}
+
+test "a .npy file's frames are along its first axis, or its last in Fortran order" {
+  layout = Layout { start: 0, width: 4, height: 3, pixel_type: :u8 }
+  expect run_in(npy("'|u1'", "(2, 3, 4)")) == Run { container: :npy, layout, starts: [73, 85] }
+  expect run_in(npy("'|u1'", "(4, 3, 2L)", "True")) == run_in(npy("'|u1'", "(2, 3, 4)"))
+  expect run_in(npy("'|u1'", "(1, 3, 4)")).count() == 1
+  expect find_contents(npy("'|u1'", "(3, 4)")) == :image(Layout { ..layout, start: 70 })
+}
+
+test "a .npy run has 1 to 65,535 whole frames" {
+  pixels = List.filled(65_536, u8(0))
+  expect run_in(npy("'|u1'", "(65535, 1, 1)") + pixels).count() == 65_535
+  for count in [0, 65_536] {
+    expect find_contents(npy("'|u1'", "({count}, 1, 1)") + pixels) fails :bad_frame_count
+    expect find_contents(npy("'|u1'", "(1, 1, {count})", "True") + pixels) fails :bad_frame_count
+  }
+
+  expect find_contents(npy("'|u1'", "(2, 0, 1)")) fails :bad_size
+  expect find_contents(npy("'|u1'", "(5, 1, 5)")) fails :cut_short
+}
+
+test "a PGM's run ends at anything but a whole image of the same size and type" {
+  other = each(
+    "",
+    "\nP5 2 1 255 ef",
+    "P5 2 1 255 e",
+    "P5 1 2 255 ef",
+    "P5 2 1 256 efgh",
+    "P5 2 1 0 ef",
+    "P5 0 1 255 ef",
+    "P2 2 1 255 ef",
+    "P5 1 1 255 eP5 2 1 255 gh",
+  )
+
+  expect find_contents("P5 2 1 255 ab{other}") is :image(_)
+  expect run_in("P5 2 1 255 abP5 # two\n2 1 100 cd{other}").starts == [11, 30]
+}
+
+test "a PGM's images after the 65,535th aren't frames" {
+  run = run_in("P5 1 1 255 a".repeat(65_536))
+  expect run.count() == 65_535 and run.end() == 12 * 65_535
 }

@@ -18,7 +18,7 @@ claim never uses files except [files.read, write]
 
 // Packs scattering images without loss. A file named - is standard input or output.
 type Command =
-  | pack(input: cli.FileOrDash, output: cli.FileOrDash, Pack)  // pack a PGM, .npy or raw image
+  | pack(input: cli.FileOrDash, output: cli.FileOrDash, Pack)  // pack a PGM, .npy or raw file
   | unpack(input: cli.FileOrDash, output: cli.FileOrDash)  // restore the file, byte for byte
   | info(input: cli.FileOrDash)  // say what was found in a packed image
   | sample(output: cli.FileOrDash, Sample)  // simulate a powder pattern, as a .npy file
@@ -114,7 +114,7 @@ fn Pack.raw_layout(self) -> Layout? {
 }
 
 fn contents_of(file: [u8], name: Str, raw: Layout?, frames: FrameCount?) -> Contents {
-  first = raw else return Contents.image(formats.find_layout(file)) catch reason {
+  first = raw else return formats.find_contents(file) catch reason {
     fail failure(:bad_input, "{name}: {reason.message}")
   }
 

@@ -342,3 +342,26 @@ test "the limit on 64-bit counts is for the whole run" with scenarios {
     }
   })
 }
+
+const pgm_run = "P5\n2 2\n255\nabxdP5\n# second\n2 2\n255\nefxxP5\n3 1\n255\nijk"
+
+test "a PGM's run comes back with what follows it, and --gap is for every frame" with scenarios {
+  with_tool(() => {
+    _ = round_trip(pgm_run, "--gap 120")
+    expect run_command("unpack packed -") == CommandResult { stdout: pgm_run }
+    expect run_command("info packed").stdout.contains("\nframes:  2\nmasked:  3 of them\n")
+    expect run_command("pack in - --gap 256").exit_code == 2
+  })
+}
+
+test "a .npy run comes back in any type, and one with no frames is refused" with scenarios {
+  number = each(counting.all_types())
+  with_tool(() => {
+    _ = round_trip(number.array("(2, 1, 3)", "False", [1, 2, 3, 4, 5, 6]))
+    expect run_command("info packed").stdout
+      .starts_with("image:   3 by 1 pixels of {number.name()}\nframes:  2\n")
+    write_file("in", number.array("(0, 1, 3)", "False", []))
+    expect run_command("pack in -")
+      == refused(1, "in: its number of frames has to be from 1 to 65,535")
+  })
+}
