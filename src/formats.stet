@@ -90,8 +90,9 @@ fn pgm_field(file: [u8], edit at: Size) -> [u8] {
 // `frames` is none if the array has two dimensions.
 type Array { first: Layout, frames: FrameCount? }
 
-// The header is a Python dictionary: {'descr': '<u2', 'fortran_order': False, 'shape': (3, 4), }
-fn npy_array(file: [u8]) -> Array {
+// Returns the header, and where the pixels start. The header is a Python dictionary:
+// {'descr': '<u2', 'fortran_order': False, 'shape': (3, 4), }
+fn npy_dictionary(file: [u8]) -> (List<u8>, Size) {
   (header_start, header_size) = match file.get(6) {
     some(1) => (10, Int(file.le16(8) else fail Unreadable.bad_header))
     some(2 | 3) => (12, Int(file.le32(8) else fail Unreadable.bad_header))
@@ -99,7 +100,14 @@ fn npy_array(file: [u8]) -> Array {
   }
 
   start = header_start + header_size
-  header = (file.slice(header_start, start) else fail Unreadable.bad_header).replace("\"", "'")
+  header = file.slice(header_start, start) else fail Unreadable.bad_header
+  (header.map(byte => if byte == '"' { '\'' } else { byte }), start)
+}
+
+fn is_fortran_order(header: [u8]) -> Bool { npy_value(header, "fortran_order").starts_with("True") }
+
+fn npy_array(file: [u8]) -> Array {
+  (header, start) = npy_dictionary(file)
   pixel_type = npy_pixel_type(npy_value(header, "descr"))
 
   shape = npy_value(header, "shape").strip_prefix("(") else fail Unreadable.bad_header
@@ -107,7 +115,7 @@ fn npy_array(file: [u8]) -> Array {
   if axes.size is not 2 | 3 { fail Unreadable.bad_dimensions }
 
   // The frames are along the axis that changes most slowly.
-  is_by_columns = npy_value(header, "fortran_order").starts_with("True")
+  is_by_columns = is_fortran_order(header)
   frames = if axes.size == 3 {
     some(npy_frame_count(axes.remove(if is_by_columns { 2 } else { 0 })))
   } else {
@@ -147,12 +155,29 @@ fn npy_pixel_type(value: [u8]) -> PixelType {
   fail Unreadable.not_counts
 }
 
-pub fn to_npy(image: Image) -> List<u8> {
+// Given a run's .npy header, returns one for a frame by itself.
+pub fn npy_frame_header(run_header: [u8], frame: Layout) -> List<u8> {
+  (header, _) = npy_dictionary(run_header)
+  ['\'', order, kind, size, '\'', ..] = npy_value(header, "descr") else fail Unreadable.not_counts
+  npy_header([order, kind, size], is_fortran_order(header), frame.width, frame.height)
+}
+
+fn npy_header(descr: [u8; 3], is_by_columns: Bool, width: Side, height: Side) -> List<u8> {
+  (order, shape) = if is_by_columns {
+    ("True", "({width}, {height})")
+  } else {
+    ("False", "({height}, {width})")
+  }
+
   // NumPy pads its header so that the pixels begin at a multiple of 64 bytes.
   header_size = 118
-  shape = "({image.height}, {image.width})"
-  header = "\{'descr': '<i4', 'fortran_order': False, 'shape': {shape}, }".pad_end(header_size - 1)
-  var file = concat([npy_magic, [1, 0], u16(header_size).le_bytes(), header, "\n"])
+  var header = concat(["\{'descr': '", descr, "', 'fortran_order': {order}, 'shape': {shape}, }"])
+  header.grow_to(header_size - 1, ' ')
+  concat([npy_magic, [1, 0], u16(header_size).le_bytes(), header, "\n"])
+}
+
+pub fn to_npy(image: Image) -> List<u8> {
+  var file = npy_header(['<', 'i', '4'], false, image.width, image.height)
   start = file.size
   file.grow_by(4 * image.pixels.size, 0)
   PixelType.i32.write(image.pixels, edit file[start..])

@@ -11,7 +11,7 @@ import ./report
 import ./run_packer
 import ./runs { Contents, FrameCount, Run }
 import ./sample { Scene }
-import ./unpacker
+import ./unpacker { NoSuchFrame }
 
 // A file only changes by being replaced whole.
 claim never uses files except [files.read, write]
@@ -19,8 +19,8 @@ claim never uses files except [files.read, write]
 // Packs scattering images without loss. A file named - is standard input or output.
 type Command =
   | pack(input: cli.FileOrDash, output: cli.FileOrDash, Pack)  // pack a PGM, .npy or raw file
-  | unpack(input: cli.FileOrDash, output: cli.FileOrDash)  // restore the file, byte for byte
-  | info(input: cli.FileOrDash)  // say what was found in a packed image
+  | unpack(input: cli.FileOrDash, output: cli.FileOrDash, Part)  // restore the file, byte for byte
+  | info(input: cli.FileOrDash, Part)  // say what was found in a packed file
   | sample(output: cli.FileOrDash, Sample)  // simulate a powder pattern, as a .npy file
 
 data Pack {
@@ -30,6 +30,10 @@ data Pack {
   skip: Size?,  // the size of a raw image's header, in bytes
   frames: FrameCount?,  // how many raw frames follow each other, in a run
   gap: i128?,  // mask every pixel that holds this number, besides the gaps that are found
+}
+
+data Part {
+  frame: Int?,  // take just this frame of a run, counting from 0
 }
 
 data Sample {
@@ -42,6 +46,7 @@ type Background = F64 where 0.001 <= it <= 10_000.0, "has to be from 0.001 to 10
 
 Command is cli.Cli
 Sample is cli.Cli
+Part is cli.Cli { frame as "--frame K" }
 
 Pack is cli.Cli {
   pixel_type as "--type", frames as "--frames N", gap as "--gap N"
@@ -165,7 +170,12 @@ fn pack(input: cli.FileOrDash, output: cli.FileOrDash, options: Pack) {
   write(output, add => add(packed))
 }
 
-fn unpack(input: cli.FileOrDash, output: cli.FileOrDash) {
+fn missing_frame(input: cli.FileOrDash, missing: NoSuchFrame) -> Failure {
+  range = if missing.count == 1 { "0" } else { "from 0 to {missing.count - 1}" }
+  failure(:bad_usage, "--frame has to be {range} for {input.text()}")
+}
+
+fn unpack(input: cli.FileOrDash, output: cli.FileOrDash, frame: Int?) {
   claim never panics
   claim before write(_, _) { unpacker.unpack returned _ }
   claim before write(to, _) {
@@ -177,19 +187,26 @@ fn unpack(input: cli.FileOrDash, output: cli.FileOrDash) {
   refuse_to_overwrite(input, output)
   packed = read(input)
   {
-    original = unpacker.unpack(packed)
+    original = unpacker.unpack(packed, frame: frame)
     write(output, add => original.each_piece(add))
-  } catch archive.Refusal(reason) {
-    fail failure(:bad_input, "{input.text()}: {reason.message}")
+  } catch e {
+    fail match e {
+      archive.Refusal(reason) => failure(:bad_input, "{input.text()}: {reason.message}")
+      NoSuchFrame(missing) => missing_frame(input, missing)
+      Failure(unwritten) => unwritten
+    }
   }
 }
 
-fn info(input: cli.FileOrDash) {
+fn info(input: cli.FileOrDash, frame: Int?) {
   claim never panics
 
   packed = read(input)
-  text = report.describe(unpacker.parse(packed), packed.size) catch reason {
-    fail failure(:bad_input, "{input.text()}: {reason.message}")
+  text = report.describe(packed, frame) catch e {
+    fail match e {
+      archive.Refusal(reason) => failure(:bad_input, "{input.text()}: {reason.message}")
+      NoSuchFrame(missing) => missing_frame(input, missing)
+    }
   }
 
   print(text)
@@ -208,8 +225,8 @@ fn simulate_sample(output: cli.FileOrDash, options: Sample) {
 fn run(command: Command) fails Failure {
   match command {
     :pack(input, output, options) => pack(input, output, options)
-    :unpack(input, output) => unpack(input, output)
-    :info(input) => info(input)
+    :unpack(input, output, part) => unpack(input, output, part.frame)
+    :info(input, part) => info(input, part.frame)
     :sample(output, options) => simulate_sample(output, options)
   }
 }

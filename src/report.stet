@@ -8,10 +8,14 @@ import ./run_archive { RunArchive }
 import ./runs { FrameCount }
 import ./unpacker { Stored }
 
-pub fn describe(stored: Stored, packed_size: Int) -> Text {
+// The size is the whole file's, so it's left out if a frame is asked for.
+pub fn describe(packed: [u8], frame: Int?) -> Text {
+  stored = unpacker.parse(packed, frame)
   match stored {
-    :image(image) => describe_image(image) + size_line(stored, image.layout, 1, packed_size)
-    :run(run) => describe_run(run) + size_line(stored, run.layout, run.count(), packed_size)
+    :image(image) if frame is none =>
+      describe_image(image) + size_line(stored, image.layout, 1, packed.size)
+    :image(image) | :frame(_, image) => describe_image(image)
+    :run(run) => describe_run(run) + size_line(stored, run.layout, run.count(), packed.size)
   }
 }
 

@@ -14,6 +14,7 @@
 import cursor { Cursor }
 import leb128
 import ./archive { Archive, Refusal }
+import ./formats
 import ./image { Layout }
 import ./runs { Container, FrameCount, Run }
 
@@ -24,9 +25,9 @@ type Frame { header: [u8], coded: [u8] }
 // A packed run whose frames have been found, but not parsed.
 pub type RunArchive {
   pub readonly layout: Layout,  // Of one frame's pixels.
-  pub readonly container: Container,
   pub readonly trailer: [u8],
   pub readonly checksum: u32,
+  container: Container,
   frames: List<Frame>,
 }
   claim @layout.start == 0 and 1 <= @frames.size <= runs.max_frames
@@ -34,6 +35,15 @@ pub type RunArchive {
 pub fn RunArchive.count(self) -> FrameCount { @frames.size }
 
 pub fn RunArchive.header(self, frame: Int) -> [u8] { @frames[frame].header }
+
+// Returns the bytes that go before a frame's pixels, to make a file of just that frame.
+pub fn RunArchive.header_alone(self, frame: Int) -> List<u8> fails Refusal {
+  match @container {
+    :raw => []
+    :pgm => @header(frame)
+    :npy => formats.npy_frame_header(@header(0), @layout) catch _ { fail :damaged }
+  }
+}
 
 pub fn RunArchive.original_size(self) -> Int {
   @frames.sum(frame => frame.header.size) + @count() * @layout.end() + @trailer.size

@@ -11,14 +11,18 @@ fn run_of(images: [Image]) -> (List<u8>, Run) {
   (file, run)
 }
 
-// Expects the run to come back, and to be no larger than the owner's bound.
+// Expects the run and each of its frames to come back, and it to be no larger than the owner's
+// bound.
 fn checked_pack(file: [u8], run: Run, gap: i128? = none) -> List<u8> {
   packed = pack(file, run, gap)
   for room in [0, 2 * run.layout.end(), 1 << 28] { expect unpacked(packed, room) == file }
 
   var bound = file.size - run.count() * run.layout.end() + 32
-  for start in run.starts {
-    bound += packer.pack(file[start..][..run.layout.end()], run.layout, gap).size
+  for k, start in run.starts {
+    pixels = file[start..][..run.layout.end()]
+    header = if run.container is :pgm { run.header(file, k) } else { [] }
+    expect unpacked(packed, frame: k) == concat([header, pixels])
+    bound += packer.pack(pixels, run.layout, gap).size
   }
 
   expect packed.size <= bound
@@ -62,25 +66,29 @@ fn small_run() -> (List<u8>, Run) {
   }))
 }
 
-test "a run that's cut, longer or changed anywhere is refused" {
+test "a run that's cut, longer or changed anywhere is refused, whichever frame is asked for" {
   (file, run) = small_run()
   packed = pack(file, run)
   expect unpacked(packed + [0]) fails :damaged
   for at in 4..packed.size {
     var changed = copy packed
     changed[at] ^= 1 << (at % 8)
-    expect unpacked(packed[..at]) fails :damaged
-    expect unpacked(changed) fails :damaged
+    for frame in [none, some(0), some(2), some(3)] {
+      expect unpacked(packed[..at], frame: frame) fails :damaged
+      expect unpacked(changed, frame: frame) fails :damaged
+    }
   }
 }
 
 test "a forged run is refused, or still gives the right counts" {
   (file, run) = small_run()
   packed = pack(file, run)
+  frame = each<Int?>(none, 1)
+  expected = if frame is some(k) { run.pixels(file, k) } else { file[..] }
   for at in 0..packed.size {
     var forged = copy packed
     forged[at] ^= 1 << (at % 8)
-    restored = unpacked(resealed(forged)) catch _ { continue }
-    expect restored == file
+    restored = unpacked(resealed(forged), frame: frame) catch _ { continue }
+    expect restored == expected
   }
 }

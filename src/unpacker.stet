@@ -9,37 +9,48 @@ import ./archive { Archive, Refusal }
 import ./mask
 import ./range_coder { Decoder }
 import ./run_archive { RunArchive }
+import ./runs { FrameCount }
 import ./strips
 
 // About how many bytes of pixels and mask are decoded at once. Only tests choose another.
 pub const usual_room = 1 << 28
 const bytes_per_run = 24
 
-pub type Stored = image(Archive) | run(RunArchive)
+pub type Stored = image(Archive) | run(RunArchive) | frame(header: List<u8>, Archive)
 
-pub fn parse(packed: [u8]) -> Stored fails Refusal {
-  if run_archive.is_run(packed) {
-    :run(run_archive.parse(packed))
-  } else {
-    :image(archive.parse(packed))
+pub data NoSuchFrame { count: FrameCount }
+
+// Returns the whole file, unless a frame is asked for. Either way, all of it has to be undamaged.
+pub fn parse(packed: [u8], frame: Int? = none) -> Stored fails Refusal | NoSuchFrame {
+  if not run_archive.is_run(packed) {
+    image = archive.parse(packed)
+    if frame is some(k) and k != 0 { fail NoSuchFrame { count: 1 } }
+    return :image(image)
   }
+
+  run = run_archive.parse(packed)
+  k = frame else return :run(run)
+  if not (0 <= k < run.count()) { fail NoSuchFrame { count: run.count() } }
+  :frame(run.header_alone(k), run.frame(k))
 }
 
 pub fn Stored.original_size(self) -> Int {
   match self {
     :image(image) => image.original_size()
     :run(run) => run.original_size()
+    :frame(header, pixels) => header.size + pixels.original_size()
   }
 }
 
 // An original whose checksum has passed. If it was too large to keep, it's decoded again.
 pub type Original { stored: Stored, room: Size, kept: List<List<u8>>? }
 
-pub fn unpack(packed: [u8], room: Size = usual_room) -> Original fails Refusal {
+pub fn unpack(packed: [u8], room: Size = usual_room, frame: Int? = none) -> Original
+    fails Refusal | NoSuchFrame {
   claim never panics
   claim terminates
 
-  stored = parse(packed)
+  stored = parse(packed, frame)
 
   // The second term saves an ordinary image, however large, from being decoded twice.
   is_kept = stored.original_size() <= 2 * room + 16 * packed.size
@@ -64,6 +75,10 @@ pub fn Stored.decode<E>(self, emit: fn(take List<u8>) fails E, room: Size = usua
   match self {
     :image(image) => decode_image(image, emit, room)
     :run(run) => decode_run(run, emit, room)
+    :frame(header, pixels) => {
+      emit(header)
+      decode_image(pixels, emit, room)
+    }
   }
 }
 

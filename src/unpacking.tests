@@ -5,9 +5,13 @@ import ./mask
 import ./range_coder { Decoder }
 import ./unpacker
 
-pub fn unpacked(packed: [u8], room: Size = unpacker.usual_room) -> List<u8> {
+pub fn unpacked(packed: [u8], room: Size = unpacker.usual_room, frame: Int? = none) -> List<u8> {
   var file = List<u8>()
-  unpacker.unpack(packed, room).each_piece(piece => file.extend(piece))
+  original = unpacker.unpack(packed, room, frame) catch unpacker.NoSuchFrame(_) {
+    panic("the test asked for a frame that isn't there")
+  }
+
+  original.each_piece(piece => file.extend(piece))
   file
 }
 
