@@ -17,6 +17,7 @@ import ./image { Layout, PixelType, Side, max_side }
 import ./mask
 import ./neighbors { Predictor }
 import ./range_coder { Coder, Decoder, Encoder }
+import ./shared_mask
 import ./strips { Method }
 
 const magic = "RPK"
@@ -33,7 +34,8 @@ pub type Archive {
   pub readonly layout: Layout,
   pub readonly header: List<u8>,
   pub readonly trailer: List<u8>,
-  pub readonly coded_mask: List<u8>,  // The method follows it.
+  pub readonly coded_mask: List<u8>,         // The method follows it.
+  pub readonly coded_shared_mask: List<u8>,  // It's empty unless this is a frame that uses one.
   pub readonly masked_pixels: Int,
   pub readonly method: Method,
   pub readonly strips: List<List<u8>>,
@@ -44,6 +46,12 @@ pub type Archive {
   claim @strips.size == strips.count(@layout.width, @layout.height)
 
 pub fn Archive.original_size(self) -> Int { @layout.end() + @trailer.size }
+
+// Returns the whole mask, which may be far larger than the file.
+pub fn Archive.masks(self) -> List<mask.Row> {
+  var decoder = Decoder(@coded_mask), rows = shared_mask.Reader(@layout.width, @coded_shared_mask)
+  List.filled_by(@layout.height, _ => rows.next(edit decoder) else panic("it was parsed"))
+}
 
 // A CRC can miss zeros that are added to the end, so the original's size goes in first.
 pub fn start_checksum(size: Size) -> u32 { crc.crc32c(0, u64(size).le_bytes()) }
@@ -62,12 +70,16 @@ pub fn write(
 
   var encoder = Encoder()
   mask.write(edit encoder, masks)
-  write_method(edit encoder, method)
-  cursor.put_length_prefixed(edit out, encoder.finish())
-
-  for strip in coded { cursor.put_length_prefixed(edit out, strip) }
+  put_pixels(edit out, encoder, method, coded)
   seal(edit out, file)
   out
+}
+
+// Adds the sections that follow the original's other bytes. The encoder has had the mask.
+pub fn put_pixels(edit out: List<u8>, take encoder: Encoder, method: Method, coded: [List<u8>]) {
+  write_method(edit encoder, method)
+  cursor.put_length_prefixed(edit out, encoder.finish())
+  for strip in coded { cursor.put_length_prefixed(edit out, strip) }
 }
 
 // The bytes before the first section.
@@ -135,7 +147,7 @@ fn parse_body(edit input: Cursor) -> Archive? {
   layout = try read_layout(edit input)
   header = input.length_prefixed()
   trailer = input.length_prefixed()
-  parse_pixels(edit input, Layout { ..layout, start: header.size }, header, trailer)
+  parse_pixels(edit input, Layout { ..layout, start: header.size }, header, trailer, [])
 }
 
 // Steps over a frame's sections and checksum, and returns them.
@@ -145,18 +157,25 @@ pub fn take_frame(edit input: Cursor, layout: Layout) -> [u8] {
   input.bytes(input.remaining() - ahead.remaining() + 4)
 }
 
-pub fn parse_frame(coded: [u8], layout: Layout) -> Archive fails Refusal {
+pub fn parse_frame(coded: [u8], layout: Layout, coded_shared_mask: [u8]) -> Archive fails Refusal {
   var input = cursor.new(coded)
-  archive = parse_pixels(edit input, layout, [], []) catch _ { fail :damaged }
+  archive = parse_pixels(edit input, layout, [], [], coded_shared_mask) catch _ { fail :damaged }
   archive else fail :damaged
 }
 
-fn parse_pixels(edit input: Cursor, layout: Layout, header: [u8], trailer: [u8]) -> Archive? {
+fn parse_pixels(
+  edit input: Cursor,
+  layout: Layout,
+  header: [u8],
+  trailer: [u8],
+  coded_shared_mask: [u8],
+) -> Archive? {
   proved require layout.start == header.size
 
   Layout { width, height, .. } = layout
   coded_mask = input.length_prefixed()
-  var decoder = Decoder(coded_mask), rows = mask.Reader(width), masked_pixels = 0
+  var decoder = Decoder(coded_mask), rows = shared_mask.Reader(width, coded_shared_mask)
+  var masked_pixels = 0
   for y in 0..height {
     invariant rows.width == width and 0 <= masked_pixels <= y * max_side
 
@@ -170,7 +189,17 @@ fn parse_pixels(edit input: Cursor, layout: Layout, header: [u8], trailer: [u8])
   if not coded.all(strip => range_coder.could_be_coded(strip)) { return none }
   checksum = input.le32()
   if not input.is_at_end() { return none }
-  Archive { layout, header, trailer, coded_mask, masked_pixels, method, strips: coded, checksum }
+  Archive {
+    layout,
+    header,
+    trailer,
+    coded_mask,
+    coded_shared_mask,
+    masked_pixels,
+    method,
+    strips: coded,
+    checksum,
+  }
 }
 
 // A method's code is its predictor's position, or else this.

@@ -59,6 +59,20 @@ pub fn Row.add(edit self, run: Run) -> Bool {
   true
 }
 
+// Returns none if the runs overlap or leave the row.
+pub fn Row.of_runs(width: Side, take runs: List<Run>) -> Row? {
+  claim never panics
+  claim if result is some(row) { row.width == width }
+
+  runs.sort_by(run => run.start)
+  var row = Row(width)
+  for run in runs {
+    if not row.add(run) { return none }
+  }
+
+  row
+}
+
 // Masks the pixels for which `is_masked(x)` is true.
 pub inline fn Row.of(width: Side, pixels: [i32], is_masked: fn(Int) -> Bool) -> Row {
   require pixels.size == width
@@ -140,7 +154,7 @@ pub fn Row.masked_pixels(self) -> Int {
   count
 }
 
-fn Row.has(self, run: Run) -> Bool {
+pub fn Row.has(self, run: Run) -> Bool {
   @runs.get(@runs.partition_point(other => other.start < run.start)) == run
 }
 
@@ -156,24 +170,32 @@ type Model {
 fn was_already_there(two_above: Row, run: Run) -> Int { Int(two_above.has(run)) }
 
 pub fn write(edit encoder: Encoder, rows: [Row]) {
-  var model = Model {}, last_value = i32(0)
-  for y, row in rows {
-    if y > 0 {
-      for run in rows[y - 1].runs {
-        context = if y >= 2 { was_already_there(rows[y - 2], run) } else { 0 }
-        _ = model.goes_on[context].code(edit encoder, row.has(run))
-      }
-    }
+  var writer = Writer()
+  for y in 0..rows.size { writer.write_row(edit encoder, rows, y) }
+}
 
-    new_runs = row.runs.filter(run => y == 0 or not rows[y - 1].has(run))
-    _ = model.count.code(edit encoder, u32(new_runs.size))
-    var x = 0
-    for run in new_runs {
-      _ = model.distance.code(edit encoder, u32(run.start - x))
-      _ = model.length.code(edit encoder, u32(run.end - run.start))
-      _ = model.value.code_signed(edit encoder, run.value -% last_value)
-      (x, last_value) = (run.end, run.value)
+pub type Writer { model: Model = Model {}, last_value: i32 = 0 }
+
+pub fn Writer.new() -> Writer { Writer {} }
+
+// The rows have to be written in order.
+pub fn Writer.write_row(edit self, edit encoder: Encoder, rows: [Row], y: Int) {
+  row = rows[y]
+  if y > 0 {
+    for run in rows[y - 1].runs {
+      context = if y >= 2 { was_already_there(rows[y - 2], run) } else { 0 }
+      _ = @model.goes_on[context].code(edit encoder, row.has(run))
     }
+  }
+
+  new_runs = row.runs.filter(run => y == 0 or not rows[y - 1].has(run))
+  _ = @model.count.code(edit encoder, u32(new_runs.size))
+  var x = 0
+  for run in new_runs {
+    _ = @model.distance.code(edit encoder, u32(run.start - x))
+    _ = @model.length.code(edit encoder, u32(run.end - run.start))
+    _ = @model.value.code_signed(edit encoder, run.value -% @last_value)
+    (x, @last_value) = (run.end, run.value)
   }
 }
 
@@ -214,12 +236,7 @@ pub fn Reader.next(edit self, edit decoder: Decoder) -> Row? {
     runs.push(Run { start, end: x, value: @last_value })
   }
 
-  runs.sort_by(run => run.start)
-  var row = Row(@width)
-  for run in runs {
-    if not row.add(run) { return none }
-  }
-
+  row = try Row.of_runs(@width, runs)
   @two_above = replace(edit @above, row)
   row
 }

@@ -4,8 +4,10 @@
 //   numbers    a frame's width, height and type of pixel, as for an image
 //   2 numbers  the kind of file that the run came in, and how many frames it has
 //   section    the original file's bytes after its last pixel
+//   section    range-coded: the mask that frames may share, or nothing
 //   for each frame:
 //     section    the original file's bytes between the last frame's pixels and its own
+//     1 number   1 if its mask is coded against the shared one, or else 0
 //     sections   its mask and method, and its strips, as for an image
 //     4 bytes    the checksum of its pixels, as for an image that has no other bytes
 //   8 bytes    the checksums of the original file and of all of the above, as for an image
@@ -20,7 +22,18 @@ import ./runs { Container, FrameCount, Run }
 
 const version = 2
 
-type Frame { header: [u8], coded: [u8] }
+// A frame's sections and its checksum.
+pub data Coded { shares_mask: Bool, bytes: List<u8> }
+
+// A run as it's to be written.
+pub data Draft { coded_shared_mask: List<u8> = [], frames: List<Coded> }
+
+// The bytes that differ between two drafts of a run, near enough.
+pub fn Draft.size(self) -> Int {
+  @coded_shared_mask.size + @frames.sum(frame => frame.bytes.size)
+}
+
+type Frame { header: [u8], shares_mask: Bool, coded: [u8] }
 
 // A packed run whose frames have been found, but not parsed.
 pub type RunArchive {
@@ -28,6 +41,7 @@ pub type RunArchive {
   pub readonly trailer: [u8],
   pub readonly checksum: u32,
   container: Container,
+  coded_shared_mask: [u8],
   frames: List<Frame>,
 }
   claim @layout.start == 0 and 1 <= @frames.size <= runs.max_frames
@@ -51,17 +65,20 @@ pub fn RunArchive.original_size(self) -> Int {
 
 // Returns a frame as a packed image of raw pixels.
 pub fn RunArchive.frame(self, frame: Int) -> Archive fails Refusal {
-  archive.parse_frame(@frames[frame].coded, @layout)
+  Frame { shares_mask, coded, .. } = @frames[frame]
+  archive.parse_frame(coded, @layout, if shares_mask { @coded_shared_mask } else { [] })
 }
 
-// Returns the packed file, given the original and each frame's sections and checksum.
-pub fn write(file: [u8], run: Run, frames: [List<u8>]) -> List<u8> {
+// Returns the packed file, given the original.
+pub fn write(file: [u8], run: Run, draft: Draft) -> List<u8> {
   var out = archive.opening(version, run.layout)
   for number in [Int(run.container), run.count()] { leb128.put(edit out, u64(number)) }
   cursor.put_length_prefixed(edit out, file[run.end()..])
-  for k, coded in frames {
+  cursor.put_length_prefixed(edit out, draft.coded_shared_mask)
+  for k, coded in draft.frames {
     cursor.put_length_prefixed(edit out, run.header(file, k))
-    out.extend(coded)
+    out.push(u8(coded.shares_mask))
+    out.extend(coded.bytes)
   }
 
   archive.seal(edit out, file)
@@ -83,12 +100,17 @@ fn parse_body(edit input: Cursor) -> RunArchive? {
   container = try Container.all.get(input.varint_size())
   count = try FrameCount.of(input.varint_size())
   trailer = input.length_prefixed()
-  frames = List.filled_by(count, _ => Frame {
-    header: input.length_prefixed(),
-    coded: archive.take_frame(edit input, layout),
-  })
+  coded_shared_mask = input.length_prefixed()
+  var frames = List<Frame>()
+  for k in 0..count {
+    invariant frames.size == k
+
+    header = input.length_prefixed()
+    shares_mask = try [false, true].get(input.varint_size())
+    frames.push(Frame { header, shares_mask, coded: archive.take_frame(edit input, layout) })
+  }
 
   checksum = input.le32()
   if not input.is_at_end() { return none }
-  RunArchive { layout, container, trailer, checksum, frames }
+  RunArchive { layout, container, trailer, checksum, coded_shared_mask, frames }
 }

@@ -61,9 +61,24 @@ test "frames with several strips come back" {
 }
 
 fn small_run() -> (List<u8>, Run) {
-  run_of(List.filled_by(3, seed => {
-    Scene { width: 20, height: 16, seed, rings: 2, background: 300.0 }.expose().image
+  run_of(List.filled_by(3, frame => {
+    var image = Scene { width: 20, height: 16, frame, rings: 2, background: 300.0 }.expose().image
+    for dead in 0..8 + frame { image.pixels[3 * dead * dead] = -1 }
+    image
   }))
+}
+
+test "frames share their mask, unless that would cost more" {
+  (file, run) = small_run()
+  packed = checked_pack(file, run)
+  stored = run_archive.parse(packed)
+  for k in 0..3 {
+    expect stored.frame(k).masked_pixels == 8 + k
+      and not stored.frame(k).coded_shared_mask.is_empty()
+  }
+
+  (one_file, one) = run_of([run.layout.read(run.pixels(file, 0))])
+  expect run_archive.parse(checked_pack(one_file, one)).frame(0).coded_shared_mask.is_empty()
 }
 
 test "a run that's cut, longer or changed anywhere is refused, whichever frame is asked for" {

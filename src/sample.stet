@@ -15,6 +15,8 @@ pub data Scene {
   rings: Int = 14,
   ring_width: F64 = 2.0,  // The standard deviation of the narrowest, in pixels.
   contrast: F64 = 1.0,    // Multiplies every ring's height.
+  growth: F64 = 1.0,      // Multiplies every ring's radius.
+  frame: Int = 0,         // Each frame of a scene has the same rings, and its own noise.
   spots: Int = 0,
   gap: i32? = none,  // The value in the gaps between panels, if there are any.
 }
@@ -27,7 +29,10 @@ type Spot { x: F64, y: F64, height: F64 }
 
 const spot_reach = 6.0
 
-pub fn Scene.expose(self) -> Exposure {
+pub fn Scene.expose(self) -> Exposure { @expose_through((_, _) => 1.0) }
+
+// A pixel whose sensitivity is 0 counts nothing, and has no noise.
+pub fn Scene.expose_through(self, sensitivity: pure fn(Int, Int) -> F64) -> Exposure {
   var rng = random.new(@seed)
   rings = @random_rings(edit rng)
   spots = List.filled_by(@spots, _ => Spot {
@@ -36,7 +41,7 @@ pub fn Scene.expose(self) -> Exposure {
     height: @background * (2.0 + 6.0 * rng.float()).exp(),
   })
 
-  rows = parallel.filled_by(@height, y => @expose_row(y, rings, spots))
+  rows = parallel.filled_by(@height, y => @expose_row(y, rings, spots, x => sensitivity(x, y)))
   pixels = rows.flat_map(row => row.0)
   Exposure {
     image: Image { width: @width, height: @height, pixels },
@@ -64,8 +69,14 @@ fn Scene.random_rings(self, edit rng: Rng) -> List<Ring> {
   })
 }
 
-fn Scene.expose_row(self, y: Int, rings: [Ring], spots: [Spot]) -> (List<i32>, F64) {
-  var rng = random.stream(@seed, y), bits = 0.0
+fn Scene.expose_row(
+  self,
+  y: Int,
+  rings: [Ring],
+  spots: [Spot],
+  sensitivity: fn(Int) -> F64,
+) -> (List<i32>, F64) {
+  var rng = random.stream(@seed, @frame * @height + y), bits = 0.0
   near_spots = spots.filter(spot => (spot.y - F64(y)).abs() < spot_reach)
   pixels = List.filled_by(@width, x => {
     if @gap is some(marker) and is_in_gap(x, y) { return marker }
@@ -73,13 +84,15 @@ fn Scene.expose_row(self, y: Int, rings: [Ring], spots: [Spot]) -> (List<i32>, F
     radius = @radius_at(x, y)
     var mean = @background
     for ring in rings {
-      mean += ring.height * bell((radius - ring.radius) / ring.width)
+      mean += ring.height * bell((radius - @growth * ring.radius) / ring.width)
     }
 
     for spot in near_spots {
       mean += spot.height * bell(F64(x) - spot.x) * bell(F64(y) - spot.y)
     }
 
+    mean *= sensitivity(x)
+    if mean == 0.0 { return 0 }
     count = poisson(edit rng, mean)
     bits -= ln_poisson(count, mean) / F64(2).ln()
     i32(count.to_int() else panic("a count is a small whole number"))

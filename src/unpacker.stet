@@ -10,6 +10,7 @@ import ./mask
 import ./range_coder { Decoder }
 import ./run_archive { RunArchive }
 import ./runs { FrameCount }
+import ./shared_mask
 import ./strips
 
 // About how many bytes of pixels and mask are decoded at once. Only tests choose another.
@@ -126,7 +127,8 @@ fn decode_image<E>(stored: Archive, emit: fn(take List<u8>) fails E, room: Size)
   var checksum = crc.crc32c(archive.start_checksum(stored.original_size()), stored.header)
   emit(stored.header)
 
-  var decoder = Decoder(stored.coded_mask), reader = mask.Reader(layout.width)
+  var decoder = Decoder(stored.coded_mask)
+  var reader = shared_mask.Reader(layout.width, stored.coded_shared_mask)
   var masks = List<mask.Row>(), taken = 0
   for y in 0..layout.height {
     invariant reader.width == layout.width and masks.size <= y

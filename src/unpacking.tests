@@ -1,8 +1,6 @@
 // Helpers for the tests of whole files.
 import crc
 import ./archive
-import ./mask
-import ./range_coder { Decoder }
 import ./unpacker
 
 pub fn unpacked(packed: [u8], room: Size = unpacker.usual_room, frame: Int? = none) -> List<u8> {
@@ -19,10 +17,8 @@ pub fn unpacked(packed: [u8], room: Size = unpacker.usual_room, frame: Int? = no
 pub fn masked_in(packed: [u8]) -> List<Bool> {
   stored = archive.parse(packed)
   width = stored.layout.width
-  var decoder = Decoder(stored.coded_mask), reader = mask.Reader(width)
   var is_masked = List.filled(width * stored.layout.height, false)
-  for y in 0..stored.layout.height {
-    row = reader.next(edit decoder) else panic("it was parsed")
+  for y, row in stored.masks() {
     for run in row.runs { is_masked[y * width..][run.start..run.end].fill(true) }
   }
 
