@@ -17,6 +17,7 @@ import ./image { Layout, PixelType, Side, max_side }
 import ./mask
 import ./neighbors { Predictor }
 import ./range_coder { Coder, Decoder, Encoder }
+import ./sensitivity { Sensitivity }
 import ./shared_mask
 import ./strips { Method }
 
@@ -147,7 +148,7 @@ fn parse_body(edit input: Cursor) -> Archive? {
   layout = try read_layout(edit input)
   header = input.length_prefixed()
   trailer = input.length_prefixed()
-  parse_pixels(edit input, Layout { ..layout, start: header.size }, header, trailer, [])
+  parse_pixels(edit input, Layout { ..layout, start: header.size }, header, trailer, Shared {})
 }
 
 // Steps over a frame's sections and checksum, and returns them.
@@ -157,9 +158,13 @@ pub fn take_frame(edit input: Cursor, layout: Layout) -> [u8] {
   input.bytes(input.remaining() - ahead.remaining() + 4)
 }
 
-pub fn parse_frame(coded: [u8], layout: Layout, coded_shared_mask: [u8]) -> Archive fails Refusal {
+// What a frame may use of its run's. A single image has none of it.
+pub data Shared { coded_mask: [u8] = [], sensitivity: Frozen<Sensitivity>? = none }
+
+pub fn parse_frame(coded: [u8], layout: Layout, shared: Shared = Shared {}) -> Archive
+    fails Refusal {
   var input = cursor.new(coded)
-  archive = parse_pixels(edit input, layout, [], [], coded_shared_mask) catch _ { fail :damaged }
+  archive = parse_pixels(edit input, layout, [], [], shared) catch _ { fail :damaged }
   archive else fail :damaged
 }
 
@@ -168,13 +173,13 @@ fn parse_pixels(
   layout: Layout,
   header: [u8],
   trailer: [u8],
-  coded_shared_mask: [u8],
+  shared: Shared,
 ) -> Archive? {
   proved require layout.start == header.size
 
   Layout { width, height, .. } = layout
   coded_mask = input.length_prefixed()
-  var decoder = Decoder(coded_mask), rows = shared_mask.Reader(width, coded_shared_mask)
+  var decoder = Decoder(coded_mask), rows = shared_mask.Reader(width, shared.coded_mask)
   var masked_pixels = 0
   for y in 0..height {
     invariant rows.width == width and 0 <= masked_pixels <= y * max_side
@@ -182,7 +187,7 @@ fn parse_pixels(
     masked_pixels += (try rows.next(edit decoder)).masked_pixels()
   }
 
-  method = try read_method(edit decoder, width, height)
+  method = try read_method(edit decoder, width, height, shared)
   if not decoder.is_at_end() { return none }
 
   coded = List.filled_by(strips.count(width, height), _ => copy input.length_prefixed())
@@ -194,7 +199,7 @@ fn parse_pixels(
     header,
     trailer,
     coded_mask,
-    coded_shared_mask,
+    coded_shared_mask: shared.coded_mask,
     masked_pixels,
     method,
     strips: coded,
@@ -202,7 +207,8 @@ fn parse_pixels(
   }
 }
 
-// A method's code is its predictor's position, or else this.
+// A method's code is its predictor's position, or else one of these.
+const uneven_rings_code = 14
 const rings_code = 15
 const method_bits = 4
 
@@ -213,11 +219,21 @@ fn write_method(edit encoder: Encoder, method: Method) {
       _ = encoder.bits(method_bits, rings_code)
       pattern.write(edit encoder)
     }
+    :uneven_rings(pattern, _) => {
+      _ = encoder.bits(method_bits, uneven_rings_code)
+      pattern.write(edit encoder)
+    }
   }
 }
 
-fn read_method(edit decoder: Decoder, width: Side, height: Side) -> Method? {
+fn read_method(edit decoder: Decoder, width: Side, height: Side, shared: Shared) -> Method? {
   code = decoder.bits(method_bits, 0)
   if code == rings_code { return :rings(try bands.read(edit decoder, width, height)) }
+  if code == uneven_rings_code {
+    sensitivity = try shared.sensitivity
+    if sensitivity.roots.width != width or sensitivity.roots.height != height { return none }
+    return :uneven_rings(try bands.read(edit decoder, width, height), sensitivity)
+  }
+
   :neighbors(try Predictor.all.get(code))
 }

@@ -22,7 +22,7 @@ pub fn describe(packed: [u8], frame: Int?) -> Text {
 fn describe_image(image: Archive) -> Text {
   method = match image.method {
     :neighbors(_) => "method:  neighbors\n"
-    :rings(pattern) => describe_rings(pattern)
+    :rings(pattern) | :uneven_rings(pattern, _) => describe_rings(pattern)
   }
 
   image_line(image.layout) + masked_line(image.masked_pixels) + method

@@ -1,6 +1,6 @@
 // Codes each count by its band's table. A count that the table doesn't cover is a spot, and is
 // coded from the spots beside it.
-part rings_proofs
+part rings_proofs, rings_uneven
 
 import ./adaptive { Flag, Number }
 import ./bands { Pattern, is_in_band }
@@ -10,6 +10,7 @@ import ./mask
 import ./neighbors { plane_or_edge }
 import ./noise { Forecast, average_count }
 import ./range_coder { Coder, Interval, Table, is_bound_for }
+import ./sensitivity { Sensitivity }
 
 // A pattern, made ready for coding. All strips share one.
 pub type Lookup {

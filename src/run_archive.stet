@@ -5,6 +5,8 @@
 //   2 numbers  the kind of file that the run came in, and how many frames it has
 //   section    the original file's bytes after its last pixel
 //   section    range-coded: the mask that frames may share, or nothing
+//   section    the pixels' sensitivities, or nothing: a number, which is their bits after the
+//              point, and then their roots, as a frame of i32 has its pixels
 //   for each frame:
 //     section    the original file's bytes between the last frame's pixels and its own
 //     1 number   1 if its mask is coded against the shared one, or else 0
@@ -15,10 +17,12 @@
 // No frame depends on another, so any one can be decoded alone.
 import cursor { Cursor }
 import leb128
-import ./archive { Archive, Refusal }
+import ./archive { Archive, Refusal, Shared }
 import ./formats
 import ./image { Layout }
 import ./runs { Container, FrameCount, Run }
+import ./sensitivity { FractionBits, Sensitivity }
+import ./unpacker
 
 const version = 2
 
@@ -26,11 +30,15 @@ const version = 2
 pub data Coded { shares_mask: Bool, bytes: List<u8> }
 
 // A run as it's to be written.
-pub data Draft { coded_shared_mask: List<u8> = [], frames: List<Coded> }
+pub data Draft {
+  coded_shared_mask: List<u8> = [],
+  coded_sensitivity: List<u8> = [],
+  frames: List<Coded>,
+}
 
 // The bytes that differ between two drafts of a run, near enough.
 pub fn Draft.size(self) -> Int {
-  @coded_shared_mask.size + @frames.sum(frame => frame.bytes.size)
+  @coded_shared_mask.size + @coded_sensitivity.size + @frames.sum(frame => frame.bytes.size)
 }
 
 type Frame { header: [u8], shares_mask: Bool, coded: [u8] }
@@ -42,6 +50,7 @@ pub type RunArchive {
   pub readonly checksum: u32,
   container: Container,
   coded_shared_mask: [u8],
+  sensitivity: Frozen<Sensitivity>?,
   frames: List<Frame>,
 }
   claim @layout.start == 0 and 1 <= @frames.size <= runs.max_frames
@@ -66,7 +75,8 @@ pub fn RunArchive.original_size(self) -> Int {
 // Returns a frame as a packed image of raw pixels.
 pub fn RunArchive.frame(self, frame: Int) -> Archive fails Refusal {
   Frame { shares_mask, coded, .. } = @frames[frame]
-  archive.parse_frame(coded, @layout, if shares_mask { @coded_shared_mask } else { [] })
+  coded_mask = if shares_mask { @coded_shared_mask } else { [] }
+  archive.parse_frame(coded, @layout, Shared { coded_mask, sensitivity: @sensitivity })
 }
 
 // Returns the packed file, given the original.
@@ -75,6 +85,7 @@ pub fn write(file: [u8], run: Run, draft: Draft) -> List<u8> {
   for number in [Int(run.container), run.count()] { leb128.put(edit out, u64(number)) }
   cursor.put_length_prefixed(edit out, file[run.end()..])
   cursor.put_length_prefixed(edit out, draft.coded_shared_mask)
+  cursor.put_length_prefixed(edit out, draft.coded_sensitivity)
   for k, coded in draft.frames {
     cursor.put_length_prefixed(edit out, run.header(file, k))
     out.push(u8(coded.shares_mask))
@@ -101,6 +112,13 @@ fn parse_body(edit input: Cursor) -> RunArchive? {
   count = try FrameCount.of(input.varint_size())
   trailer = input.length_prefixed()
   coded_shared_mask = input.length_prefixed()
+  coded_sensitivity = input.length_prefixed()
+  sensitivity = if coded_sensitivity.is_empty() {
+    none
+  } else {
+    some(Frozen.of(try read_sensitivity(coded_sensitivity, layout)))
+  }
+
   var frames = List<Frame>()
   for k in 0..count {
     invariant frames.size == k
@@ -112,5 +130,31 @@ fn parse_body(edit input: Cursor) -> RunArchive? {
 
   checksum = input.le32()
   if not input.is_at_end() { return none }
-  RunArchive { layout, container, trailer, checksum, coded_shared_mask, frames }
+  RunArchive { layout, container, trailer, checksum, coded_shared_mask, sensitivity, frames }
+}
+
+// How a run stores the roots of its sensitivities.
+pub fn layout_of_roots(frame: Layout) -> Layout {
+  Layout { start: 0, width: frame.width, height: frame.height, pixel_type: :i32 }
+}
+
+// Given the roots as a packed image, returns their section.
+pub fn sensitivity_section(fraction_bits: FractionBits, packed_roots: [u8]) -> List<u8> {
+  concat([[u8(fraction_bits)], archive.as_frame(packed_roots)])
+}
+
+// The sensitivities are all kept in memory, so a few bytes mustn't stand for billions of them.
+pub fn can_hold(section: [u8], frame: Layout) -> Bool {
+  layout_of_roots(frame).end() <= unpacker.usual_room + 256 * section.size
+}
+
+fn read_sensitivity(section: [u8], frame: Layout) -> Sensitivity? {
+  if not can_hold(section, frame) { return none }
+  var input = cursor.new(section), bytes = List<u8>()
+  fraction_bits = try FractionBits.of(input.varint_size())
+  layout = layout_of_roots(frame)
+  roots = archive.parse_frame(input.rest, layout)
+  unpacker.decode_image(roots, piece => bytes.extend(piece), unpacker.usual_room)
+  if bytes.size != layout.end() { return none }
+  Sensitivity { roots: layout.read(bytes), fraction_bits }
 }

@@ -32,7 +32,7 @@ fn smallest_packing(file: [u8], run: Run, alone: [List<u8>]) -> List<u8> {
 }
 
 fn parsed(plain: Draft, frame: Int, layout: Layout) -> Archive {
-  archive.parse_frame(plain.frames[frame].bytes, layout, []) catch _ { panic("it was checked") }
+  archive.parse_frame(plain.frames[frame].bytes, layout) catch _ { panic("it was checked") }
 }
 
 // This many frames, from all along the run, choose the shared mask.

@@ -4,20 +4,34 @@ import ./bands { Pattern }
 import ./image { Image, Layout, Side }
 import ./mask
 import ./neighbors { Predictor }
+import ./noise
 import ./range_coder { Coder, Decoder, Encoder }
 import ./rings
+import ./sensitivity { Sensitivity }
 
-pub type Method = neighbors(Predictor) | rings(Pattern)
+// Only a run's frames have uneven rings.
+pub type Method = neighbors(Predictor) | rings(Pattern) | uneven_rings(Pattern, Frozen<Sensitivity>)
 
 // A method, with the tables that its strips share.
-pub type Plan = neighbors(Predictor) | rings(rings.Lookup)
+pub type Plan = neighbors(Predictor) | rings(rings.Lookup) | uneven_rings(rings.UnevenLookup)
 
 pub spec fn Method.suits(self, width: Side, height: Side) -> Bool {
-  if self is :rings(pattern) { pattern.width == width and pattern.height == height } else { true }
+  match self {
+    :neighbors(_) => true
+    :rings(pattern) => pattern.width == width and pattern.height == height
+    :uneven_rings(pattern, sensitivity) => pattern.width == width
+      and pattern.height == height
+      and sensitivity.roots.width == width
+      and sensitivity.roots.height == height
+  }
 }
 
 pub spec fn Plan.suits(self, width: Side, height: Side) -> Bool {
-  if self is :rings(lookup) { lookup.width == width and lookup.height == height } else { true }
+  match self {
+    :neighbors(_) => true
+    :rings(lookup) => lookup.width == width and lookup.height == height
+    :uneven_rings(lookup) => lookup.pattern.width == width and lookup.pattern.height == height
+  }
 }
 
 pub fn Method.plan(self) -> Plan {
@@ -28,6 +42,7 @@ pub fn Method.plan(self) -> Plan {
   match self {
     :neighbors(predictor) => :neighbors(predictor)
     :rings(pattern) => :rings(rings.Lookup(pattern))
+    :uneven_rings(pattern, sensitivity) => :uneven_rings(rings.UnevenLookup(pattern, sensitivity))
   }
 }
 
@@ -64,6 +79,14 @@ inline fn code<C: Coder>(
       for i, masked in masks {
         load(i, edit pixels)
         model.code_row(edit coder, lookup, top + i, masked, edit pixels)
+        store(i, pixels)
+      }
+    }
+    :uneven_rings(lookup) => {
+      var model = rings.Model(width), tables = noise.Tables(lookup.pattern.rarity)
+      for i, masked in masks {
+        load(i, edit pixels)
+        model.code_uneven_row(edit coder, lookup, edit tables, top + i, masked, edit pixels)
         store(i, pixels)
       }
     }

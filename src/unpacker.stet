@@ -118,7 +118,7 @@ fn each_piece_of<E>(run: RunArchive, room: Size, emit: fn(take List<u8>) fails E
   emit(run.trailer)
 }
 
-fn decode_image<E>(stored: Archive, emit: fn(take List<u8>) fails E, room: Size) {
+pub fn decode_image<E>(stored: Archive, emit: fn(take List<u8>) fails E, room: Size) {
   claim never panics
 
   layout = stored.layout

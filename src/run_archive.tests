@@ -1,0 +1,67 @@
+import ./banding
+import ./gaps
+import ./geometry { Geometry }
+import ./image { Image, PixelType }
+import ./mask
+import ./packer
+import ./range_coder { Encoder }
+import ./sample { Scene }
+import ./strips { Method }
+import ./unpacking { unpacked }
+
+fn file_of(image: Image) -> List<u8> {
+  var file = List.filled(4 * image.pixels.size, u8(0))
+  PixelType.i32.write(image.pixels, edit file)
+  file
+}
+
+// Packs one frame by these sensitivities and by bands that suit `even`, and expects it to come
+// back. Returns the frame's own size.
+fn round_trip(image: Image, even: Image, sensitivity: Sensitivity) -> Int {
+  layout = Layout { start: 0, width: image.width, height: image.height, pixel_type: :i32 }
+  (file, masks) = (file_of(image), gaps.find(image))
+  pattern = banding.fit(even, masks, Geometry { x: 0, y: 0 })
+  method = Method.uneven_rings(pattern, Frozen.of(sensitivity))
+
+  var encoder = Encoder(), bytes = List<u8>()
+  mask.write(edit encoder, masks)
+  archive.put_pixels(edit bytes, encoder, method, strips.encode(image, masks, method))
+  bytes.put_le32(archive.parse(packer.pack(file, layout)).checksum)
+
+  roots = packer.pack(file_of(sensitivity.roots), layout)
+  draft = Draft {
+    coded_sensitivity: sensitivity_section(sensitivity.fraction_bits, roots),
+    frames: [Coded { shares_mask: false, bytes }],
+  }
+
+  run = Run.in_a_row(:raw, layout, 1)
+  expect unpacked(write(file, run, draft)) == file
+  expect unpacked(write(file, run, Draft { ..draft, coded_sensitivity: [] })) fails :damaged
+  bytes.size
+}
+
+test "any pixels come back, however badly the sensitivities suit them" (
+  pixels: [i32; 24],
+  roots: [i32; 24],
+  fraction_bits: FractionBits,
+) {
+  image = Image { width: 6, height: 4, pixels: copy pixels[..] }
+  _ = round_trip(image, image, Sensitivity {
+    roots: Image { ..image, pixels: copy roots[..] },
+    fraction_bits,
+  })
+}
+
+test "each pixel is judged by its own sensitivity, in every strip" {
+  scene = Scene { width: 4100, height: 65, background: 100.0, rings: 0 }
+  roots = Image.filled_by(4100, 65, (x, y) => i32(4 + (x + y * y) % 9))
+  uneven = scene.expose_through((x, y) => (F64(roots.row(y)[x]) / 8.0).powi(2))
+  size = round_trip(uneven.image, scene.expose().image, Sensitivity { roots, fraction_bits: 3 })
+  expect F64(8 * size) < 1.005 * uneven.noise_bits
+}
+
+test "a few bytes can't stand for the sensitivities of a huge frame" {
+  huge = Layout { start: 0, width: 65_535, height: 65_535, pixel_type: :u8 }
+  expect not can_hold(List.filled(20_000, u8(0)), huge)
+  expect can_hold([0], Layout { ..huge, width: 8192, height: 8192 })
+}
