@@ -1,13 +1,16 @@
 // Turns a run of frames into one packed file.
 import parallel
 import ./archive { Archive }
+import ./calibration { Calibration, Frame }
 import ./image { Layout, TooWide }
 import ./mask
 import ./packer { FailedCheck, restores }
 import ./range_coder { Encoder }
 import ./run_archive { Coded, Draft }
 import ./runs { Run }
+import ./sensitivity { Sensitivity }
 import ./shared_mask
+import ./strips { Method }
 
 // `gap` is masked in every frame.
 pub fn pack(file: [u8], run: Run, gap: i128? = none) -> List<u8> fails TooWide | FailedCheck {
@@ -27,8 +30,15 @@ fn smallest_packing(file: [u8], run: Run, alone: [List<u8>]) -> List<u8> {
     frames: alone.map(image => Coded { shares_mask: false, bytes: archive.as_frame(image) }),
   }
 
-  sharing = with_shared_mask(plain, run.layout, common_mask(plain, run.layout))
-  run_archive.write(file, run, if sharing.size() < plain.size() { sharing } else { plain })
+  shared = common_mask(plain, run.layout)
+  even = smaller(plain, with_shared_mask(plain, run.layout, shared))
+  uneven =
+    with_sensitivity(file, run, plain, even, shared) else return run_archive.write(file, run, even)
+  run_archive.write(file, run, smaller(even, uneven))
+}
+
+fn smaller(take first: Draft, take second: Draft) -> Draft {
+  if second.size() < first.size() { second } else { first }
 }
 
 fn parsed(plain: Draft, frame: Int, layout: Layout) -> Archive {
@@ -51,16 +61,59 @@ fn with_shared_mask(plain: Draft, layout: Layout, shared: [mask.Row]) -> Draft {
   mask.write(edit encoder, shared)
   frames = parallel.filled_by(plain.frames.size, k => {
     frame = parsed(plain, k, layout)
-    var own = Encoder(), bytes = List<u8>()
-    shared_mask.write(edit own, frame.masks(), shared)
-    archive.put_pixels(edit bytes, own, frame.method, frame.strips)
-    bytes.put_le32(frame.checksum)
-    if bytes.size < plain.frames[k].bytes.size {
-      Coded { shares_mask: true, bytes }
-    } else {
-      plain.frames[k]
-    }
+    shorter(plain.frames[k], coded(frame, shared, frame.method, frame.strips))
   })
 
   Draft { coded_shared_mask: encoder.finish(), frames }
+}
+
+// Returns `even` with sensitivities, which each frame uses if that makes it smaller.
+fn with_sensitivity(file: [u8], run: Run, plain: Draft, even: Draft, shared: [mask.Row]) -> Draft? {
+  found = parallel.filled_by(run.count(), k => {
+    if parsed(plain, k, run.layout).method is :rings(pattern) { some(pattern) } else { none }
+  })
+
+  Calibration { sensitivity, patterns } = try calibration.calibrate(found, k => Frame {
+    image: run.layout.read(run.pixels(file, k)),
+    masks: parsed(plain, k, run.layout).masks(),
+  })
+
+  coded_sensitivity = pack_sensitivity(sensitivity, run.layout)
+  if not run_archive.can_hold(coded_sensitivity, run.layout) { return none }
+
+  kept = Frozen.of(sensitivity)
+  frames = parallel.filled_by(run.count(), k => {
+    frame = parsed(plain, k, run.layout)
+    method = Method.uneven_rings(patterns[k], kept)
+    pixels = strips.encode(run.layout.read(run.pixels(file, k)), frame.masks(), method)
+    against = if even.frames[k].shares_mask { some(shared) } else { none }
+    shorter(even.frames[k], coded(frame, against, method, pixels))
+  })
+
+  Draft { ..even, coded_sensitivity, frames }
+}
+
+fn pack_sensitivity(sensitivity: Sensitivity, frame: Layout) -> List<u8> {
+  layout = run_archive.layout_of_roots(frame)
+  var roots = List.filled(layout.end(), u8(0))
+  layout.pixel_type.write(sensitivity.roots.pixels, edit roots)
+  packed = packer.pack(roots, layout, calibration.unmeasured)
+  run_archive.sensitivity_section(sensitivity.fraction_bits, packed)
+}
+
+// Codes a frame again, with the mask that it had alone.
+fn coded(frame: Archive, shared: [mask.Row]?, method: Method, pixels: [List<u8>]) -> Coded {
+  var encoder = Encoder(), bytes = List<u8>()
+  match shared {
+    some(rows) => shared_mask.write(edit encoder, frame.masks(), rows)
+    none => mask.write(edit encoder, frame.masks())
+  }
+
+  archive.put_pixels(edit bytes, encoder, method, pixels)
+  bytes.put_le32(frame.checksum)
+  Coded { shares_mask: shared is not none, bytes }
+}
+
+fn shorter(first: Coded, take second: Coded) -> Coded {
+  if second.bytes.size < first.bytes.size { second } else { first }
 }

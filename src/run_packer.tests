@@ -1,3 +1,4 @@
+import random
 import ./image { Image, Layout, PixelType }
 import ./sample { Scene }
 import ./unpacking { resealed, unpacked }
@@ -60,19 +61,23 @@ test "frames with several strips come back" {
   expect run_archive.parse(checked_pack(file, run)).frame(2).strips.size == 2
 }
 
+fn patchy(x: Int, y: Int) -> F64 { 0.5 + 0.1 * F64((7 * x * x + y * y * y) % 11) }
+
 fn small_run() -> (List<u8>, Run) {
   run_of(List.filled_by(3, frame => {
-    var image = Scene { width: 20, height: 16, frame, rings: 2, background: 300.0 }.expose().image
+    scene = Scene { width: 20, height: 16, frame, rings: 2, background: 300.0 }
+    var image = scene.expose_through(patchy).image
     for dead in 0..8 + frame { image.pixels[3 * dead * dead] = -1 }
     image
   }))
 }
 
-test "frames share their mask, unless that would cost more" {
+test "frames share their mask and sensitivities, unless that would cost more" {
   (file, run) = small_run()
   packed = checked_pack(file, run)
   stored = run_archive.parse(packed)
   for k in 0..3 {
+    expect stored.frame(k).method is :uneven_rings(_, _)
     expect stored.frame(k).masked_pixels == 8 + k
       and not stored.frame(k).coded_shared_mask.is_empty()
   }
@@ -105,5 +110,58 @@ test "a forged run is refused, or still gives the right counts" {
     forged[at] ^= 1 << (at % 8)
     restored = unpacked(resealed(forged), frame: frame) catch _ { continue }
     expect restored == expected
+  }
+}
+
+test "a frame without rings falls back to neighbors, among frames that use sensitivities" {
+  scene = Scene { width: 64, height: 64, rings: 3, background: 1000.0 }
+  var images = List.filled_by(6, frame => Scene { ..scene, frame }.expose_through(patchy).image)
+  images[2] = Image.filled_by(64, 64, (x, y) => i32(9 * x + y))
+  (file, run) = run_of(images)
+  packed = checked_pack(file, run)
+  stored = run_archive.parse(packed)
+  for k in 0..6 {
+    method = stored.frame(k).method
+    expect if k == 2 { method is :neighbors(_) } else { method is :uneven_rings(_, _) }
+  }
+}
+
+type DrawnSide = Int where 1 <= it <= 24
+type Ground = rings(beam: u8) | noise(bits: u8) | flat(i32)
+data DrawnExposure { ground: Ground, odd_pixels: List<(u16, i32)> }
+
+fn drawn_frame(scene: Scene, exposure: DrawnExposure) -> Image {
+  var rng = random.new(scene.frame)
+  var image = match exposure.ground {
+    :rings(beam) => scene.expose_through((x, y) => F64(beam) * patchy(x, y)).image
+    :noise(bits) =>
+      Image.filled_by(scene.width, scene.height, (_, _) => i32.wrap(rng.below(2 << (bits % 32))))
+    :flat(value) => Image.filled_by(scene.width, scene.height, (_, _) => value)
+  }
+
+  for (place, count) in exposure.odd_pixels { image.pixels[place % image.pixels.size] = count }
+  image
+}
+
+test "frames may differ in any way, and a named gap is masked in all of them" (
+  width: DrawnSide,
+  height: DrawnSide,
+  exposures: [DrawnExposure; 5],
+  which: u16?,
+) {
+  images = List.filled_by(5, frame => {
+    drawn_frame(Scene { width, height, frame, rings: 2 }, exposures[frame])
+  })
+
+  gap = which.map(place => images[0].pixels[place % (width * height)])
+  (file, run) = run_of(images)
+  packed = checked_pack(file, run, gap.map(count => i128(count)))
+  stored = run_archive.parse(packed)
+  for k, image in images {
+    for y, masked in stored.frame(k).masks() {
+      for span in masked.spans() {
+        expect image.row(y)[span.start..span.end].all(pixel => some(pixel) != gap)
+      }
+    }
   }
 }

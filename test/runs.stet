@@ -36,6 +36,14 @@ fn round_detector() -> List<Pixel> {
   })
 }
 
+// Columns differ by 5%, and single pixels by another 5%.
+fn uneven_detector(edit rng: Rng) -> List<Pixel> {
+  columns = List.filled_by(side, _ => 1.0 + 0.05 * rng.normal())
+  List.filled_by(side * side, i => Pixel {
+    sensitivity: columns[i % side] * (1.0 + 0.05 * rng.normal()),
+  })
+}
+
 // Returns the packed size, as a part of what the noise allows. Over the run, the rings grow by 2%
 // and the beam varies by up to 20%.
 fn size_against_noise(experiment: Experiment, take detector: List<Pixel>, edit rng: Rng) -> F64 {
@@ -77,6 +85,11 @@ fn main() -> u8 {
   for seed in 0..2 {
     faint = any_experiment(seed, 0.1, 200, edit rng)
     if not is_near_noise(faint, round_detector(), edit rng) { faults += 1 }
+  }
+
+  for seed in 0..6 {
+    bright = any_experiment(seed, 1000.0, 50, edit rng)
+    if not is_near_noise(bright, uneven_detector(edit rng), edit rng) { faults += 1 }
   }
 
   u8(faults > 0)

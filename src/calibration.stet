@@ -1,0 +1,197 @@
+// Measures each pixel's sensitivity from a run itself, as its counts over those that the frames'
+// rings lead us to expect. Uneven pixels blur the rings in turn, so both are fitted by turns.
+import parallel
+import ./banding
+import ./bands { Pattern }
+import ./image { Image }
+import ./mask
+import ./search
+import ./sensitivity { Sensitivity, max_fraction_bits }
+
+pub data Frame { image: Image, masks: List<mask.Row> }
+
+// `patterns` has each frame's rings, as an even detector would have seen them.
+pub data Calibration { sensitivity: Sensitivity, patterns: List<Pattern> }
+
+// The root of a pixel that's masked in every frame.
+pub const unmeasured = -1
+
+// The second saves up to 0.6% on steep rings, and takes about a third of the time.
+const rounds = 2
+
+// Takes the rings that were found in each frame by itself, if any were. Returns none if the pixels
+// differ too little to pay for their sensitivities.
+pub fn calibrate(found: [Pattern?], frame_at: pure fn(Int) -> Frame) -> Calibration? {
+  if found.size < 2 { return none }
+  var patterns = parallel.filled_by(found.size, k => found[k] else fit(frame_at(k)))
+  var totals = measure(patterns, frame_at)
+  if not is_uneven(totals) { return none }
+
+  for _ in 0..rounds {
+    patterns = parallel.filled_by(found.size, k => fit(evened(frame_at(k), totals)))
+    totals = measure(patterns, frame_at)
+  }
+
+  Calibration { sensitivity: rounded(totals, patterns[0]), patterns }
+}
+
+fn fit(frame: Frame) -> Pattern {
+  banding.fit(frame.image, frame.masks, search.find(frame.image, frame.masks))
+}
+
+// A pixel's counts over the whole run, and what they'd be at a sensitivity of 1.
+type Total { counts: F64 = 0.0, expected: F64 = 0.0 }
+
+fn Total.sensitivity(self) -> F64 {
+  if @expected > 0.0 { @counts / @expected } else { 1.0 }
+}
+
+// A pixel that's less sensitive than this says too little about the rings.
+const least_sensitivity = 0.25
+
+// Returns the frame as an even detector would have seen it.
+fn evened(take frame: Frame, totals: [Total]) -> Frame {
+  width = frame.image.width
+  for y, edit masked in frame.masks {
+    edit row = frame.image.pixels[y * width..][..width]
+    var is_left_out = List.filled(width, true)
+    for span in masked.spans() {
+      for x in span.start..span.end {
+        sensitivity = totals[y * width + x].sensitivity()
+        if sensitivity < least_sensitivity { continue }
+        is_left_out[x] = false
+        row[x] =
+          i32((F64(row[x]) / sensitivity).round().to_int_clamped(i32.min_value(), i32.max_value()))
+      }
+    }
+
+    masked = mask.Row.of(width, row, x => is_left_out[x])
+  }
+
+  frame
+}
+
+const rows_per_job = 16
+
+// Calls `visit` with each unmasked pixel's item, its place, its count and its band's average.
+inline fn each_pixel<T>(
+  frame: Frame,
+  pattern: Pattern,
+  edit items: [T],
+  visit: pure fn(edit T, Int, F64, F64),
+) {
+  width = frame.image.width
+  averages = pattern.bands.map(band => banding.average_of(band.level))
+  band_by_step = pattern.band_by_step()
+  items.parallel_chunks(rows_per_job * width, (first, edit chunk) => {
+    var steps = List.filled(width, u32(0))
+    for i in 0..chunk.size / width {
+      y = first / width + i
+      pattern.geometry.row_steps(y, edit steps)
+      row = frame.image.row(y)
+      for span in frame.masks[y].spans() {
+        for x in span.start..span.end {
+          average = averages[band_by_step[steps[x]]]
+          visit(edit chunk[i * width + x], y * width + x, F64(row[x]), average)
+        }
+      }
+    }
+  })
+}
+
+// A count that's more deviations than this from what's usual for its pixel is a spot or a fault.
+const widest_miss = 6.0
+
+fn measure(patterns: [Pattern], frame_at: pure fn(Int) -> Frame) -> List<Total> {
+  usual = median_sensitivities(patterns, frame_at)
+  var totals = List.filled(usual.size, Total {})
+  for k, pattern in patterns {
+    each_pixel(frame_at(k), pattern, edit totals, (edit total, at, count, average) => {
+      likely = F64(usual[at]) * average
+
+      // The last term allows for bands that don't fit yet.
+      variance = 1.0 + max(likely, average) + (0.02 * likely).powi(2)
+      if count >= 0.0 and (count - likely).powi(2) <= widest_miss * widest_miss * variance {
+        total = Total { counts: total.counts + count, expected: total.expected + average }
+      }
+    })
+  }
+
+  totals
+}
+
+const median_frames = 7
+
+// A rough measure that spots can't pull on. It's taken from a few of the brighter frames.
+fn median_sensitivities(patterns: [Pattern], frame_at: pure fn(Int) -> Frame) -> List<F32> {
+  beams = patterns.map(pattern => brightness(pattern))
+  least = beams.sum() / F64(2 * beams.size)
+  lit = List.filled_by(beams.size, k => k).filter(k => beams[k] >= least)
+
+  pixels = patterns[0].width * patterns[0].height
+  var samples = List.filled(pixels, Samples {})
+  taken = min(lit.size, median_frames)
+  for i in 0..taken {
+    k = lit[(2 * i + 1) * lit.size / (2 * taken)]
+    each_pixel(frame_at(k), patterns[k], edit samples, (edit pixel, _, count, average) => {
+      if average > 0.0 { pixel.add(F32(count / average)) }
+    })
+  }
+
+  samples.map(pixel => if pixel.size == 0 { F32(1) } else { pixel.sorted[(pixel.size - 1) / 2] })
+}
+
+type Samples { sorted: [F32; median_frames] = [0.0; median_frames], size: u8 = 0 }
+
+fn Samples.add(edit self, sample: F32) {
+  var at = Int(@size)
+  while at > 0 and @sorted[at - 1] > sample {
+    @sorted[at] = @sorted[at - 1]
+    at -= 1
+  }
+
+  @sorted[at] = sample
+  @size += 1
+}
+
+// The average that the bands expect, on a coarse grid of pixels.
+fn brightness(pattern: Pattern) -> F64 {
+  band_by_step = pattern.band_by_step()
+  var sum = 0.0
+  for y in 0..pattern.height by pattern.height.ceil_div(16) {
+    for x in 0..pattern.width by pattern.width.ceil_div(16) {
+      sum += banding.average_of(pattern.bands[band_by_step[pattern.geometry.step_of(x, y)]].level)
+    }
+  }
+
+  sum
+}
+
+// Counting noise alone makes the totals miss by one variance on average. Sensitivities take over a
+// bit each to store, so they can only pay if the totals miss by twice that.
+fn is_uneven(totals: [Total]) -> Bool {
+  excess = totals.sum(total => if total.expected > 0.0 {
+    (total.counts - total.expected).powi(2) / total.expected - 2.0
+  } else {
+    0.0
+  })
+
+  excess > 0.0
+}
+
+fn rounded(totals: [Total], pattern: Pattern) -> Sensitivity {
+  // Halving the step costs a bit for each pixel. This is the step at which it stops saving as much.
+  mean =
+    totals.sum(total => total.expected) / F64(max(totals.count(total => total.expected > 0.0), 1))
+  fraction_bits = (mean / 3.0).sqrt().log2().round().to_int_clamped(0, max_fraction_bits)
+  pixels = totals.map(total => {
+    if total.expected == 0.0 { return i32(unmeasured) }
+    root = total.sensitivity().sqrt() * F64(1 << fraction_bits)
+    i32(root.round().to_int_clamped(0, i32.max_value()))
+  })
+
+  Sensitivity {
+    roots: Image { width: pattern.width, height: pattern.height, pixels },
+    fraction_bits,
+  }
+}

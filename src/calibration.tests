@@ -1,0 +1,56 @@
+import ./gaps
+import ./sample { Scene }
+
+fn striped(x: Int, y: Int) -> F64 { 0.8 + 0.05 * F64((7 * x + y * y) % 9) }
+
+fn frames_through(sensitivity: pure fn(Int, Int) -> F64) -> List<Image> {
+  scene = Scene { width: 48, height: 48, background: 2000.0, rings: 0 }
+  List.filled_by(8, frame => Scene { ..scene, frame }.expose_through(sensitivity).image)
+}
+
+fn calibrated(images: [Image]) -> Calibration? {
+  calibrate(List.filled(images.size, none), k => Frame {
+    image: images[k],
+    masks: gaps.find(images[k]),
+  })
+}
+
+// What a pixel is expected to count in a frame.
+fn Calibration.average_at(self, frame: Int, x: Int, y: Int) -> F64 {
+  pattern = @patterns[frame]
+  band = pattern.bands[pattern.band_by_step()[pattern.geometry.step_of(x, y)]]
+  banding.average_of(@sensitivity.scaled(band.level, @sensitivity.roots.row(y)[x]))
+}
+
+test "sensitivities are found despite a spot, a hot pixel, a death and a frame with no beam" {
+  truth = Image.filled_by(48, 48, (x, y) => if (x, y) == (30, 4) {
+    50_000
+  } else {
+    i32((2000.0 * striped(x, y)).to_int_clamped())
+  })
+
+  var images = frames_through((x, y) => F64(truth.row(y)[x]) / 2000.0)
+  images[0].pixels.fill(0)
+  images[2].pixels[100] = 1_000_000
+  for edit image in images[5..] { image.pixels[200] = 3 }
+
+  found = calibrated(images) else panic("the pixels are uneven")
+  for y in 0..48 {
+    for x in 0..48 {
+      expect (found.average_at(3, x, y) / F64(truth.row(y)[x])).is_near(1.0, 0.06)
+    }
+  }
+}
+
+test "a pixel that's always masked isn't measured, and one that never counts expects nothing" {
+  var images = frames_through((x, y) => if (x, y) == (5, 0) { 0.0 } else { striped(x, y) })
+  for edit image in images { image.pixels[9] = -1 }
+  found = calibrated(images) else panic("the pixels are uneven")
+  expect found.sensitivity.roots.pixels[9] == unmeasured and found.average_at(0, 5, 0) == 0.0
+}
+
+test "an even detector, a dark run and a single frame have no sensitivities" {
+  expect calibrated(frames_through((_, _) => 1.0)) is none
+  expect calibrated(frames_through((_, _) => 0.0)) is none
+  expect calibrated(frames_through(striped)[..1]) is none
+}
