@@ -42,7 +42,7 @@ pub type Archive {
   pub readonly strips: List<List<u8>>,
   pub readonly checksum: u32,
 }
-  claim @header.size == @layout.start
+  claim @header.size == @layout.start and 0 <= @masked_pixels <= max_side * max_side
   claim @method.suits(@layout.width, @layout.height)
   claim @strips.size == strips.count(@layout.width, @layout.height)
 
@@ -66,8 +66,8 @@ pub fn write(
   coded: [List<u8>],
 ) -> List<u8> {
   var out = opening(image_version, layout)
-  cursor.put_length_prefixed(edit out, file[..layout.start])
-  cursor.put_length_prefixed(edit out, file[layout.end()..])
+  put_section(edit out, file[..layout.start])
+  put_section(edit out, file[layout.end()..])
 
   var encoder = Encoder()
   mask.write(edit encoder, masks)
@@ -79,19 +79,41 @@ pub fn write(
 // Adds the sections that follow the original's other bytes. The encoder has had the mask.
 pub fn put_pixels(edit out: List<u8>, take encoder: Encoder, method: Method, coded: [List<u8>]) {
   write_method(edit encoder, method)
-  cursor.put_length_prefixed(edit out, encoder.finish())
-  for strip in coded { cursor.put_length_prefixed(edit out, strip) }
+  put_section(edit out, encoder.finish())
+  for strip in coded { put_section(edit out, strip) }
 }
 
 // The bytes before the first section.
 pub fn opening(version: u8, layout: Layout) -> List<u8> {
+  claim result.size <= 12
+
   var out = concat([magic, [version]])
-  for number in [layout.width, layout.height, Int(layout.pixel_type)] {
-    leb128.put(edit out, u64(number))
+  put_number(edit out, layout.width)
+  put_number(edit out, layout.height)
+  put_number(edit out, Int(layout.pixel_type))
+  if layout.pixel_type is :i64 | :i64be { put_number(edit out, Int(layout.has_large_counts)) }
+  out
+}
+
+spec fn most_bytes_for(number: Int) -> Int {
+  if number < 1 << 7 { 1 } else if number < 1 << 21 { 3 } else { 9 }
+}
+
+pub fn put_number(edit out: List<u8>, number: Size) {
+  claim out.size <= old out.size + most_bytes_for(number)
+
+  prove leb128.encoding(number).size <= most_bytes_for(number) by {
+    unfold leb128.encoding(number) 9
   }
 
-  if layout.pixel_type is :i64 | :i64be { leb128.put(edit out, u64(layout.has_large_counts)) }
-  out
+  leb128.put(edit out, u64(number))
+}
+
+pub fn put_section(edit out: List<u8>, bytes: [u8]) {
+  claim out.size <= old out.size + most_bytes_for(bytes.size) + bytes.size
+
+  put_number(edit out, bytes.size)
+  out.extend(bytes)
 }
 
 // Adds the two checksums.
@@ -102,9 +124,11 @@ pub fn seal(edit out: List<u8>, file: [u8]) {
 
 // Given raw pixels that this program has packed, returns the part that a run needs to keep.
 pub fn as_frame(packed: [u8]) -> [u8] {
+  claim result.size + 13 <= packed.size
+
   var input = cursor.new(packed[magic.size + 1..packed.size - 4])
   {
-    _ = read_layout(edit input)
+    _ = read_layout(edit input) else panic("it was just written")
     _ = input.length_prefixed()
     _ = input.length_prefixed()
   } catch _ {
@@ -163,6 +187,10 @@ pub data Shared { coded_mask: [u8] = [], sensitivity: Frozen<Sensitivity>? = non
 
 pub fn parse_frame(coded: [u8], layout: Layout, shared: Shared = Shared {}) -> Archive
     fails Refusal {
+  proved require layout.start == 0
+  claim never panics
+  claim if succeeds { result.layout == layout }
+
   var input = cursor.new(coded)
   archive = parse_pixels(edit input, layout, [], [], shared) catch _ { fail :damaged }
   archive else fail :damaged

@@ -61,12 +61,12 @@ inline fn PixelType.wide_count(self, stored: u64) -> i128 {
   if @is_signed { i128(Int.wrap(bits)) } else { i128(bits) }
 }
 
-spec fn PixelType.all_within(self, bytes: [u8], low: Int, high: Int) -> Bool {
+pub spec fn PixelType.all_within(self, bytes: [u8], low: Int, high: Int) -> Bool {
   every i in 0..bytes.size / 8 { low <= @wide_count(bytes.load_le64(8 * i)) <= high }
 }
 
 // Whether each pixel's low 32 bits, read with this type's sign, are its whole count.
-spec fn PixelType.suits(self, bytes: [u8]) -> Bool {
+pub spec fn PixelType.suits(self, bytes: [u8]) -> Bool {
   @size < 8
     or if @is_signed {
       @all_within(bytes, -(1 << 31), (1 << 31) - 1)

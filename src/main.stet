@@ -140,8 +140,17 @@ fn check_gap(gap: i128, pixel_type: PixelType) {
   }
 }
 
+fn checked_packing(file: [u8], contents: Contents, gap: i128?) -> List<u8> {
+  claim if succeeds { packer.restores(result, file) }
+
+  match contents {
+    :image(layout) => packer.pack(file, layout, gap)
+    :run(run) => run_packer.pack(file, run, gap)
+  }
+}
+
 fn pack(input: cli.FileOrDash, output: cli.FileOrDash, options: Pack) {
-  claim before write(_, _) { packer.pack returned _ or run_packer.pack returned _ }
+  claim before write(_, _) { checked_packing returned _ }
   claim before write(to, _) {
     any refuse_to_overwrite(from, checked) returned _ {
       identical(from, input) and identical(checked, to)
@@ -153,10 +162,7 @@ fn pack(input: cli.FileOrDash, output: cli.FileOrDash, options: Pack) {
   file = read(input)
   contents = contents_of(file, input.text(), given, options.frames)
   if options.gap is some(gap) { check_gap(gap, contents.pixel_type()) }
-  packed = match contents {
-    :image(layout) => packer.pack(file, layout, options.gap)
-    :run(run) => run_packer.pack(file, run, options.gap)
-  } catch e {
+  packed = checked_packing(file, contents, options.gap) catch e {
     fail match e {
       TooWide(counts) => {
         range = "its pixels run from {counts.smallest} to {counts.largest}"

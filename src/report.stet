@@ -29,7 +29,8 @@ fn describe_image(image: Archive) -> Text {
 }
 
 fn describe_run(run: RunArchive) -> Text {
-  masked = parallel.filled_by(run.count(), k => run.frame(k).masked_pixels).sum()
+  by_frame = parallel.filled_by(run.count(), k => u32(run.frame(k).masked_pixels))
+  masked = by_frame.sum(pixels => Int(pixels))
   image_line(run.layout) + "frames:  {run.count().with_commas()}\n" + masked_line(masked)
 }
 

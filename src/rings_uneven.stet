@@ -34,13 +34,39 @@ pub fn Model.code_uneven_row<C: Coder>(
   claim never panics
   claim @width() == old @width()
 
+  // Each pixel outside the mask is coded once, by its own band and sensitivity, and no other pixel
+  // is touched.
+  claim before Model.code_pixel<C>(_, _, x, forecast, _, _) {
+    0 <= x < masked.width
+      and not masked.covers(x)
+      and lookup.is_for(forecast, x, y)
+      and every Model.code_pixel<C>(_, _, earlier, _, _, _) returned _ { earlier < x }
+  }
+
+  claim every x in 0..masked.width {
+    if masked.covers(x) { pixels[x] == (old pixels)[x] } else { was_coded<C>(x) }
+  }
+
   pattern = lookup.pattern
   roots = lookup.sensitivity.roots.row(y)
   pattern.geometry.row_steps(y, edit @steps)
   swap(edit @above, edit @current)
   @current.fill(0)
-  for span in masked.spans() {
+  spans = masked.spans()
+  spec steps = @steps
+  for i, span in spans {
+    spec done = if i == 0 { 0 } else { spans[i - 1].end }
+
+    invariant @steps == steps and is_coded_up_to<C>(masked, done)
+    invariant every k in 0..masked.width { not masked.covers(k) or pixels[k] == (old pixels)[k] }
+
     for x in span.start..span.end {
+      invariant @steps == steps and is_coded_up_to<C>(masked, x)
+      invariant every k in 0..masked.width { not masked.covers(k) or pixels[k] == (old pixels)[k] }
+
+      proof geometry.no_pixel_reaches_the_limit(
+        pattern.geometry, pattern.width, pattern.height, x, y,
+      )
       band = pattern.bands[lookup.band_by_step[@steps[x]]]
       forecast = tables.forecast(lookup.sensitivity.scaled(band.level, roots[x]), band.spread)
       pixels[x] = @code_pixel(edit coder, x, forecast, tables.all[forecast.table], pixels[x])

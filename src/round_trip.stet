@@ -5,6 +5,7 @@ import ./image { Layout }
 import ./noise { Forecast }
 import ./range_coder { BitCount, Coder, Decoder, Encoder, Interval, Table, whole_interval }
 import ./rings
+import ./runs { Run }
 
 pub type Step = symbol(Table, u8) | bits(BitCount, u32)
 
@@ -159,5 +160,17 @@ pub fn pixel_bytes_come_back(layout: Layout, file: [u8]) -> Bool {
   bytes = file[layout.start..layout.end()]
   var written = List.filled(bytes.size, u8(0))
   fitted.coded_type().write(fitted.read(file).pixels, edit written)
+  written == bytes
+}
+
+// The same for each frame of a run, though its layout is chosen for all of them together.
+pub fn frame_bytes_come_back(run: Run, file: [u8], frame: Size) -> Bool {
+  require frame < run.count()
+  claim if succeeds { result } else { run.layout.pixel_type.size == 8 }
+
+  layout = run.fitted_to(file).layout
+  bytes = run.pixels(file, frame)
+  var written = List.filled(bytes.size, u8(0))
+  layout.coded_type().write(layout.read(bytes).pixels, edit written)
   written == bytes
 }

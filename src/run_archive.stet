@@ -16,7 +16,6 @@
 //
 // No frame depends on another, so any one can be decoded alone.
 import cursor { Cursor }
-import leb128
 import ./archive { Archive, Refusal, Shared }
 import ./formats
 import ./image { Layout }
@@ -36,9 +35,18 @@ pub data Draft {
   frames: List<Coded>,
 }
 
-// The bytes that differ between two drafts of a run, near enough.
+fn Draft.shared_sections(self) -> List<u8> {
+  claim if @coded_shared_mask.is_empty() and @coded_sensitivity.is_empty() { result.size <= 2 }
+
+  var out = List<u8>()
+  archive.put_section(edit out, @coded_shared_mask)
+  archive.put_section(edit out, @coded_sensitivity)
+  out
+}
+
+// The size of the parts in which two drafts of a run can differ.
 pub fn Draft.size(self) -> Int {
-  @coded_shared_mask.size + @coded_sensitivity.size + @frames.sum(frame => frame.bytes.size)
+  @shared_sections().size + @frames.sum(frame => frame.bytes.size)
 }
 
 type Frame { header: [u8], shares_mask: Bool, coded: [u8] }
@@ -47,6 +55,7 @@ type Frame { header: [u8], shares_mask: Bool, coded: [u8] }
 pub type RunArchive {
   pub readonly layout: Layout,  // Of one frame's pixels.
   pub readonly trailer: [u8],
+  pub readonly original_size: Size,
   pub readonly checksum: u32,
   container: Container,
   coded_shared_mask: [u8],
@@ -68,10 +77,6 @@ pub fn RunArchive.header_alone(self, frame: Int) -> List<u8> fails Refusal {
   }
 }
 
-pub fn RunArchive.original_size(self) -> Int {
-  @frames.sum(frame => frame.header.size) + @count() * @layout.end() + @trailer.size
-}
-
 // Returns a frame as a packed image of raw pixels.
 pub fn RunArchive.frame(self, frame: Int) -> Archive fails Refusal {
   Frame { shares_mask, coded, .. } = @frames[frame]
@@ -81,13 +86,22 @@ pub fn RunArchive.frame(self, frame: Int) -> Archive fails Refusal {
 
 // Returns the packed file, given the original.
 pub fn write(file: [u8], run: Run, draft: Draft) -> List<u8> {
+  require draft.frames.size == run.count()
+  claim result.size <= draft.size() + run.other_bytes(file) + 10 * run.count() + 33
+
   var out = archive.opening(version, run.layout)
-  for number in [Int(run.container), run.count()] { leb128.put(edit out, u64(number)) }
-  cursor.put_length_prefixed(edit out, file[run.end()..])
-  cursor.put_length_prefixed(edit out, draft.coded_shared_mask)
-  cursor.put_length_prefixed(edit out, draft.coded_sensitivity)
+  archive.put_number(edit out, Int(run.container))
+  archive.put_number(edit out, run.count())
+  archive.put_section(edit out, file[run.end()..])
+  out.extend(draft.shared_sections())
+  spec before = out.size
   for k, coded in draft.frames {
-    cursor.put_length_prefixed(edit out, run.header(file, k))
+    spec passed = if k == 0 { 0 } else { run.starts[k - 1] + run.layout.end() }
+
+    invariant out.size - before
+      <= draft.frames[..k].sum(frame => frame.bytes.size) + passed - k * run.layout.end() + 10 * k
+
+    archive.put_section(edit out, run.header(file, k))
     out.push(u8(coded.shares_mask))
     out.extend(coded.bytes)
   }
@@ -119,18 +133,30 @@ fn parse_body(edit input: Cursor) -> RunArchive? {
     some(Frozen.of(try read_sensitivity(coded_sensitivity, layout)))
   }
 
-  var frames = List<Frame>()
+  var frames = List<Frame>(), header_bytes = 0
+  spec room = input.remaining()
   for k in 0..count {
-    invariant frames.size == k
+    invariant frames.size == k and 0 <= header_bytes <= room - input.remaining()
 
     header = input.length_prefixed()
+    header_bytes += header.size
     shares_mask = try [false, true].get(input.varint_size())
     frames.push(Frame { header, shares_mask, coded: archive.take_frame(edit input, layout) })
   }
 
   checksum = input.le32()
   if not input.is_at_end() { return none }
-  RunArchive { layout, container, trailer, checksum, coded_shared_mask, sensitivity, frames }
+  original_size = header_bytes + count * layout.end() + trailer.size
+  RunArchive {
+    layout,
+    container,
+    trailer,
+    original_size,
+    checksum,
+    coded_shared_mask,
+    sensitivity,
+    frames,
+  }
 }
 
 // How a run stores the roots of its sensitivities.

@@ -16,32 +16,57 @@ import ./strips { Method }
 pub fn pack(file: [u8], run: Run, gap: i128? = none) -> List<u8> fails TooWide | FailedCheck {
   require run.end() <= file.size
   claim if succeeds { restores(result, file) }
+  claim if succeeds {
+    result.size <= one_by_one(file, run, gap).sum(image => image.size) + run.other_bytes(file) + 32
+  }
 
   fitted = run.fitted_to(file)
-  alone = parallel.filled_by(run.count(), k => packer.pack(run.pixels(file, k), run.layout, gap))
-  packed = smallest_packing(file, fitted, alone)
+  packed = smallest_packing(file, fitted, one_by_one(file, run, gap))
   if not restores(packed, file) { fail FailedCheck {} }
   packed
 }
 
-// Starts from each frame as it packs alone. Whatever the frames share has to pay for itself.
-fn smallest_packing(file: [u8], run: Run, alone: [List<u8>]) -> List<u8> {
-  plain = Draft {
-    frames: alone.map(image => Coded { shares_mask: false, bytes: archive.as_frame(image) }),
-  }
-
-  shared = common_mask(plain, run.layout)
-  even = smaller(plain, with_shared_mask(plain, run.layout, shared))
-  uneven =
-    with_sensitivity(file, run, plain, even, shared) else return run_archive.write(file, run, even)
-  run_archive.write(file, run, smaller(even, uneven))
+fn one_by_one(file: [u8], run: Run, gap: i128?) -> List<List<u8>> {
+  parallel.filled_by(run.count(), k => packer.pack(run.pixels(file, k), run.layout, gap))
 }
 
-fn smaller(take first: Draft, take second: Draft) -> Draft {
+// Starts from each frame as it packs alone. Whatever the frames share has to pay for itself.
+fn smallest_packing(file: [u8], run: Run, alone: [List<u8>]) -> List<u8> {
+  require alone.size == run.count()
+  claim if succeeds {
+    result.size <= alone.sum(image => image.size) + run.other_bytes(file) + 32
+  }
+
+  plain = plain_draft(alone)
+  shared = common_mask(plain, run.layout)
+  even = smaller(plain, with_shared_mask(plain, run.layout, shared))
+  best = smaller(even, with_sensitivity(file, run, plain, even, shared))
+  run_archive.write(file, run, best)
+}
+
+fn plain_draft(alone: [List<u8>]) -> Draft {
+  claim result.size() + 13 * alone.size <= alone.sum(image => image.size) + 2
+
+  var frames = List<Coded>()
+  for k, image in alone {
+    invariant frames.sum(frame => frame.bytes.size) + 13 * k <= alone[..k].sum(done => done.size)
+
+    frames.push(Coded { shares_mask: false, bytes: archive.as_frame(image) })
+  }
+
+  Draft { frames }
+}
+
+fn smaller(take first: Draft, take other: Draft?) -> Draft {
+  claim result.size() <= (old first).size()
+
+  second = other else return first
   if second.size() < first.size() { second } else { first }
 }
 
 fn parsed(plain: Draft, frame: Int, layout: Layout) -> Archive {
+  require layout.start == 0
+
   archive.parse_frame(plain.frames[frame].bytes, layout) catch _ { panic("it was checked") }
 }
 

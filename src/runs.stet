@@ -23,6 +23,9 @@ fn Run.end_of(self, frame: Int) -> Int { @starts[frame] + @layout.end() }
 
 pub fn Run.end(self) -> Int { @end_of(@count() - 1) }
 
+// How many of the file's bytes are headers or trailing bytes.
+pub spec fn Run.other_bytes(self, file: [u8]) -> Int { file.size - @count() * @layout.end() }
+
 // The bytes between a frame's pixels and the last frame's, or the start of the file.
 pub fn Run.header(self, file: [u8], frame: Int) -> [u8] {
   file[if frame == 0 { 0 } else { @end_of(frame - 1) }..@starts[frame]]
@@ -30,14 +33,40 @@ pub fn Run.header(self, file: [u8], frame: Int) -> [u8] {
 
 pub fn Run.pixels(self, file: [u8], frame: Int) -> [u8] { file[@starts[frame]..@end_of(frame)] }
 
+// Whether the 64-bit counts of the first `frames` frames are all in this range.
+spec fn Run.all_within(self, file: [u8], frames: Int, low: Int, high: Int) -> Bool {
+  every frame in 0..min(frames, @count()) {
+    @end_of(frame) <= file.size
+      and @layout.pixel_type.all_within(file[@starts[frame]..@end_of(frame)], low, high)
+  }
+}
+
 // Returns the run whose layout loses nothing of this file. All of its counts have to fit in the
 // same 32-bit type.
 pub fn Run.fitted_to(self, file: [u8]) -> Run fails TooWide {
+  require @starts.all(start => start + @layout.end() <= file.size)
+  claim succeeds
+    == (@layout.pixel_type.size < 8
+      or @all_within(file, @count(), -(1 << 31), (1 << 31) - 1)
+      or @all_within(file, @count(), 0, (1 << 32) - 1))
+  claim if succeeds {
+    every frame in 0..@count() {
+      result.layout.coded_type().suits(file[@starts[frame]..@end_of(frame)])
+    }
+  }
+
   pixel_type = @layout.pixel_type
   if pixel_type.size < 8 { return self }
 
   var (smallest, largest) = pixel_type.wide_range(@pixels(file, 0))
   for frame in 1..@count() {
+    invariant @all_within(file, frame, smallest, largest)
+    invariant if @all_within(file, frame, -(1 << 31), (1 << 31) - 1) {
+      -(1 << 31) <= smallest and largest < 1 << 31
+    }
+
+    invariant if @all_within(file, frame, 0, (1 << 32) - 1) { 0 <= smallest and largest < 1 << 32 }
+
     (low, high) = pixel_type.wide_range(@pixels(file, frame))
     (smallest, largest) = (min(smallest, low), max(largest, high))
   }

@@ -35,6 +35,10 @@ pub spec fn Plan.suits(self, width: Side, height: Side) -> Bool {
 }
 
 pub fn Method.plan(self) -> Plan {
+  require if self is :uneven_rings(pattern, sensitivity) {
+    sensitivity.roots.width == pattern.width and sensitivity.roots.height == pattern.height
+  }
+
   claim every width: Side {
     every height: Side { result.suits(width, height) == @suits(width, height) }
   }

@@ -38,7 +38,7 @@ pub fn parse(packed: [u8], frame: Int? = none) -> Stored fails Refusal | NoSuchF
 pub fn Stored.original_size(self) -> Int {
   match self {
     :image(image) => image.original_size()
-    :run(run) => run.original_size()
+    :run(run) => run.original_size
     :frame(header, pixels) => header.size + pixels.original_size()
   }
 }
@@ -84,7 +84,7 @@ pub fn Stored.decode<E>(self, emit: fn(take List<u8>) fails E, room: Size = usua
 }
 
 fn decode_run<E>(run: RunArchive, emit: fn(take List<u8>) fails E, room: Size) {
-  var checksum = archive.start_checksum(run.original_size())
+  var checksum = archive.start_checksum(run.original_size)
   each_piece_of(run, room, (take piece) => {
     checksum = crc.crc32c(checksum, piece)
     emit(piece)
@@ -104,18 +104,25 @@ fn each_piece_of<E>(run: RunArchive, room: Size, emit: fn(take List<u8>) fails E
       continue
     }
 
-    frames = parallel.filled_by(min(at_once, run.count() - first), i => {
-      var pieces: List<List<u8>> = [run.header(first + i)]
-      decode_image(run.frame(first + i), (take piece) => pieces.push(piece), room)
-      pieces
-    })
-
-    for pieces in take frames {
+    for pieces in take decode_frames(run, first, min(at_once, run.count() - first), room) {
       for piece in take pieces { emit(piece) }
     }
   }
 
   emit(run.trailer)
+}
+
+// Returns each frame's pieces, with its header first.
+fn decode_frames(run: RunArchive, first: Size, count: Size, room: Size) -> List<List<List<u8>>> {
+  require first + count <= run.count()
+  claim never panics
+  claim terminates
+
+  parallel.filled_by(count, i => {
+    var pieces: List<List<u8>> = [run.header(first + i)]
+    decode_image(run.frame(first + i), (take piece) => pieces.push(piece), room)
+    pieces
+  })
 }
 
 pub fn decode_image<E>(stored: Archive, emit: fn(take List<u8>) fails E, room: Size) {
