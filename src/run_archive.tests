@@ -1,3 +1,5 @@
+import codec
+import sha256
 import ./banding
 import ./gaps
 import ./geometry { Geometry }
@@ -5,9 +7,10 @@ import ./image { Image, PixelType }
 import ./mask
 import ./packer
 import ./range_coder { Encoder }
+import ./run_packer
 import ./sample { Scene }
 import ./strips { Method }
-import ./unpacking { unpacked }
+import ./unpacking { resealed, unpacked }
 
 fn file_of(image: Image) -> List<u8> {
   var file = List.filled(4 * image.pixels.size, u8(0))
@@ -64,4 +67,43 @@ test "a few bytes can't stand for the sensitivities of a huge frame" {
   huge = Layout { start: 0, width: 65_535, height: 65_535, pixel_type: :u8 }
   expect not can_hold(List.filled(20_000, u8(0)), huge)
   expect can_hold([0], Layout { ..huge, width: 8192, height: 8192 })
+}
+
+// The rest pin version 2 of the format. A change that fails one would stop people's runs from
+// unpacking, so don't make the files or the digests again.
+const golden = embed "../test/golden_runs/"
+
+// The start of each original's SHA-256, from sha256sum.
+const originals = [
+  ("faint.rpk", "5555fb3bdee3aa0c"),   // A .npy of i64be in Fortran order, whose beam drops out.
+  ("strips.rpk", "4fd5bf8e43ae1f01"),  // A .npy of i8, with two strips to a frame.
+  ("uneven.rpk", "ca876ebcfb7123a9"),  // A PGM with sensitivities, and a frame without rings.
+]
+
+test "pinned runs unpack to the files that were packed, which pack to the same bytes" {
+  for i, (name, packed) in golden {
+    file = unpacked(packed)
+    expect name == originals[i].0 and codec.hex(sha256.sha256(file)).starts_with(originals[i].1)
+    :run(run) = formats.find_contents(file) else panic("it's a run")
+    expect run_packer.pack(file, run) == packed
+  }
+}
+
+test "the pinned runs share masks and sensitivities" {
+  [faint, tall, uneven] = golden.map(((_, packed)) => parse(packed)) else panic("there are three")
+  expect faint.frames.all(frame => frame.shares_mask) and tall.frame(1).strips.size == 2
+  expect uneven.frame(0).method is :uneven_rings(_, _) and uneven.frame(3).method is :neighbors(_)
+}
+
+test "a pinned run with several forged bytes is refused, or still gives the right counts" (
+  is_uneven: Bool,
+  changes: [(u16, u8); 3],
+) {
+  (_, packed) = golden[if is_uneven { 2 } else { 0 }]
+  var forged = copy packed
+  for (position, byte) in changes {
+    forged[position % forged.size] = byte
+    restored = unpacked(resealed(forged)) catch _ { continue }
+    expect restored == unpacked(packed)
+  }
 }

@@ -1,0 +1,44 @@
+#!/usr/bin/env python3
+# Runs the built program on the most frames that a run can have, and times one frame against all.
+import os
+import subprocess
+import time
+
+
+def run(*arguments):
+    command = [os.environ["PROGRAM"], *arguments]
+    return subprocess.run(command, check=True, capture_output=True).stdout
+
+
+def seconds(*arguments):
+    """The best of several tries, since other tests share the machine."""
+    times = []
+    for _ in range(5):
+        start = time.monotonic()
+        subprocess.run([os.environ["PROGRAM"], *arguments], check=True, stdout=subprocess.DEVNULL)
+        times.append(time.monotonic() - start)
+    return min(times)
+
+
+def pack(original, *options):
+    with open("in", "wb") as file:
+        file.write(original)
+    run("pack", "in", "packed", *options)
+    assert run("unpack", "packed", "-") == original
+
+
+# The last image is one too many, so it's kept as trailing bytes.
+images = [b"P5 2 1 255\n" + k.to_bytes(2, "big") for k in range(65536)]
+pack(b"".join(images))
+assert b"frames:  65,535\n" in run("info", "packed")
+assert run("unpack", "packed", "-", "--frame", "65534") == images[65534]
+
+# No frame leans on another, so twenty that repeat take as long to unpack as any two hundred.
+frames = [run("sample", "-", "--side", "512", "--seed", str(k))[128:] for k in range(20)] * 10
+pack(b"".join(frames), "--width", "512", "--height", "512", "--type", "i32", "--frames", "200")
+whole = seconds("unpack", "packed", "-")
+for k in (0, 199):
+    assert run("unpack", "packed", "-", "--frame", str(k)) == frames[k]
+    one = seconds("unpack", "packed", "-", "--frame", str(k))
+    print(f"frame {k} takes {one:.3f} s, and all of them {whole:.3f} s")
+    assert 5 * one <= whole
