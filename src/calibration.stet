@@ -27,6 +27,9 @@ pub fn calibrate(found: [Pattern?], frame_at: pure fn(Int) -> Frame) -> Calibrat
   var totals = measure(patterns, frame_at)
   if not is_uneven(totals) { return none }
 
+  // A smooth picture with no rings is what the detector saw, and isn't its sensitivity.
+  if found.all(pattern => pattern is none) and is_smooth(totals) { return none }
+
   for _ in 0..rounds {
     patterns = parallel.filled_by(found.size, k => fit(evened(frame_at(k), totals)))
     totals = measure(patterns, frame_at)
@@ -177,6 +180,18 @@ fn is_uneven(totals: [Total]) -> Bool {
   })
 
   excess > 0.0
+}
+
+// Whether most pixels' counts are halfway between their neighbors', to within the noise.
+fn is_smooth(totals: [Total]) -> Bool {
+  var votes = 0
+  for i in 1..totals.size - 1 {
+    (sides, middle) = (totals[i - 1].counts + totals[i + 1].counts, totals[i].counts)
+    if middle == 0.0 { continue }
+    votes += if (sides - 2.0 * middle).powi(2) <= sides + 4.0 * middle { 1 } else { -1 }
+  }
+
+  votes > 0
 }
 
 fn rounded(totals: [Total], pattern: Pattern) -> Sensitivity {

@@ -1,6 +1,8 @@
 #!/usr/bin/env python3
-# Runs the built program on the most frames that a run can have, and times one frame against all.
+# Runs the built program on runs that are too long for the other tests.
+import math
 import os
+import random
 import subprocess
 import time
 
@@ -32,6 +34,19 @@ images = [b"P5 2 1 255\n" + k.to_bytes(2, "big") for k in range(65536)]
 pack(b"".join(images))
 assert b"frames:  65,535\n" in run("info", "packed")
 assert run("unpack", "packed", "-", "--frame", "65534") == images[65534]
+
+
+def blotches(x, y):
+    mean = 30 + 25 * math.sin(x / 23 + 2 * math.sin(y / 41)) * math.cos(y / 17)
+    return max(round(random.gauss(mean, math.sqrt(mean))), 0)
+
+
+# A smooth picture that's in every frame mustn't be taken for the detector's sensitivity.
+random.seed(1)
+pixels = bytes(blotches(x, y) for _ in range(20) for y in range(128) for x in range(128))
+pack(pixels, "--width", "128", "--height", "128", "--type", "u8", "--frames", "20")
+for k in range(20):
+    assert run("info", "packed", "--frame", str(k)).endswith(b"method:  neighbors\n")
 
 # No frame leans on another, so twenty that repeat take as long to unpack as any two hundred.
 frames = [run("sample", "-", "--side", "512", "--seed", str(k))[128:] for k in range(20)] * 10
