@@ -102,9 +102,7 @@ spec fn most_bytes_for(number: Int) -> Int {
 pub fn put_number(edit out: List<u8>, number: Size) {
   claim out.size <= old out.size + most_bytes_for(number)
 
-  prove leb128.encoding(number).size <= most_bytes_for(number) by {
-    unfold leb128.encoding(number) 9
-  }
+  prove leb128.encoding(number).size <= most_bytes_for(number)
 
   leb128.put(edit out, u64(number))
 }
