@@ -48,6 +48,11 @@ None. The owner has settled these, and README.md has the limits that were measur
 - A frame from a .npy gets a new header of version 1, with the type spelled as the run's was.
 - `info --frame 0` on a single image prints the same lines as for a frame, so it has no `size:`.
 - A damaged file exits with 1 even if `--frame` names a frame that isn't there.
+- A frame's mask is the one that it would get alone, whether or not the run shares part of it.
+- `info --frame` calls a frame's method rings whether or not it uses the run's sensitivities. On an
+  uneven detector, that may be so even for a flat frame, if it makes the file smaller.
+- With `--frame`, the whole file's checksum is tested, but only that frame is decoded. So a forged
+  file may give one frame, with its right counts, though `unpack` refuses the whole.
 - A build from before runs says that a packed run is from another version.
 - A raw file has to be exactly the size that its options describe.
 - A 64-bit image packs to at most 16 bytes more than the same counts in the 32-bit type that holds

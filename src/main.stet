@@ -27,7 +27,7 @@ data Pack {
   width: Side?,  // of a raw image, in pixels
   height: Side?,  // of a raw image, in pixels
   pixel_type: PixelType?,  // of a raw image: little-endian, unless it ends in be
-  skip: Size?,  // the size of a raw image's header, in bytes
+  skip: Size?,  // the size of a raw file's header, in bytes
   frames: FrameCount?,  // how many raw frames follow each other, in a run
   gap: i128?,  // mask every pixel that holds this number, besides the gaps that are found
 }
