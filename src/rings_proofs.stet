@@ -10,9 +10,7 @@ spec fn Lookup.is_for(self, forecast: Forecast, x: Coordinate, y: Coordinate) ->
 
 // Whether this forecast expects the average of the pixel's band, scaled by its own sensitivity.
 spec fn UnevenLookup.is_for(self, forecast: Forecast, x: Coordinate, y: Coordinate) -> Bool {
-  require x < @pattern.width, y < @pattern.height
-
-  root = @sensitivity.roots.pixels[y * @pattern.width + x]
+  root = @sensitivity.roots.pixels.get(y * @pattern.width + x) else return false
   any band in 0..@pattern.bands.size {
     is_in_band(@pattern.bands, band, @pattern.geometry.step_of(x, y))
       and forecast.average == average_count(@sensitivity.scaled(@pattern.bands[band].level, root))

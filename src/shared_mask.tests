@@ -1,5 +1,3 @@
-import arrays
-
 type Pixel = Int where -2 <= it <= 1
 
 fn negative_pixels(rows: [[Pixel; 6]]) -> List<Row> {
@@ -33,13 +31,15 @@ test "a frame that has just the shared mask takes a few bytes" {
 }
 
 test "a run is shared if several frames have it, unless a commoner one overlaps it" {
-  masks = [
+  rows: [[Pixel; 6]; 5] = [
     [-1, -1, 0, 0, 0, -2],
     [-1, -1, 0, -1, 0, 0],
     [-1, 0, 0, -1, 0, 0],
     [-1, 0, 0, 0, 0, 0],
     [-1, 0, 0, 0, 0, 0],
-  ].map(row => negative_pixels([arrays.map(row, pixel => Pixel(pixel))]))
+  ]
+
+  masks = rows.map(row => negative_pixels([row]))
   expect common_to(masks) == negative_pixels([[-1, 0, 0, -1, 0, 0]])
 }
 
