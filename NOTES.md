@@ -1,7 +1,12 @@
 # Notes
 
 ## Open questions about the spec
-None. The owner has settled these, and README.md has the limits that were measured.
+- **What should `unpack --type` do with a count that the type can't hold?** The ticket doesn't say.
+  Wrapping or clamping it would break rule 1, so the command is refused with exit code 1, and nothing
+  is written. That goes for masked pixels too, so an image with gaps of -1 can't be had as `u16`. If
+  that's needed, there would have to be a way to say what to write in their place.
+
+The owner has settled the rest, and README.md has the limits that were measured.
 - **Formats.** PGM, .npy and raw pixels are the formats for now.
 - **Gaps.** They're guessed from the pixels' values, and `--gap` names a marker. No mask file is
   asked for, and the guessing needn't get sharper.
@@ -17,7 +22,8 @@ None. The owner has settled these, and README.md has the limits that were measur
 ## Rules that must always hold
 1. Unpacking gives me back the file that I packed, byte for byte, so every count is exact, with or
    without `--gap`. A 64-bit count is never cut down to fit. A frame that's taken alone has exactly
-   the counts that it had in its run.
+   the counts that it had in its run. With `--type` I get only the pixels, and every count is still
+   exact: none is wrapped or clamped to fit.
 2. Every pixel belongs to exactly one band, or to the mask.
 3. A packed file unpacks the same on every machine: whatever decoding depends on is worked out in
    integers.
@@ -33,6 +39,9 @@ None. The owner has settled these, and README.md has the limits that were measur
 9. A run never packs larger than its frames do one by one, as raw pixels with the same `--gap`, plus
    its headers and trailing bytes, plus 32 bytes.
 10. In a run of 200 frames of 512 by 512, any one unpacks in at most a fifth of the time of all.
+11. With `--type`, the output has one pixel for each pixel of the image, frame or run, in the same
+    order, and nothing else.
+12. Without `--type`, `unpack` writes just what it did before there was that option, as fast.
 
 ## Other rules that a user would notice
 - Rings are "useful" if they make the file smaller. Flat noise may get a single band, which `info`
@@ -53,6 +62,11 @@ None. The owner has settled these, and README.md has the limits that were measur
   uneven detector, that may be so even for a flat frame, if it makes the file smaller.
 - With `--frame`, the whole file's checksum is tested, but only that frame is decoded. So a forged
   file may give one frame, with its right counts, though `unpack` refuses the whole.
+- Whether `unpack --type` fits is decided by the counts that would be written, and not by the packed
+  type. So one frame may fit where its run doesn't.
+- A damaged file is called damaged, even if its counts don't fit `--type` either.
+- A PGM of several images that was packed before there were runs is still a single image with
+  trailing bytes, so `--type` gives only its first. Unpacking it and packing it again makes it a run.
 - A build from before runs says that a packed run is from another version.
 - A raw file has to be exactly the size that its options describe.
 - A 64-bit image packs to at most 16 bytes more than the same counts in the 32-bit type that holds
