@@ -173,15 +173,20 @@ pub fn Layout.row_size(self) -> Int { @width * @pixel_type.size }
 
 pub fn Layout.end(self) -> Int { @start + @height * @row_size() }
 
-// The type that reads and writes the pixels. Large counts are never beside negative ones, so their
-// file has the same bytes as an unsigned one.
+// The type that reads and writes the pixels.
 pub fn Layout.coded_type(self) -> PixelType {
   claim result.size == @pixel_type.size
 
-  match @pixel_type {
-    :i64 if @has_large_counts => :u64
-    :i64be if @has_large_counts => :u64be
-    else => @pixel_type
+  @pixel_type.coded_type(@has_large_counts)
+}
+
+// Counts from 2^31 up are never beside negative ones, so their file has the same bytes as an
+// unsigned one.
+pub fn PixelType.coded_type(self, has_large_counts: Bool) -> PixelType {
+  match self {
+    :i64 if has_large_counts => :u64
+    :i64be if has_large_counts => :u64be
+    else => self
   }
 }
 
