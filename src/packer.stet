@@ -36,8 +36,9 @@ fn marker_for(layout: Layout, gap: i128?) -> i32? { layout.coded_type().pixel_fo
 
 pub fn restores(packed: [u8], file: [u8]) -> Bool {
   var rest = file
-  unpacker.parse(packed)
-      .decode(piece => { rest = rest.strip_prefix(piece) else fail FailedCheck {} }) catch _ {
+  unpacker.parse(packed).decode(piece => {
+    rest = rest.strip_prefix(piece.bytes()) else fail FailedCheck {}
+  }) catch _ {
     return false
   }
 

@@ -180,7 +180,7 @@ fn read_sensitivity(section: [u8], frame: Layout) -> Sensitivity? {
   fraction_bits = try FractionBits.of(input.varint_size())
   layout = layout_of_roots(frame)
   roots = archive.parse_frame(input.rest, layout)
-  unpacker.decode_image(roots, piece => bytes.extend(piece), unpacker.usual_room)
+  unpacker.decode_image(roots, piece => bytes.extend(piece.bytes()), unpacker.usual_room)
   if bytes.size != layout.end() { return none }
   Sensitivity { roots: layout.read(bytes), fraction_bits }
 }

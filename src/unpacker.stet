@@ -6,6 +6,7 @@
 import crc
 import parallel
 import ./archive { Archive, Refusal }
+import ./conversion { Pixels }
 import ./mask
 import ./range_coder { Decoder }
 import ./run_archive { RunArchive }
@@ -43,8 +44,18 @@ pub fn Stored.original_size(self) -> Int {
   }
 }
 
+// A part of the original. Its other bytes are its headers and whatever follows its last pixel.
+pub type Piece = pixels(Pixels) | other(List<u8>)
+
+pub fn Piece.bytes(self) -> [u8] {
+  match self {
+    :pixels(pixels) => pixels.bytes
+    :other(bytes) => bytes
+  }
+}
+
 // An original whose checksum has passed. If it was too large to keep, it's decoded again.
-pub type Original { stored: Stored, room: Size, kept: List<List<u8>>? }
+pub type Original { stored: Stored, room: Size, kept: List<Piece>? }
 
 pub fn unpack(packed: [u8], room: Size = usual_room, frame: Int? = none) -> Original
     fails Refusal | NoSuchFrame {
@@ -55,7 +66,7 @@ pub fn unpack(packed: [u8], room: Size = usual_room, frame: Int? = none) -> Orig
 
   // The second term saves an ordinary image, however large, from being decoded twice.
   is_kept = stored.original_size() <= 2 * room + 16 * packed.size
-  var pieces = List<List<u8>>()
+  var pieces = List<Piece>()
   stored.decode((take piece) => if is_kept { pieces.push(piece) }, room)
   Original { stored, room, kept: if is_kept { pieces } else { none } }
 }
@@ -64,29 +75,29 @@ pub fn Original.each_piece<E>(self, emit: fn([u8]) fails E) {
   claim never panics
 
   match @kept {
-    some(pieces) => for piece in pieces { emit(piece) }
-    none => @stored.decode(piece => emit(piece), @room)
+    some(pieces) => for piece in pieces { emit(piece.bytes()) }
+    none => @stored.decode(piece => emit(piece.bytes()), @room)
   }
 }
 
 // Passes on the original a piece at a time. The pieces can't be trusted unless this succeeds.
-pub fn Stored.decode<E>(self, emit: fn(take List<u8>) fails E, room: Size = usual_room) {
+pub fn Stored.decode<E>(self, emit: fn(take Piece) fails E, room: Size = usual_room) {
   claim never panics
 
   match self {
     :image(image) => decode_image(image, emit, room)
     :run(run) => decode_run(run, emit, room)
     :frame(header, pixels) => {
-      emit(header)
+      emit(:other(header))
       decode_image(pixels, emit, room)
     }
   }
 }
 
-fn decode_run<E>(run: RunArchive, emit: fn(take List<u8>) fails E, room: Size) {
+fn decode_run<E>(run: RunArchive, emit: fn(take Piece) fails E, room: Size) {
   var checksum = archive.start_checksum(run.original_size)
   each_piece_of(run, room, (take piece) => {
-    checksum = crc.crc32c(checksum, piece)
+    checksum = crc.crc32c(checksum, piece.bytes())
     emit(piece)
   })
 
@@ -95,11 +106,11 @@ fn decode_run<E>(run: RunArchive, emit: fn(take List<u8>) fails E, room: Size) {
 
 // Frames that fit in the room together are decoded together, since one may be too small to keep
 // every core busy.
-fn each_piece_of<E>(run: RunArchive, room: Size, emit: fn(take List<u8>) fails E) {
+fn each_piece_of<E>(run: RunArchive, room: Size, emit: fn(take Piece) fails E) {
   at_once = max(room / run.layout.end(), 1)
   for first in 0..run.count() by at_once {
     if at_once == 1 {
-      emit(run.header(first))
+      emit(:other(run.header(first)))
       decode_image(run.frame(first), emit, room)
       continue
     }
@@ -109,30 +120,30 @@ fn each_piece_of<E>(run: RunArchive, room: Size, emit: fn(take List<u8>) fails E
     }
   }
 
-  emit(run.trailer)
+  emit(:other(run.trailer))
 }
 
 // Returns each frame's pieces, with its header first.
-fn decode_frames(run: RunArchive, first: Size, count: Size, room: Size) -> List<List<List<u8>>> {
+fn decode_frames(run: RunArchive, first: Size, count: Size, room: Size) -> List<List<Piece>> {
   require first + count <= run.count()
   claim never panics
   claim terminates
 
   parallel.filled_by(count, i => {
-    var pieces: List<List<u8>> = [run.header(first + i)]
+    var pieces: List<Piece> = [:other(run.header(first + i))]
     decode_image(run.frame(first + i), (take piece) => pieces.push(piece), room)
     pieces
   })
 }
 
-pub fn decode_image<E>(stored: Archive, emit: fn(take List<u8>) fails E, room: Size) {
+pub fn decode_image<E>(stored: Archive, emit: fn(take Piece) fails E, room: Size) {
   claim never panics
 
   layout = stored.layout
   plan = stored.method.plan()
   rows = strips.rows_per_strip(layout.width)
   var checksum = crc.crc32c(archive.start_checksum(stored.original_size()), stored.header)
-  emit(stored.header)
+  emit(:other(stored.header))
 
   var decoder = Decoder(stored.coded_mask)
   var reader = shared_mask.Reader(layout.width, stored.coded_shared_mask)
@@ -149,16 +160,16 @@ pub fn decode_image<E>(stored: Archive, emit: fn(take List<u8>) fails E, room: S
     if y + 1 < layout.height and (taken < room or (y + 1) % rows != 0) { continue }
 
     top = y + 1 - masks.size
-    piece = strips.decode(stored.strips[top / rows..], masks, top, plan, layout) catch _ {
+    bytes = strips.decode(stored.strips[top / rows..], masks, top, plan, layout) catch _ {
       fail Refusal.damaged
     }
 
-    checksum = crc.crc32c(checksum, piece)
-    emit(piece)
+    checksum = crc.crc32c(checksum, bytes)
+    emit(:pixels(Pixels { pixel_type: layout.coded_type(), bytes }))
     masks.clear()
     taken = 0
   }
 
   if crc.crc32c(checksum, stored.trailer) != stored.checksum { fail Refusal.damaged }
-  emit(stored.trailer)
+  emit(:other(stored.trailer))
 }

@@ -16,6 +16,19 @@ test "the original is the same, however many strips are decoded at once" {
   expect unpacked(tall, room) == unpacked(tall)
 }
 
+test "the pieces that are called pixels are just those between the header and the trailer" {
+  layout = archive.parse(tall).layout
+  var found = List<u8>()
+  parse(tall).decode(
+    piece => if piece is :pixels(pixels) {
+      expect pixels.pixel_type == layout.pixel_type
+      found.extend(pixels.bytes)
+    },
+    each(0, usual_room),
+  )
+  expect found == unpacked(tall)[layout.start..layout.end()]
+}
+
 test "a wrong original is refused before any of it is given out, even if it isn't kept" {
   var forged = copy tall
   forged[forged.size - 5] ^= 1
