@@ -4,6 +4,7 @@ import io
 import sockets
 import system
 import ./archive
+import ./conversion { DoesNotFit }
 import ./formats
 import ./image { Layout, PixelType, Side, TooWide }
 import ./packer
@@ -19,8 +20,9 @@ claim never uses files except [files.read, write]
 // Packs scattering images without loss. A file named - is standard input or output.
 type Command =
   | pack(input: cli.FileOrDash, output: cli.FileOrDash, Pack)  // pack a PGM, .npy or raw file
-  | unpack(input: cli.FileOrDash, output: cli.FileOrDash, Part)  // restore the file, byte for byte
-  | info(input: cli.FileOrDash, Part)  // say what was found in a packed file
+  // restore the file, byte for byte
+  | unpack(input: cli.FileOrDash, output: cli.FileOrDash, Unpack)
+  | info(input: cli.FileOrDash, Part)       // say what was found in a packed file
   | sample(output: cli.FileOrDash, Sample)  // simulate a powder pattern, as a .npy file
 
 data Pack {
@@ -30,6 +32,11 @@ data Pack {
   skip: Size?,  // the size of a raw file's header, in bytes
   frames: FrameCount?,  // how many raw frames follow each other, in a run
   gap: i128?,  // mask every pixel that holds this number, besides the gaps that are found
+}
+
+data Unpack {
+  frame: Int?,             // take just this frame of a run, counting from 0
+  pixel_type: PixelType?,  // write just the pixels, in this type, which has to hold every count
 }
 
 data Part {
@@ -46,6 +53,7 @@ type Background = F64 where 0.001 <= it <= 10_000.0, "has to be from 0.001 to 10
 
 Command is cli.Cli
 Sample is cli.Cli
+Unpack is cli.Cli { frame as "--frame K", pixel_type as "--type" }
 Part is cli.Cli { frame as "--frame K" }
 
 Pack is cli.Cli {
@@ -181,7 +189,12 @@ fn missing_frame(input: cli.FileOrDash, missing: NoSuchFrame) -> Failure {
   failure(:bad_usage, "--frame has to be {range} for {input.text()}")
 }
 
-fn unpack(input: cli.FileOrDash, output: cli.FileOrDash, frame: Int?) {
+fn unfit_type(input: cli.FileOrDash, unfit: DoesNotFit) -> Failure {
+  range = "its pixels run from {unfit.counts.smallest} to {unfit.counts.largest}"
+  failure(:bad_input, "{input.text()}: {range}, which doesn't fit in --type {unfit.wanted.name}")
+}
+
+fn unpack(input: cli.FileOrDash, output: cli.FileOrDash, options: Unpack) {
   claim never panics
   claim before write(_, _) { unpacker.unpack returned _ }
   claim before write(to, _) {
@@ -193,12 +206,13 @@ fn unpack(input: cli.FileOrDash, output: cli.FileOrDash, frame: Int?) {
   refuse_to_overwrite(input, output)
   packed = read(input)
   {
-    original = unpacker.unpack(packed, frame: frame)
+    original = unpacker.unpack(packed, frame: options.frame, wanted: options.pixel_type)
     write(output, add => original.each_piece(add))
   } catch e {
     fail match e {
       archive.Refusal(reason) => failure(:bad_input, "{input.text()}: {reason.message}")
       NoSuchFrame(missing) => missing_frame(input, missing)
+      DoesNotFit(unfit) => unfit_type(input, unfit)
       Failure(unwritten) => unwritten
     }
   }
@@ -231,7 +245,7 @@ fn simulate_sample(output: cli.FileOrDash, options: Sample) {
 fn run(command: Command) fails Failure {
   match command {
     :pack(input, output, options) => pack(input, output, options)
-    :unpack(input, output, part) => unpack(input, output, part.frame)
+    :unpack(input, output, options) => unpack(input, output, options)
     :info(input, part) => info(input, part.frame)
     :sample(output, options) => simulate_sample(output, options)
   }

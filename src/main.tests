@@ -437,3 +437,103 @@ test "info gives each frame's own mask and method" with scenarios {
       == "image:   100 by 100 pixels of i32\nmasked:  100 of them\nmethod:  neighbors\n"
   })
 }
+
+fn printed(command: Str) -> Text {
+  result = run_command(command)
+  expect result.exit_code == 0 and result.stderr == ""
+  result.stdout
+}
+
+test "--type gives a run's pixels alone, or one frame's" with scenarios {
+  with_tool(() => {
+    _ = round_trip("P5\n2 2\n255\nabxdP5\n# second\n2 2\n255\nefxx\nend", "--gap 120")
+    expect printed("unpack packed - --type u16") == "a\0b\0x\0d\0e\0f\0x\0x\0"
+    expect printed("unpack packed - --type i32be --frame 1") == "\0\0\0e\0\0\0f\0\0\0x\0\0\0x"
+    expect printed("unpack packed - --type u8") == "abxdefxx"
+    expect run_command("unpack packed - --type u8 --frame 2")
+      == refused(2, "--frame has to be from 0 to 1 for packed")
+  })
+}
+
+test "--type leaves out skipped bytes, and a single image is still its frame 0" with scenarios {
+  with_tool(() => {
+    counts = NumberType { size: 8, is_signed: true }.raw([0x4241, 0x43, 0, 0x7a79])
+    _ = round_trip(concat(["HHH", counts]), "--width 2 --height 2 --type i64 --skip 3")
+    expect printed("unpack packed - --type u16be") == "BA\0C\0\0zy"
+    expect printed("unpack packed - --frame 0 --type i32") == "AB\0\0C\0\0\0\0\0\0\0yz\0\0"
+    expect frame_of("--type i64") == counts
+  })
+}
+
+test "--type takes only the fourteen names, and info doesn't take it" with scenarios {
+  with_tool(() => {
+    _ = round_trip(pgm_run)
+    for command in [
+      "unpack packed - --type f32",
+      "unpack packed out --type u8be",
+      "info packed --type u8",
+    ] {
+      result = run_command(command)
+      expect result.exit_code == 2 and result.stdout == "" and result.stderr.contains("--type")
+    }
+
+    expect read_file("out") is none
+  })
+}
+
+// Expects "packed" to give these counts in the wanted type, or to be refused if it can't hold them.
+fn check_unpacked_as(wanted: NumberType, counts: [i128], options: Str = "") {
+  all_options = "--type {wanted.name()} {options}"
+  if counts.all(count => wanted.holds(count)) {
+    expect frame_of(all_options) == wanted.raw(counts)
+    return
+  }
+
+  (some(low), some(high)) = (counts.min(), counts.max()) else panic("there are counts")
+  range = "its pixels run from {low} to {high}"
+  write_file("kept", "old")
+  for output in ["-", "kept"] {
+    expect run_command("unpack packed {output} {all_options}")
+      == refused(1, "packed: {range}, which doesn't fit in --type {wanted.name()}")
+  }
+
+  expect read_file("kept") == "old"
+}
+
+test "a .npy of any type gives its counts in any type that holds them, in order" with scenarios {
+  given = each(counting.all_types())
+  narrow = NumberType { ..given, size: min(given.size, 4) }
+  with_tool(() => {
+    for i, edge in [127, narrow.smallest(), narrow.largest()] {
+      counts: List<i128> = [1, 2, 3, 4, edge, 6]
+      _ = round_trip(given.array("(2, 3)", if i == 0 { "True" } else { "False" }, counts) + [9])
+      for wanted in counting.all_types() { check_unpacked_as(wanted, counts) }
+    }
+  })
+}
+
+test "a frame is judged by its own counts, and a run by all, masked or not" with scenarios {
+  given = NumberType { size: 8, is_signed: true, is_big_endian: each(true, false) }
+  (shape, order) = each(("(3, 1, 2)", "False"), ("(1, 2, 3)", "True"))
+  last = each(-1, 1 << 31)
+  counts: List<i128> = [1, 2, 300, 4, 5, last]
+  with_tool(() => {
+    _ = round_trip(given.array(shape, order, counts) + [9], "--gap {last}")
+    for wanted in counting.all_types() {
+      check_unpacked_as(wanted, counts)
+      for k in 0..3 {
+        check_unpacked_as(wanted, counts[2 * k..][..2], "--frame {k}")
+      }
+    }
+  })
+}
+
+test "whatever fails, unpack --type leaves the old file or the new one" with scenarios {
+  with_tool(() => {
+    _ = run_command("pack in.pgm packed")
+    write_file("out", "oldpix")
+    check_all_or_nothing("unpack packed out --type u8", reads: [
+      "pack out - --width 3 --height 2 --type u8",
+    ])
+  })
+}

@@ -6,7 +6,8 @@
 import crc
 import parallel
 import ./archive { Archive, Refusal }
-import ./conversion { Pixels }
+import ./conversion { DoesNotFit, Pixels }
+import ./image { PixelType }
 import ./mask
 import ./range_coder { Decoder }
 import ./run_archive { RunArchive }
@@ -54,11 +55,21 @@ pub fn Piece.bytes(self) -> [u8] {
   }
 }
 
-// An original whose checksum has passed. If it was too large to keep, it's decoded again.
-pub type Original { stored: Stored, room: Size, kept: List<Piece>? }
+fn Piece.write<E>(self, wanted: PixelType?, emit: fn([u8]) fails E) {
+  pixel_type = wanted else return emit(@bytes())
+  if self is :pixels(pixels) { pixels.convert(pixel_type, emit) }
+}
 
-pub fn unpack(packed: [u8], room: Size = usual_room, frame: Int? = none) -> Original
-    fails Refusal | NoSuchFrame {
+// An original whose checksum has passed. If it was too large to keep, it's decoded again.
+pub type Original { stored: Stored, room: Size, kept: List<Piece>?, wanted: PixelType? }
+
+// If a type is wanted, the result gives just the pixels, in that type.
+pub fn unpack(
+  packed: [u8],
+  room: Size = usual_room,
+  frame: Int? = none,
+  wanted: PixelType? = none,
+) -> Original fails Refusal | NoSuchFrame | DoesNotFit {
   claim never panics
   claim terminates
 
@@ -66,17 +77,23 @@ pub fn unpack(packed: [u8], room: Size = usual_room, frame: Int? = none) -> Orig
 
   // The second term saves an ordinary image, however large, from being decoded twice.
   is_kept = stored.original_size() <= 2 * room + 16 * packed.size
-  var pieces = List<Piece>()
-  stored.decode((take piece) => if is_kept { pieces.push(piece) }, room)
-  Original { stored, room, kept: if is_kept { pieces } else { none } }
+  var pieces = List<Piece>(), counts = conversion.Range {}
+  stored.decode((take piece) => {
+    if wanted is not none and piece is :pixels(pixels) { counts.include(pixels) }
+    if is_kept { pieces.push(piece) }
+  }, room)
+
+  // A pipe can't take back what it was given, so every count is tested before any is written.
+  if wanted is some(pixel_type) { counts.check_fits(pixel_type) }
+  Original { stored, room, kept: if is_kept { pieces } else { none }, wanted }
 }
 
 pub fn Original.each_piece<E>(self, emit: fn([u8]) fails E) {
   claim never panics
 
   match @kept {
-    some(pieces) => for piece in pieces { emit(piece.bytes()) }
-    none => @stored.decode(piece => emit(piece.bytes()), @room)
+    some(pieces) => for piece in pieces { piece.write(@wanted, emit) }
+    none => @stored.decode(piece => piece.write(@wanted, emit), @room)
   }
 }
 

@@ -1,15 +1,19 @@
 // Helpers for the tests of whole files.
 import crc
 import ./archive
+import ./conversion
 import ./unpacker
 
 pub fn unpacked(packed: [u8], room: Size = unpacker.usual_room, frame: Int? = none) -> List<u8> {
   var file = List<u8>()
-  original = unpacker.unpack(packed, room, frame) catch unpacker.NoSuchFrame(_) {
-    panic("the test asked for a frame that isn't there")
+  unpacker.unpack(packed, room, frame).each_piece(piece => file.extend(piece)) catch e {
+    match e {
+      archive.Refusal(reason) => fail reason
+      unpacker.NoSuchFrame(_) => panic("the test asked for a frame that isn't there")
+      conversion.DoesNotFit(_) => panic("no type was asked for")
+    }
   }
 
-  original.each_piece(piece => file.extend(piece))
   file
 }
 
