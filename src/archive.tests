@@ -4,7 +4,7 @@ import codec
 import sha256
 import ./formats
 import ./packer
-import ./unpacking { resealed, unpacked }
+import ./unpacking { counts_in, resealed, unpacked, written_as }
 
 // Faint, bright and widely spread rings, each predictor, each type of pixel, and several strips.
 const golden = embed "../test/golden/"
@@ -45,6 +45,18 @@ test "they unpack to the files that were packed" {
   for (name, digest) in originals {
     expect codec.hex(sha256.sha256(unpacked(golden_file(name)))).starts_with(digest)
   }
+}
+
+test "with --type, they give just their originals' counts" {
+  (_, packed) = golden[each(0..golden.size)]
+  layout = parse(packed).layout
+  pixels = unpacked(packed)[layout.start..layout.end()]
+  expect written_as(layout.pixel_type, counts_in(packed)) == pixels
+}
+
+test "a PGM's later images, if they were packed as trailing bytes, are left out by --type" {
+  file = "P5 2 1 255 abP5 2 1 255 cd"
+  expect counts_in(packer.pack(file, formats.find_layout(file))) == [97, 98]
 }
 
 test "those originals still pack to the same bytes" {

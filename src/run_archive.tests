@@ -10,7 +10,7 @@ import ./range_coder { Encoder }
 import ./run_packer
 import ./sample { Scene }
 import ./strips { Method }
-import ./unpacking { resealed, unpacked }
+import ./unpacking { counts_in, resealed, unpacked, written_as }
 
 fn file_of(image: Image) -> List<u8> {
   var file = List.filled(4 * image.pixels.size, u8(0))
@@ -87,6 +87,20 @@ test "pinned runs unpack to the files that were packed, which pack to the same b
     :run(run) = formats.find_contents(file) else panic("it's a run")
     expect run_packer.pack(file, run) == packed
   }
+}
+
+test "with --type, pinned runs give just their frames' counts, whether or not they're kept" {
+  (_, packed) = golden[each(0..golden.size)]
+  file = unpacked(packed)
+  :run(run) = formats.find_contents(file) else panic("it's a run")
+  var whole = List<i128>()
+  for k in 0..run.count() {
+    counts = counts_in(packed, frame: k)
+    expect written_as(run.layout.pixel_type, counts) == run.pixels(file, k)
+    whole.extend(counts)
+  }
+
+  for room in [0, unpacker.usual_room] { expect counts_in(packed, room) == whole }
 }
 
 test "the pinned runs share masks and sensitivities" {

@@ -1,8 +1,9 @@
 import cursor
 import leb128
 import ./image { Layout }
+import ./packer
 import ./range_coder { Coder, Encoder }
-import ./unpacking { resealed, unpacked }
+import ./unpacking { counts_in, resealed, unpacked }
 
 // Three strips, the last of which is short.
 const tall: [u8] = embed "../test/golden/tall.rpk"
@@ -33,6 +34,28 @@ test "a wrong original is refused before any of it is given out, even if it isn'
   var forged = copy tall
   forged[forged.size - 5] ^= 1
   expect unpack(resealed(forged), each(0, usual_room)) fails :damaged
+}
+
+test "the counts are the same in another type, whether or not the original is kept" {
+  expect counts_in(tall, each(0, 450_000)) == counts_in(tall)
+}
+
+test "a count in the last strip that doesn't fit is refused before any is given out" {
+  layout = Layout { start: 0, width: 4096, height: 65, pixel_type: :u8 }
+  var file = List.filled(layout.end(), u8(1))
+  file[file.size - 1] = 128
+  packed = packer.pack(file, layout)
+  room = each(0, usual_room)
+  expect (unpack(packed, room).kept is none) == (room == 0)
+  expect unpack(packed, room, wanted: :i8) fails DoesNotFit {
+    counts: conversion.Range { smallest: 1, largest: 128 },
+    wanted: :i8,
+  }
+
+  // Counts that failed their checksum mean nothing, so the damage is what's reported.
+  var forged = copy packed
+  forged[forged.size - 5] ^= 1
+  expect unpack(resealed(forged), room, wanted: :i8) fails :damaged
 }
 
 // Says that it has 65,535 by 65,535 pixels of i32, with no mask.

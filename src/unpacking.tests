@@ -2,6 +2,8 @@
 import crc
 import ./archive
 import ./conversion
+import ./counting
+import ./image { PixelType }
 import ./unpacker
 
 pub fn unpacked(packed: [u8], room: Size = unpacker.usual_room, frame: Int? = none) -> List<u8> {
@@ -15,6 +17,24 @@ pub fn unpacked(packed: [u8], room: Size = unpacker.usual_room, frame: Int? = no
   }
 
   file
+}
+
+// Returns the counts that --type i64 gives.
+pub fn counts_in(packed: [u8], room: Size = unpacker.usual_room, frame: Int? = none) -> List<i128> {
+  var counts = List<i128>()
+  unpacker.unpack(packed, room, frame, :i64).each_piece(piece => {
+    counts.extend(piece.load_le64s(bits => i128(Int.wrap(bits))))
+  })
+
+  counts
+}
+
+// Returns the bytes that a file of this type would have, by the tests' own writer.
+pub fn written_as(pixel_type: PixelType, counts: [i128]) -> List<u8> {
+  number = counting.all_types().first_where(number => number.name() == pixel_type.name)
+    else panic("it's one of the fourteen")
+  expect counts.all(count => number.holds(count))
+  number.raw(counts)
 }
 
 // Says of each pixel whether a packed file's mask has it.

@@ -34,6 +34,7 @@ images = [b"P5 2 1 255\n" + k.to_bytes(2, "big") for k in range(65536)]
 pack(b"".join(images))
 assert b"frames:  65,535\n" in run("info", "packed")
 assert run("unpack", "packed", "-", "--frame", "65534") == images[65534]
+assert run("unpack", "packed", "-", "--type", "u8") == b"".join(image[-2:] for image in images[:-1])
 
 
 def blotches(x, y):

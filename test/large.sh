@@ -24,6 +24,15 @@ sys.stdout.buffer.write(file[:128].replace(b"<i4", b"<i8") + counts.tobytes())
 round_trip wide.npy
 [ "$(wc -c < packed)" -le $((narrow + 16)) ]
 
+# --type narrows them again. Their gaps of -1 fit no unsigned type, so then nothing is written.
+tail -c +129 large.npy > pixels
+"$PROGRAM" unpack packed - --type i32 | cmp - pixels
+code=0
+"$PROGRAM" unpack packed - --type u32 > out 2> err || code=$?
+[ "$code" = 1 ]
+[ ! -s out ]
+grep -q "run from -1 to .* --type u32" err
+
 head -c $((65535 * 40 * 4)) large.npy > raw
 round_trip raw --width 65535 --height 40 --type i32
 round_trip raw --width 40 --height 65535 --type u32be
@@ -34,3 +43,5 @@ round_trip raw --width 65535 --height 70 --type i64 --skip 128
 # This small file stands for more than unpack keeps in memory, so it's decoded twice.
 unpacked=$("$PROGRAM" unpack "$(dirname "$0")/blank.rpk" - | cksum)
 [ "$unpacked" = "$(head -c $((12000 * 12000 * 4)) /dev/zero | cksum)" ]
+unpacked=$("$PROGRAM" unpack "$(dirname "$0")/blank.rpk" - --type u16 | cksum)
+[ "$unpacked" = "$(head -c $((12000 * 12000 * 2)) /dev/zero | cksum)" ]
