@@ -27,10 +27,20 @@ pub fn Range.include(edit self, pixels: Pixels) {
 }
 
 fn Range.include_read(edit self, pixel_type: PixelType, pixels: [i32]) {
+  claim every wanted: PixelType {
+    @fits(wanted)
+      == ((old self).fits(wanted)
+        and every pixel in pixels { wanted.holds(pixel_type.count_of(pixel)) })
+  }
+
   for pixel in pixels {
     count = pixel_type.count_of(pixel)
     (@smallest, @largest) = (min(@smallest, count), max(@largest, count))
   }
+}
+
+spec fn Range.fits(self, wanted: PixelType) -> Bool {
+  wanted.smallest() <= @smallest and @largest <= wanted.largest()
 }
 
 pub fn Range.check_fits(self, wanted: PixelType) fails DoesNotFit {
@@ -46,6 +56,15 @@ pub fn Pixels.convert<E>(self, wanted: PixelType, emit: fn([u8]) fails E) {
 
 fn converted(bytes: [u8], given: PixelType, wanted: PixelType) -> List<u8> fails DoesNotFit {
   require bytes.size % given.size == 0
+  spec size = bytes.size / given.size
+  claim if succeeds { result.size == size * wanted.size }
+  claim if given.suits(bytes) {
+    succeeds == every i in 0..size { wanted.holds(given.count_at(bytes, i)) }
+  }
+
+  claim if succeeds and given.suits(bytes) {
+    every i in 0..size { wanted.count_at(result, i) == given.count_at(bytes, i) }
+  }
 
   pixels = given.read(bytes)
   var counts = Range {}

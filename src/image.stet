@@ -37,6 +37,39 @@ pub fn PixelType.smallest(self) -> i128 {
 
 pub fn PixelType.largest(self) -> i128 { u64.max_value() >> (64 - 8 * @size + Int(@is_signed)) }
 
+// The count that other software reads from a pixel's bytes.
+pub spec fn PixelType.count_at(self, bytes: [u8], i: Int) -> Int {
+  require 0 <= i, (i + 1) * @size <= bytes.size
+
+  match self {
+    :u8 => Int(bytes[i])
+    :i8 => Int(i8.wrap(bytes[i]))
+    :u16 => Int(bytes.load_le16(2 * i))
+    :i16 => Int(i16.wrap(bytes.load_le16(2 * i)))
+    :u32 => Int(bytes.load_le32(4 * i))
+    :i32 => Int(i32.wrap(bytes.load_le32(4 * i)))
+    :u64 => Int(bytes.load_le64(8 * i))
+    :i64 => Int.wrap(bytes.load_le64(8 * i))
+    :u16be => Int(bytes.load_be16(2 * i))
+    :i16be => Int(i16.wrap(bytes.load_be16(2 * i)))
+    :u32be => Int(bytes.load_be32(4 * i))
+    :i32be => Int(i32.wrap(bytes.load_be32(4 * i)))
+    :u64be => Int(bytes.load_be64(8 * i))
+    :i64be => Int.wrap(bytes.load_be64(8 * i))
+  }
+}
+
+pub spec fn PixelType.holds(self, count: Int) -> Bool {
+  values = match @size {
+    1 => 1 << 8
+    2 => 1 << 16
+    4 => 1 << 32
+    else => 1 << 64
+  }
+
+  if @is_signed { -values / 2 <= count < values / 2 } else { 0 <= count < values }
+}
+
 // The byte that a file of these pixels has at some position.
 spec fn PixelType.byte_at(self, pixels: [i32], at: Int) -> Int {
   require 0 <= at < pixels.size * @size
@@ -81,6 +114,10 @@ pub fn PixelType.read(self, bytes: [u8]) -> List<i32> {
   claim result.size * @size == bytes.size
   claim if @suits(bytes) {
     every at, byte in bytes { byte == @byte_at(result, at) }
+  }
+
+  claim if @suits(bytes) {
+    every i, pixel in result { @count_of(pixel) == @count_at(bytes, i) }
   }
 
   match self {
@@ -134,6 +171,9 @@ pub proof fn fitting_count_is_read(pixel_type: PixelType, stored: u64, pixel: i3
 pub fn PixelType.write(self, pixels: [i32], edit bytes: [u8]) {
   require bytes.size == pixels.size * @size
   claim every at, byte in bytes { byte == @byte_at(pixels, at) }
+  claim every i, pixel in pixels {
+    if @holds(@count_of(pixel)) { @count_at(bytes, i) == @count_of(pixel) }
+  }
 
   match self {
     :u8 | :i8 => for i, pixel in pixels { bytes[i] = u8.wrap(pixel) }
