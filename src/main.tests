@@ -537,3 +537,37 @@ test "whatever fails, unpack --type leaves the old file or the new one" with sce
     ])
   })
 }
+
+const another_image = "packed: another image follows its last pixel, and --type would leave it out"
+
+fn check_type_is_refused(options: Str) {
+  write_file("kept", "old")
+  for output in ["-", "kept"] {
+    expect run_command("unpack packed {output} {options}") == refused(1, another_image)
+  }
+
+  expect read_file("kept") == "old"
+}
+
+test "--type is refused if a second image follows a newline, but a frame isn't" with scenarios {
+  with_tool(() => {
+    _ = round_trip("P5\n2 2\n255\nabcd\nP5\n2 2\n255\nefgh\n")
+    check_type_is_refused("--type u8")
+    expect printed("unpack packed - --type u8 --frame 0") == "abcd"
+  })
+}
+
+test "--type is refused if a run ends at a dark frame, but a frame isn't" with scenarios {
+  with_tool(() => {
+    _ = round_trip("P5\n2 1\n999\n\u{1}b\u{1}dP5\n2 1\n999\n\u{2}e\u{2}fP5\n2 1\n255\ngh")
+    check_type_is_refused("--type {each("u16", "u8")}")
+    expect printed("unpack packed - --type u16 --frame 1") == "e\u{2}f\u{2}"
+  })
+}
+
+test "--type is refused if a .npy has a second array" with scenarios {
+  with_tool(() => {
+    _ = round_trip(NumberType { size: 2 }.npy(2, [1, 2]) + NumberType { size: 2 }.npy(2, [3, 4]))
+    check_type_is_refused("--type u16")
+  })
+}
