@@ -571,3 +571,42 @@ test "--type is refused if a .npy has a second array" with scenarios {
     check_type_is_refused("--type u16")
   })
 }
+
+// A dark PGM has 8 bits to a pixel, and a stack is a .npy with three dimensions.
+type Saver = pgm | commented_pgm | dark_pgm | npy | stack
+type Blank = space | tab | newline | vertical_tab | form_feed | carriage_return
+data Saved { saver: Saver, is_wide: Bool, counts: [u8; 4], blanks_after: List<Blank> }
+
+fn Saved.pixels(self) -> List<i128> {
+  @counts[..if @is_wide { 4 } else { 2 }].map(count => i128(count))
+}
+
+fn Saved.bytes(self) -> List<u8> {
+  (number, pixels) = (NumberType { size: 2, is_big_endian: true }, @pixels())
+  image = match @saver {
+    :pgm => concat(["P5\n{pixels.size} 1\n999\n", number.raw(pixels)])
+    :commented_pgm => concat(["P5# a comment\n{pixels.size} 1\n999\n", number.raw(pixels)])
+    :dark_pgm => concat(["P5 {pixels.size} 1 255 ", NumberType { size: 1 }.raw(pixels)])
+    :npy => number.npy(pixels.size, pixels)
+    :stack => number.array("(2, 1, {pixels.size / 2})", "False", pixels)
+  }
+
+  image + @blanks_after.map(blank => " \t\n\u{b}\u{c}\r"[Int(blank)])
+}
+
+test "whatever images a file holds, --type gives them all or says that it can't" (
+  first: Saved,
+  others: List<Saved>,
+) with scenarios {
+  images = [first] + others.first_items(3)
+  with_tool(() => {
+    _ = round_trip(images.flat_map(image => image.bytes()))
+    result = run_command("unpack packed out --type u8")
+    if images.size == 1 or result.exit_code == 0 {
+      expect read_file_bytes("out")
+        == NumberType { size: 1 }.raw(images.flat_map(image => image.pixels()))
+    } else {
+      expect result == refused(1, another_image) and read_file("out") is none
+    }
+  })
+}
