@@ -1,12 +1,10 @@
 # Notes
 
 ## Open questions about the spec
-- **What should `unpack --type` do with a count that the type can't hold?** The ticket doesn't say.
-  Wrapping or clamping it would break rule 1, so the command is refused with exit code 1, and nothing
-  is written. That goes for masked pixels too, so an image with gaps of -1 can't be had as `u16`. If
-  that's needed, there would have to be a way to say what to write in their place.
-
-The owner has settled the rest, and README.md has the limits that were measured.
+There are none. The owner has settled these, and README.md has the limits that were measured.
+- **A count that `unpack --type` can't hold** is refused, even if it's masked. It isn't to be
+  replaced.
+- **A PGM header that ends in CR LF** is read as the format says, which shifts the pixels by a byte.
 - **Formats.** PGM, .npy and raw pixels are the formats for now.
 - **Gaps.** They're guessed from the pixels' values, and `--gap` names a marker. No mask file is
   asked for, and the guessing needn't get sharper.
@@ -40,7 +38,8 @@ The owner has settled the rest, and README.md has the limits that were measured.
    its headers and trailing bytes, plus 32 bytes.
 10. In a run of 200 frames of 512 by 512, any one unpacks in at most a fifth of the time of all.
 11. With `--type`, the output has one pixel for each pixel of the image, frame or run, in the same
-    order, and nothing else.
+    order, and nothing else. It never leaves out an image that directly follows, unless I ask for
+    one frame.
 12. Without `--type`, `unpack` writes just what it did before there was that option, as fast.
 
 ## Other rules that a user would notice
@@ -64,9 +63,12 @@ The owner has settled the rest, and README.md has the limits that were measured.
   file may give one frame, with its right counts, though `unpack` refuses the whole.
 - Whether `unpack --type` fits is decided by the counts that would be written, and not by the packed
   type. So one frame may fit where its run doesn't.
-- A damaged file is called damaged, even if its counts don't fit `--type` either.
+- A damaged file is called damaged, even if `--type` would be refused too. If another image follows
+  and the counts don't fit either, the message is about the image.
+- `P5` with no white space after it also counts as another image, if it begins a valid PGM header,
+  as `P5# comment` can. White space includes vertical tabs and form feeds.
 - A PGM of several images that was packed before there were runs is still a single image with
-  trailing bytes, so `--type` gives only its first. Unpacking it and packing it again makes it a run.
+  trailing bytes, so `--type` refuses it. Unpacking it and packing it again makes it a run.
 - A build from before runs says that a packed run is from another version.
 - A raw file has to be exactly the size that its options describe.
 - A 64-bit image packs to at most 16 bytes more than the same counts in the 32-bit type that holds

@@ -4,6 +4,7 @@ import codec
 import sha256
 import ./formats
 import ./packer
+import ./unpacker { ImageFollows }
 import ./unpacking { counts_in, resealed, unpacked, written_as }
 
 // Faint, bright and widely spread rings, each predictor, each type of pixel, and several strips.
@@ -54,9 +55,15 @@ test "with --type, they give just their originals' counts" {
   expect written_as(layout.pixel_type, counts_in(packed)) == pixels
 }
 
-test "a PGM's later images, if they were packed as trailing bytes, are left out by --type" {
+test "a PGM of several images that was packed before there were runs is refused by --type" {
   file = "P5 2 1 255 abP5 2 1 255 cd"
-  expect counts_in(packer.pack(file, formats.find_layout(file))) == [97, 98]
+  var packed = packer.pack(file, formats.find_layout(file))
+  expect counts_in(packed) fails ImageFollows {}
+  expect counts_in(packed, frame: 0) == [97, 98]
+
+  // Damage is what's reported, even if only decoding shows it.
+  packed[packed.size - 5] ^= 1
+  expect counts_in(resealed(packed)) fails :damaged
 }
 
 test "those originals still pack to the same bytes" {

@@ -16,6 +16,7 @@ pub table Unreadable | message: Str {
 const npy_magic: [u8] = [0x93, 'N', 'U', 'M', 'P', 'Y']
 const digits = ascii_set("0123456789")
 const line_ends = ascii_set("\r\n")
+const white_space = ascii_set(" \t\n\u{b}\u{c}\r")
 
 pub fn find_contents(file: [u8]) -> Contents {
   first = find_layout(file)
@@ -41,6 +42,17 @@ pub fn find_layout(file: [u8]) -> Layout {
 
   if layout.end() > file.size { fail Unreadable.cut_short }
   layout
+}
+
+// Whether an image begins here, after any white space. It needn't be one that could be packed.
+pub fn begins_with_image(bytes: [u8]) -> Bool {
+  rest = bytes[bytes.skip(0, white_space)..]
+  if not rest.starts_with("P5") { return rest.starts_with(npy_magic) }
+  if rest.get(2) is some(byte) and white_space.has(byte) { return true }
+
+  // A header can do without that space, as when a comment comes first.
+  _ = pgm_layout(rest) catch _ { return false }
+  true
 }
 
 fn side(text: [u8]) -> Side {

@@ -20,6 +20,20 @@ test "bad PGMs" {
   expect find_layout("P5 2 2 255 abc") fails :cut_short
 }
 
+test "an image is told from other trailing bytes by how it begins" {
+  blanks = each("", " \t\n\u{b}\u{c}\r")
+  for start in ["P5 ", "P5\nbroken", "P5\u{b}", "P5#\n1 1 255 a", "P51 1 255 a"] {
+    expect begins_with_image(blanks + start)
+  }
+
+  for other in ["", "P", "P5", "P5x", "P50 is a part", "P5#", "P6 1 1 255 abc", "end P5 "] {
+    expect not begins_with_image(blanks + other)
+  }
+
+  expect begins_with_image(concat([blanks, npy_magic]))
+  expect not begins_with_image(concat([blanks, npy_magic[..5], "X"]))
+}
+
 test "a .npy file's type, shape and order" {
   expect find_layout(npy("'<u2'", "(3, 4)"))
     == Layout { start: 70, width: 4, height: 3, pixel_type: :u16 }

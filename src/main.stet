@@ -12,7 +12,7 @@ import ./report
 import ./run_packer
 import ./runs { Contents, FrameCount, Run }
 import ./sample { Scene }
-import ./unpacker { NoSuchFrame }
+import ./unpacker { ImageFollows, NoSuchFrame }
 
 // A file only changes by being replaced whole.
 claim never uses files except [files.read, write]
@@ -189,6 +189,11 @@ fn missing_frame(input: cli.FileOrDash, missing: NoSuchFrame) -> Failure {
   failure(:bad_usage, "--frame has to be {range} for {input.text()}")
 }
 
+fn image_follows(input: cli.FileOrDash) -> Failure {
+  reason = "another image follows its last pixel, and --type would leave it out"
+  failure(:bad_input, "{input.text()}: {reason}")
+}
+
 fn unfit_type(input: cli.FileOrDash, unfit: DoesNotFit) -> Failure {
   range = "its pixels run from {unfit.counts.smallest} to {unfit.counts.largest}"
   failure(:bad_input, "{input.text()}: {range}, which doesn't fit in --type {unfit.wanted.name}")
@@ -212,6 +217,7 @@ fn unpack(input: cli.FileOrDash, output: cli.FileOrDash, options: Unpack) {
     fail match e {
       archive.Refusal(reason) => failure(:bad_input, "{input.text()}: {reason.message}")
       NoSuchFrame(missing) => missing_frame(input, missing)
+      ImageFollows(_) => image_follows(input)
       DoesNotFit(unfit) => unfit_type(input, unfit)
       Failure(unwritten) => unwritten
     }

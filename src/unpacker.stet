@@ -7,6 +7,7 @@ import crc
 import parallel
 import ./archive { Archive, Refusal }
 import ./conversion { DoesNotFit, Pixels }
+import ./formats
 import ./image { PixelType }
 import ./mask
 import ./range_coder { Decoder }
@@ -22,6 +23,9 @@ const bytes_per_run = 24
 pub type Stored = image(Archive) | run(RunArchive) | frame(header: List<u8>, Archive)
 
 pub data NoSuchFrame { count: FrameCount }
+
+// The pixels alone were asked for, and some of them were packed as trailing bytes.
+pub data ImageFollows {}
 
 // Returns the whole file, unless a frame is asked for. Either way, all of it has to be undamaged.
 pub fn parse(packed: [u8], frame: Int? = none) -> Stored fails Refusal | NoSuchFrame {
@@ -42,6 +46,13 @@ pub fn Stored.original_size(self) -> Int {
     :image(image) => image.original_size()
     :run(run) => run.original_size
     :frame(header, pixels) => header.size + pixels.original_size()
+  }
+}
+
+fn Stored.trailer(self) -> [u8] {
+  match self {
+    :image(image) | :frame(_, image) => image.trailer
+    :run(run) => run.trailer
   }
 }
 
@@ -69,7 +80,7 @@ pub fn unpack(
   room: Size = usual_room,
   frame: Int? = none,
   wanted: PixelType? = none,
-) -> Original fails Refusal | NoSuchFrame | DoesNotFit {
+) -> Original fails Refusal | NoSuchFrame | ImageFollows | DoesNotFit {
   claim never panics
   claim terminates
 
@@ -82,6 +93,11 @@ pub fn unpack(
     if wanted is not none and piece is :pixels(pixels) { counts.include(pixels) }
     if is_kept { pieces.push(piece) }
   }, room)
+
+  // This waits for the checksum, so that a damaged file is called damaged.
+  if wanted is not none and frame is none and formats.begins_with_image(stored.trailer()) {
+    fail ImageFollows {}
+  }
 
   // A pipe can't take back what it was given, so every count is tested before any is written.
   if wanted is some(pixel_type) { counts.check_fits(pixel_type) }

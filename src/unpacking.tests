@@ -12,7 +12,7 @@ pub fn unpacked(packed: [u8], room: Size = unpacker.usual_room, frame: Int? = no
     match e {
       archive.Refusal(reason) => fail reason
       unpacker.NoSuchFrame(_) => panic("the test asked for a frame that isn't there")
-      conversion.DoesNotFit(_) => panic("no type was asked for")
+      unpacker.ImageFollows(_) | conversion.DoesNotFit(_) => panic("no type was asked for")
     }
   }
 
