@@ -1,6 +1,6 @@
 #!/usr/bin/env python3
-# Sends one signal to an unpack of the owner's long, faint run. This takes several minutes and 9 GB
-# of disk, so run it by hand, on an idle machine: PROGRAM=tmp/ringpack slow/long_run.py
+# Sends one signal to an unpack of the owner's long, faint run, and of others. This takes a quarter
+# of an hour, so run it by hand, on an idle machine: PROGRAM=tmp/ringpack slow/long_run.py
 import glob
 import os
 import signal
@@ -50,4 +50,10 @@ signal.signal(signal.SIGINT, signal.default_int_handler)
 with tempfile.TemporaryDirectory() as folder:
     os.chdir(folder)
     pack(sample(1024, 0.1), 1000, 1024, "i32")
+    check_each_signal()
+
+    # These take the longest to decode, for each byte.
+    pack(sample(1024, 0.1)[::4], 1000, 1024, "u8")
+    check_each_signal()
+    pack(sample(48, 1000), 65535, 48, "i32")
     check_each_signal()
