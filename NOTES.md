@@ -41,13 +41,15 @@ There are none. The owner has settled these, and README.md has the limits that w
     order, and nothing else. It never leaves out an image that directly follows, unless I ask for
     one frame.
 12. Without `--type`, `unpack` writes just what it did before there was that option, as fast.
+13. One Ctrl-C, SIGTERM or SIGHUP leaves the old output or the whole new one, and nothing else. It
+    stops the command within about two seconds, however large the output.
 
 ## Other rules that a user would notice
 - Rings are "useful" if they make the file smaller. Flat noise may get a single band, which `info`
   calls one average for the whole image.
 - An output file that already exists is replaced, unless it's the named input.
-- Ctrl-C, SIGTERM and SIGHUP remove a half-written output. SIGKILL or a power loss can leave it in a
-  hidden file beside the output, until the next command that writes that output.
+- A second signal, SIGKILL or a power loss can leave a half-written output in a hidden file beside
+  it, until the next command that writes that output.
 - Headers, and any bytes after the last pixel, are stored uncompressed.
 - A three-dimensional .npy, or raw pixels with `--frames`, is a run even if it has one frame. A PGM
   with one image is a single image.

@@ -3,6 +3,7 @@ import cli
 import io
 import sockets
 import system
+import tasks
 import ./archive
 import ./conversion { DoesNotFit }
 import ./formats
@@ -82,20 +83,31 @@ fn write<E>(output: cli.FileOrDash, fill: fn(fn([u8]) fails io.Error) fails E | 
 
   {
     // A stream leaves nothing to clean up, and catching a signal would only delay it.
-    if is_stream(output) { return io.save_or_print(output.path(), fill) }
-
-    // A save that's canceled removes its temporary file, and one that's killed can't.
-    (_, received) =
-      sockets.until_signal([:int, :term, :hup], 5s, () => io.save_or_print(output.path(), fill))
-    if received is some(signal) { Signals.exit_with_signal(signal) }
+    if output.path() is some(path) and not is_stream(path) { return save_until_signal(path, fill) }
+    io.save_or_print(output.path(), fill)
   } catch io.Error(e) {
     fail failure(:unwritable, "{e}")
   }
 }
 
-fn is_stream(output: cli.FileOrDash) -> Bool {
-  path = output.path() else return true
-  io.stat(path) is some(found) and found.kind is not :file
+fn is_stream(path: Path) -> Bool { io.stat(path) is some(found) and found.kind is not :file }
+
+const bytes_between_looks = 1 << 20
+
+// A save that's canceled removes its temporary file, and one that's killed can't. So it gets as
+// long as it needs for that.
+fn save_until_signal<E>(path: Path, fill: fn(fn([u8]) fails io.Error) fails E | io.Error) {
+  (_, received) = sockets.until_signal([:int, :term, :hup], forever, () => {
+    io.save_or_print(path, add => fill(bytes => {
+      // Writing to a file never waits, so it wouldn't notice the signal by itself.
+      for chunk in bytes.chunks(bytes_between_looks) {
+        if not tasks.yield_now() { fail io.error(path, :canceled) }
+        add(chunk)
+      }
+    }))
+  })
+
+  if received is some(signal) { Signals.exit_with_signal(signal) }
 }
 
 fn print(text: Str) {

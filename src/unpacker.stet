@@ -109,7 +109,19 @@ pub fn Original.each_piece<E>(self, emit: fn([u8]) fails E) {
 
   match @kept {
     some(pieces) => for piece in pieces { piece.write(@wanted, emit) }
-    none => @stored.decode(piece => piece.write(@wanted, emit), @room)
+    none => @stored.decode(piece => piece.write(@wanted, emit), min(@room, @stored.brief_room()))
+  }
+}
+
+const brief_pixels = 1 << 26
+const brief_frames = 4096
+
+// While a file is being written, a signal has to wait for what's being decoded. This many bytes
+// take under a second on four cores, even if the pixels are narrow or the frames are small.
+fn Stored.brief_room(self) -> Size {
+  match self {
+    :image(image) | :frame(_, image) => brief_pixels * image.layout.pixel_type.size
+    :run(run) => min(brief_pixels * run.layout.pixel_type.size, brief_frames * run.layout.end())
   }
 }
 
