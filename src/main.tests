@@ -217,6 +217,13 @@ test "--gap masks a value that the program wouldn't" with scenarios {
   })
 }
 
+test "a second --gap is refused" with scenarios {
+  with_tool(() => {
+    write_file("in", "P5\n4 2\n255\nabxxcxde")
+    expect run_command("pack in - --gap 120 --gap 97") == refused(2, "--gap can only be given once")
+  })
+}
+
 // A powder pattern with a dozen bright spots, and slanted gaps that hold `marker`.
 fn slanted_gaps(background: F64, marker: i32) -> List<u8> {
   counts = Scene { width: 512, height: 512, background }.expose().image
