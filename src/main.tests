@@ -224,6 +224,37 @@ test "a second --gap is refused" with scenarios {
   })
 }
 
+// Each of the two pixels is named by `--gap N` or `--gap=N`, before or after the other options.
+data Naming { is_second_pixel: Bool, is_joined: Bool, is_first: Bool }
+
+test "--gap is obeyed if it's given once, and refused if it's given more often" (
+  namings: List<Naming>,
+  is_run: Bool,
+) with scenarios {
+  var options = "--height 1 --type u8 {if is_run { "--width 1 --frames 2" } else { "--width 2" }}"
+  for naming in namings {
+    option = "--gap{if naming.is_joined { "=" } else { " " }}{97 + Int(naming.is_second_pixel)}"
+    options = if naming.is_first { "{option} {options}" } else { "{options} {option}" }
+  }
+
+  with_tool(() => {
+    write_file("in", "ab")
+    result = run_command("pack in packed {options}")
+    if namings.size > 1 {
+      expect result == refused(2, "--gap can only be given once") and read_file("packed") is none
+    } else {
+      expect run_command("info packed").stdout.contains("masked:  {namings.size} of them")
+    }
+  })
+}
+
+test "any other option that's repeated takes its last value" with scenarios {
+  with_tool(() => {
+    _ = round_trip("ab", "--width 9 --width 2 --height 1 --type i32 --type u8")
+    expect printed("unpack packed - --type u16 --type u8 --frame 1 --frame 0") == "ab"
+  })
+}
+
 // A powder pattern with a dozen bright spots, and slanted gaps that hold `marker`.
 fn slanted_gaps(background: F64, marker: i32) -> List<u8> {
   counts = Scene { width: 512, height: 512, background }.expose().image
