@@ -77,6 +77,7 @@ There are none. The owner has settled these, and README.md has the limits that w
   them, with a header of the same length. A build from before 64-bit types calls its file damaged.
 - A `--gap` that the pixels' type can't hold is a wrong command. The type decides, and not a PGM's
   stated maximum or the limit of 32 bits. If no pixel holds it, the file is the same as without it.
+- Any option but `--gap` may be repeated, and its last value is used.
 - `--gap` doesn't excuse a 64-bit pixel from the limit of 32 bits.
 - `info` counts the pixels that `--gap` named as masked.
 - The mask takes negative values, 65,534 and 65,535, zeros in a bright image, and the image's two

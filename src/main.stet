@@ -138,6 +138,18 @@ fn Pack.raw_layout(self) -> Layout? {
   }
 }
 
+// std/cli keeps a repeated option's last value. A List would have them all, but then --help would
+// say that it can be repeated.
+fn refuse_second_gap() {
+  var gaps = 0
+  for argument in Env.args() {
+    if argument == "--" { break }
+    if argument == "--gap" or argument.starts_with("--gap=") { gaps += 1 }
+  }
+
+  if gaps > 1 { fail failure(:bad_usage, "--gap can only be given once") }
+}
+
 fn contents_of(file: [u8], name: Str, raw: Layout?, frames: FrameCount?) -> Contents {
   first = raw else return formats.find_contents(file) catch reason {
     fail failure(:bad_input, "{name}: {reason.message}")
@@ -178,6 +190,7 @@ fn pack(input: cli.FileOrDash, output: cli.FileOrDash, options: Pack) {
   }
 
   given = options.raw_layout()
+  refuse_second_gap()
   refuse_to_overwrite(input, output)
   file = read(input)
   contents = contents_of(file, input.text(), given, options.frames)

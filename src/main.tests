@@ -248,6 +248,10 @@ test "--gap is obeyed if it's given once, and refused if it's given more often" 
   })
 }
 
+test "a file that's named --gap isn't a second one" with scenarios {
+  with_tool(() => expect run_command("pack --gap 97 -- in.pgm --gap") == CommandResult {})
+}
+
 test "any other option that's repeated takes its last value" with scenarios {
   with_tool(() => {
     _ = round_trip("ab", "--width 9 --width 2 --height 1 --type i32 --type u8")
