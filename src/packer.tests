@@ -275,6 +275,21 @@ test "zeros around a round detector, or in place of a panel, don't hide the ring
   expect cost_of_marker(background, 0, (x, y) => x < 160 and y < 160) < 1.02
 }
 
+test "evenly spaced gap rows don't hide the rings, whichever row they start at" {
+  (side, period) = each((1000, 8), (640, 2))
+  counts = Scene { width: side, height: side, spots: side * side / 20_000, gap: -1 }.expose().image
+  [top, lower] = [0, 1].map(first => {
+    packed_image(Image.filled_by(side, side, (x, y) => if y % period == first {
+      -1
+    } else {
+      counts.row(y)[x]
+    }))
+  }) else panic("there are two")
+
+  expect archive.parse(top).method is :rings(_) and archive.parse(lower).method is :rings(_)
+  expect (F64(top.size) / F64(lower.size)).is_near(1.0, 0.02)
+}
+
 test "the empty space between real rings isn't masked as a void" {
   scene = Scene {
     width: 512,

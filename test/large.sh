@@ -12,9 +12,20 @@ round_trip() {
 noise=$("$PROGRAM" sample large.npy --side 4096 2>&1 | tr -cd 0-9)
 round_trip large.npy
 [ "$(wc -c < packed)" -le $((noise + noise / 100)) ]
+narrow=$(wc -c < packed)
+
+# Gaps in rows 0, 64, 128 and so on leave fewer pixels, and mustn't hide the rings.
+python3 -c '
+import sys
+file, row = bytearray(sys.stdin.buffer.read()), 4 * 4096
+for y in range(0, 4096, 64):
+    file[128 + y * row:128 + (y + 1) * row] = b"\xff" * row
+sys.stdout.buffer.write(file)
+' < large.npy > gaps.npy
+round_trip gaps.npy
+[ "$(wc -c < packed)" -lt "$narrow" ]
 
 # The same counts in 64 bits.
-narrow=$(wc -c < packed)
 python3 -c '
 import array, sys
 file = sys.stdin.buffer.read()

@@ -36,6 +36,10 @@ fn round_detector() -> List<Pixel> {
   })
 }
 
+fn every_third_row_masked() -> List<Pixel> {
+  List.filled_by(side * side, i => if i / side % 3 == 0 { Pixel { dies: 0 } } else { Pixel {} })
+}
+
 // Columns differ by 5%, and single pixels by another 5%.
 fn uneven_detector(edit rng: Rng) -> List<Pixel> {
   columns = List.filled_by(side, _ => 1.0 + 0.05 * rng.normal())
@@ -91,6 +95,9 @@ fn main() -> u8 {
     bright = any_experiment(seed, 1000.0, 50, edit rng)
     if not is_near_noise(bright, uneven_detector(edit rng), edit rng) { faults += 1 }
   }
+
+  middling = any_experiment(0, 20.0, 50, edit rng)
+  if not is_near_noise(middling, every_third_row_masked(), edit rng) { faults += 1 }
 
   u8(faults > 0)
 }
