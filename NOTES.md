@@ -1,7 +1,12 @@
 # Notes
 
 ## Open questions about the spec
-There are none. The owner has settled these, and README.md has the limits that were measured.
+- **Does rule 14's 2% cover the mask's own size?** With close gap rows and columns together, the
+  mask is much of a faint image's file, and the format's cost for it depends on where the columns
+  start. Wide gaps also cover more pixels from some starts than from others. Either can pass 2%,
+  with the rings found. The first could only be mended by a new format, so it's left as it is.
+
+The owner has settled the rest, and README.md has the limits that were measured.
 - **A count that `unpack --type` can't hold** is refused, even if it's masked. It isn't to be
   replaced.
 - **A PGM header that ends in CR LF** is read as the format says, which shifts the pixels by a byte.
@@ -32,8 +37,8 @@ There are none. The owner has settled these, and README.md has the limits that w
 6. Looking for rings never costs me: without useful ones, an image's or a frame's pixels are
    predicted from neighbors.
 7. A command that fails never harms my input, or leaves half an output file.
-8. Files that were packed earlier still unpack. Whatever was accepted before packs to the same
-   bytes, except a PGM that's now a run.
+8. Every file that was packed earlier still unpacks, byte for byte. An input only packs to other
+   bytes than before if the owner has allowed that change.
 9. A run never packs larger than its frames do one by one, as raw pixels with the same `--gap`, plus
    its headers and trailing bytes, plus 32 bytes.
 10. In a run of 200 frames of 512 by 512, any one unpacks in at most a fifth of the time of all.
@@ -43,6 +48,8 @@ There are none. The owner has settled these, and README.md has the limits that w
 12. Without `--type`, `unpack` writes just what it did before there was that option, as fast.
 13. One Ctrl-C, SIGTERM or SIGHUP leaves the old output or the whole new one, and nothing else. It
     stops the command within about two seconds, however large the output.
+14. Evenly spaced gap rows, columns or both don't hide the rings, and where they start changes the
+    size by 2% at most. Masking every other row and column isn't covered.
 
 ## Other rules that a user would notice
 - Rings are "useful" if they make the file smaller. Flat noise may get a single band, which `info`

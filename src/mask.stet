@@ -158,6 +158,10 @@ pub fn Row.has(self, run: Run) -> Bool {
   @runs.get(@runs.partition_point(other => other.start < run.start)) == run
 }
 
+pub fn Row.has_pixel(self, x: Int) -> Bool {
+  @runs.get(@runs.partition_point(run => run.end <= x)) is some(next) and next.start <= x
+}
+
 // A row is coded as which of the runs above it go on, and then its new runs.
 type Model {
   goes_on: [Flag; 2] = [Flag(), Flag()],  // A gap has gone on before, and a dead pixel hasn't.

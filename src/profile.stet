@@ -3,6 +3,7 @@ import parallel
 import ./geometry { Geometry }
 import ./image { Image }
 import ./mask
+import ./sampling
 
 pub data Tally { pixels: F64 = 0.0, sum: F64 = 0.0, squares: F64 = 0.0 }
 
@@ -71,16 +72,12 @@ type Fence { low: i32 = i32.min_value(), high: i32 = i32.max_value() }
 const max_fence_samples = 1 << 18
 const samples_per_fence = 32
 
-// Sorts a sample of the rows by distance, and sets a fence around each few pixels' quartiles.
+// Sorts a sample of the pixels by distance, and sets a fence around each few pixels' quartiles.
 fn fences_by_step(image: Image, masks: [mask.Row], geometry: Geometry) -> List<Fence> {
-  var samples = List<(u32, i32)>(), steps = List.filled(image.width, u32(0))
-  for y in 0..image.height by image.pixels.size.ceil_div(max_fence_samples) {
-    geometry.row_steps(y, edit steps)
-    row = image.row(y)
-    for span in masks[y].spans() {
-      for x in span.start..span.end { samples.push((steps[x], row[x])) }
-    }
-  }
+  var samples = List<(u32, i32)>()
+  sampling.each_pixel(image, masks, max_fence_samples, (x, y, count) => {
+    samples.push((u32(geometry.step_of(x, y)), count))
+  })
 
   samples.sort_by_int(sample => Int(sample.0))
   groups = samples.size / samples_per_fence

@@ -2,9 +2,10 @@
 // ones are best placed in small ones.
 import ./image { Image }
 import ./mask
+import ./sampling
 
 // A cell is a square of `scale` pixels on each side. It holds their average brightness, or NaN if
-// they're mostly masked.
+// they're all masked.
 pub data Layer { width: Int, height: Int, scale: Int, cells: List<F32> }
 
 pub inline fn Layer.at(self, x: Int, y: Int) -> F32 { @cells[y * @width + x] }
@@ -49,16 +50,12 @@ simd fn set_brightness(pixels: [i32], ceiling: i32, edit cells: [F32]) {
   }
 }
 
+const ceiling_samples = 1 << 14
+
 // Returns the count that about one pixel in 40 is above.
 fn brightest_kept(image: Image, masks: [mask.Row]) -> i32 {
   var counts = List<i32>()
-  stride = image.pixels.size.isqrt() / 128 + 1
-  for y in 0..image.height by stride {
-    for span in masks[y].spans() {
-      for x in span.start..span.end by stride { counts.push(image.row(y)[x]) }
-    }
-  }
-
+  sampling.each_pixel(image, masks, ceiling_samples, (_, _, count) => counts.push(count))
   if counts.is_empty() { return 1 }
   counts.sort_by_int(count => Int(count))
   max(counts[counts.size * 39 / 40], 1)
@@ -91,7 +88,7 @@ simd fn halve_rows(upper: [F32], lower: [F32], edit out: [F32]) {
       present += if cell.is_nan() { 0.0 } else { 1.0 }
     }
 
-    out[x] = if present >= 2.0 { sum / present } else { F32.nan() }
+    out[x] = if present > 0.0 { sum / present } else { F32.nan() }
   }
 }
 

@@ -8,6 +8,7 @@ import ./geometry { Geometry }
 import ./image { Image }
 import ./mask
 import ./pyramid { Layer }
+import ./sampling
 
 const spot_rounds = 3
 
@@ -79,14 +80,12 @@ fn Cells.of(layer: Layer, image: Image) -> Cells {
   stride =
     layer.cells.size.ceil_div(max(sample_size, cells_per_shell * (layer.width + layer.height)))
 
-  // An even grid could keep in step with the rings or the panels.
-  var rng = random.new(0), all = List<Cell>()
-  for first in 0..=layer.cells.size - stride by stride {
-    i = first + rng.below(stride)
-    if layer.cells[i].is_nan() { continue }
+  var all = List<Cell>()
+  sampling.each_place(layer.cells.size, stride, i => {
+    if layer.cells[i].is_nan() { return }
     (x, y) = (layer.in_pixels(F64(i % layer.width)), layer.in_pixels(F64(i / layer.width)))
     all.push(Cell { x: F32(x), y: F32(y), brightness: layer.cells[i] })
-  }
+  })
 
   in_cells = max(F64(cells_per_shell) * diagonal / F64(all.size + 1), 0.5)
   Cells {
