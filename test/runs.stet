@@ -5,16 +5,16 @@ import /src/run_packer
 import /src/runs { Run }
 import /src/sample { Scene }
 
-const side = 256
+pub const side = 256
 const most = 1.05
 
 // A pixel holds -1 from the frame in which it dies.
-data Pixel { sensitivity: F64 = 1.0, dies: Int = Int.max_value() }
+pub data Pixel { sensitivity: F64 = 1.0, dies: Int = Int.max_value() }
 
 // If it's `troubled`, the beam drops out of every tenth frame, and 20 pixels die halfway.
-data Experiment { scene: Scene, frames: Int, is_troubled: Bool }
+pub data Experiment { scene: Scene, frames: Int, is_troubled: Bool }
 
-fn any_experiment(seed: Int, background: F64, frames: Int, edit rng: Rng) -> Experiment {
+pub fn any_experiment(seed: Int, background: F64, frames: Int, edit rng: Rng) -> Experiment {
   scene = Scene {
     width: side,
     height: side,
@@ -29,7 +29,7 @@ fn any_experiment(seed: Int, background: F64, frames: Int, edit rng: Rng) -> Exp
   Experiment { scene, frames, is_troubled: seed % 2 == 1 }
 }
 
-fn round_detector() -> List<Pixel> {
+pub fn round_detector() -> List<Pixel> {
   List.filled_by(side * side, i => {
     is_outside = (i % side - side / 2).pow(2) + (i / side - side / 2).pow(2) > 125 * 125
     if is_outside { Pixel { dies: 0 } } else { Pixel {} }
@@ -78,7 +78,7 @@ fn size_against_noise(experiment: Experiment, take detector: List<Pixel>, edit r
   F64(8 * run_packer.pack(file, run).size) / noise_bits
 }
 
-fn is_near_noise(experiment: Experiment, detector: List<Pixel>, edit rng: Rng) -> Bool {
+pub fn is_near_noise(experiment: Experiment, detector: List<Pixel>, edit rng: Rng) -> Bool {
   ratio = size_against_noise(experiment, detector, edit rng) catch _ { panic("it can't be packed") }
   Console.print("{ratio.to_fixed(4)} times its noise: {experiment}")
   ratio < most
