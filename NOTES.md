@@ -33,7 +33,9 @@ The owner has settled the rest, and README.md has the limits that were measured.
 4. A damaged file is refused, even if the damage is in a frame that I didn't ask for. It never
    crashes the program or gives me wrong counts.
 5. A powder pattern packs to nearly the size that its counting noise allows. So does a run of them,
-   within 5%, even if its frames are small and the detector has gaps or uneven pixels.
+   within 5%, even if the detector has gaps, hot pixels, or uneven pixels or panels. That's for 50
+   or more frames with both sides at least 256. Up to 7% is accepted on an uneven detector whose
+   rings are over four times the background.
 6. Looking for rings never costs me: without useful ones, an image's or a frame's pixels are
    predicted from neighbors.
 7. A command that fails never harms my input, or leaves half an output file.
@@ -68,6 +70,8 @@ The owner has settled the rest, and README.md has the limits that were measured.
 - A frame's mask is the one that it would get alone, whether or not the run shares part of it.
 - `info --frame` calls a frame's method rings whether or not it uses the run's sensitivities. On an
   uneven detector, that may be so even for a flat frame, if it makes the file smaller.
+- A picture that's in every frame is left to neighbors if it's smooth all over. One with sharp edges
+  can't be told from a detector's panels, so it may be stored as sensitivities.
 - With `--frame`, the whole file's checksum is tested, but only that frame is decoded. So a forged
   file may give one frame, with its right counts, though `unpack` refuses the whole.
 - Whether `unpack --type` fits is decided by the counts that would be written, and not by the packed

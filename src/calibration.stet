@@ -28,10 +28,10 @@ pub fn calibrate(found: [Pattern?], frame_at: pure fn(Int) -> Frame) -> Calibrat
   if not is_uneven(totals) { return none }
 
   // A smooth picture with no rings is what the detector saw, and isn't its sensitivity.
-  if found.all(pattern => pattern is none) and is_smooth(totals) { return none }
+  if found.all(pattern => pattern is none) and is_smooth(totals, patterns[0].width) { return none }
 
   for _ in 0..rounds {
-    patterns = parallel.filled_by(found.size, k => fit(evened(frame_at(k), totals)))
+    patterns = parallel.filled_by(found.size, k => fit(evened(frame_at(k), totals, found.size)))
     totals = measure(patterns, frame_at)
   }
 
@@ -49,20 +49,31 @@ fn Total.sensitivity(self) -> F64 {
   if @expected > 0.0 { @counts / @expected } else { 1.0 }
 }
 
+// In variances of the counting noise.
+fn Total.squared_miss(self) -> F64 {
+  if @expected > 0.0 { (@counts - @expected).powi(2) / @expected } else { 0.0 }
+}
+
 // A pixel that's less sensitive than this says too little about the rings.
 const least_sensitivity = 0.25
 
-// Returns the frame as an even detector would have seen it.
-fn evened(take frame: Frame, totals: [Total]) -> Frame {
+// Unevenness that adds less than this to a count's variance is left alone. In a faint run it's
+// mostly chance, and correcting counts of 0 or 1 for it would spread them more.
+const least_unevenness = 0.05
+
+// Returns the frame as an even detector would have seen it. The totals are of this many frames.
+fn evened(take frame: Frame, totals: [Total], frames: Int) -> Frame {
   width = frame.image.width
   for y, edit masked in frame.masks {
     edit row = frame.image.pixels[y * width..][..width]
     var is_left_out = List.filled(width, true)
     for span in masked.spans() {
       for x in span.start..span.end {
-        sensitivity = totals[y * width + x].sensitivity()
+        total = totals[y * width + x]
+        sensitivity = total.sensitivity()
         if sensitivity < least_sensitivity { continue }
         is_left_out[x] = false
+        if total.squared_miss() <= least_unevenness * F64(frames) { continue }
         row[x] =
           i32((F64(row[x]) / sensitivity).round().to_int_clamped(i32.min_value(), i32.max_value()))
       }
@@ -172,35 +183,43 @@ fn brightness(pattern: Pattern) -> F64 {
 
 // Counting noise alone makes the totals miss by one variance on average. Sensitivities take over a
 // bit each to store, so they can only pay if the totals miss by twice that.
-fn is_uneven(totals: [Total]) -> Bool {
-  excess = totals.sum(total => if total.expected > 0.0 {
-    (total.counts - total.expected).powi(2) / total.expected - 2.0
-  } else {
-    0.0
-  })
-
-  excess > 0.0
+fn is_uneven(totals: [Total], most_for_a_pixel: F64 = F64.infinity()) -> Bool {
+  measured = totals.count(total => total.expected > 0.0)
+  totals.sum(total => min(total.squared_miss(), most_for_a_pixel)) > 2.0 * F64(measured)
 }
 
-// Whether most pixels' counts are halfway between their neighbors', to within the noise.
-fn is_smooth(totals: [Total]) -> Bool {
-  var votes = 0
-  for i in 1..totals.size - 1 {
-    (sides, middle) = (totals[i - 1].counts + totals[i + 1].counts, totals[i].counts)
-    if middle == 0.0 { continue }
-    votes += if (sides - 2.0 * middle).powi(2) <= sides + 4.0 * middle { 1 } else { -1 }
+// The most that a smooth picture's pixels miss their neighbors by, in variances, on average.
+const most_roughness = 1.5
+
+// Whether the pixels' counts are the average of their four neighbors', to about the noise. It isn't
+// a vote, since a few hot pixels or thin rings can cost more than all the rest.
+fn is_smooth(totals: [Total], width: Int) -> Bool {
+  var excess = 0.0
+  for i in width..totals.size - width {
+    if i % width == 0 or i % width == width - 1 { continue }
+    sides = [totals[i - 1], totals[i + 1], totals[i - width], totals[i + width]]
+    if totals[i].expected == 0.0 or sides.any(side => side.expected == 0.0) { continue }
+    (middle, around) = (totals[i].counts, sides.sum(side => side.counts))
+    excess += (around - 4.0 * middle).powi(2) / (4.0 * (around + middle) + 1.0) - most_roughness
   }
 
-  votes > 0
+  excess < 0.0
 }
+
+// Few totals miss by more variances than this by chance.
+const most_by_chance = 12.0
 
 fn rounded(totals: [Total], pattern: Pattern) -> Sensitivity {
   // Halving the step costs a bit for each pixel. This is the step at which it stops saving as much.
   mean =
     totals.sum(total => total.expected) / F64(max(totals.count(total => total.expected > 0.0), 1))
   fraction_bits = (mean / 3.0).sqrt().log2().round().to_int_clamped(0, max_fraction_bits)
+
+  // If only a few pixels stand out, the others' sensitivities would be just noise.
+  is_mostly_even = not is_uneven(totals, most_by_chance)
   pixels = totals.map(total => {
     if total.expected == 0.0 { return i32(unmeasured) }
+    if is_mostly_even and total.squared_miss() <= most_by_chance { return i32(1 << fraction_bits) }
     root = total.sensitivity().sqrt() * F64(1 << fraction_bits)
     i32(root.round().to_int_clamped(0, i32.max_value()))
   })

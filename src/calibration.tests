@@ -54,3 +54,25 @@ test "an even detector, a dark run and a single frame have no sensitivities" {
   expect calibrated(frames_through((_, _) => 0.0)) is none
   expect calibrated(frames_through(striped)[..1]) is none
 }
+
+fn hill(x: Int, y: Int) -> F64 { 1.0 + 0.3 * (F64(x) / 20.0).sin() * (F64(y) / 15.0).cos() }
+
+test "a smooth picture isn't taken for sensitivities, even with gaps" {
+  var images = frames_through(hill)
+  for edit image in images { image.pixels[48 * 20..48 * 22].fill(-1) }
+  expect calibrated(images) is none
+}
+
+test "hot pixels and uneven rows are sensitivities, though most pixels are like the next" {
+  expect calibrated(frames_through((x, y) => if (x, y) == (9, 30) { 30.0 } else { 1.0 }))
+    is not none
+  expect calibrated(frames_through((_, y) => 1.0 + 0.1 * F64(y % 3))) is not none
+}
+
+test "if only a few pixels stand out, the others all get one sensitivity" {
+  found = calibrated(frames_through((x, y) => if (x, y) == (9, 30) { 30.0 } else { 1.0 }))
+    else panic("one pixel is hot")
+  Sensitivity { roots, fraction_bits } = found.sensitivity
+  expect roots.pixels.count(root => root != 1 << fraction_bits) <= 5
+  expect (found.average_at(0, 9, 30) / 60_000.0).is_near(1.0, 0.03)
+}
