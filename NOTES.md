@@ -70,6 +70,8 @@ The owner has settled the rest, and README.md has the limits that were measured.
 - A frame's mask is the one that it would get alone, whether or not the run shares part of it.
 - `info --frame` calls a frame's method rings whether or not it uses the run's sensitivities. On an
   uneven detector, that may be so even for a flat frame, if it makes the file smaller.
+- Panels that differ can hide the rings from the search. A run of 16 frames or more finds them again
+  if they change during it. If they don't, they pack about as well as part of the sensitivities.
 - A picture that's in every frame is left to neighbors if it's smooth all over. One with sharp edges
   can't be told from a detector's panels, so it may be stored as sensitivities.
 - With `--frame`, the whole file's checksum is tested, but only that frame is decoded. So a forged

@@ -3,6 +3,7 @@
 import parallel
 import ./banding
 import ./bands { Pattern }
+import ./geometry { Geometry }
 import ./image { Image }
 import ./mask
 import ./search
@@ -27,8 +28,13 @@ pub fn calibrate(found: [Pattern?], frame_at: pure fn(Int) -> Frame) -> Calibrat
   var totals = measure(patterns, frame_at)
   if not is_uneven(totals) { return none }
 
-  // A smooth picture with no rings is what the detector saw, and isn't its sensitivity.
-  if found.all(pattern => pattern is none) and is_smooth(totals, patterns[0].width) { return none }
+  if overlooked_rings(patterns, frame_at) is some(placed) {
+    patterns = parallel.filled_by(found.size, k => fit_at(frame_at(k), placed))
+    totals = measure(patterns, frame_at)
+  } else if found.all(pattern => pattern is none) and is_smooth(totals, patterns[0].width) {
+    // A smooth picture with no rings is what the detector saw, and isn't its sensitivity.
+    return none
+  }
 
   for _ in 0..rounds {
     patterns = parallel.filled_by(found.size, k => fit(evened(frame_at(k), totals, found.size)))
@@ -38,8 +44,41 @@ pub fn calibrate(found: [Pattern?], frame_at: pure fn(Int) -> Frame) -> Calibrat
   Calibration { sensitivity: rounded(totals, patterns[0]), patterns }
 }
 
-fn fit(frame: Frame) -> Pattern {
-  banding.fit(frame.image, frame.masks, search.find(frame.image, frame.masks))
+fn fit(frame: Frame) -> Pattern { fit_at(frame, search.find(frame.image, frame.masks)) }
+
+fn fit_at(frame: Frame, placed: Geometry) -> Pattern {
+  banding.fit(frame.image, frame.masks, placed)
+}
+
+// In a shorter run, comparing frames would add too much to the time.
+const least_frames_to_compare = 16
+
+// Another center has to take this much off the misfit, so that chance can't choose it.
+const least_gain = 0.02
+
+// In a frame by itself, the search can take the panels for rings. The rounds wouldn't mend that,
+// since the real rings would be taken for sensitivities, which costs much if they change. But what
+// changes from frame to frame is free of the detector. So this searches that, in a few frames, and
+// returns the rings' place if it suits those frames better than their own patterns do.
+fn overlooked_rings(patterns: [Pattern], frame_at: pure fn(Int) -> Frame) -> Geometry? {
+  if patterns.size < least_frames_to_compare { return none }
+  few = lit_frames(patterns)
+  (own, frames) = (few.map(k => copy patterns[k]), parallel.map(few, k => frame_at(k)))
+  usual = plain_totals(own, frames)
+  offers = [0, frames.size - 1].filter_map(i => {
+    changes = evened(frames[i], usual, frames.size)
+    placed = try search.find_if_clear(changes.image, changes.masks)
+    if own.all(pattern => is_near(pattern.geometry, placed)) { return none }
+    some((placed, misfit(parallel.map(frames, frame => fit_at(frame, placed)), frames)))
+  })
+
+  (placed, least) = try offers.min_by(offer => offer.1)
+  if least < (1.0 - least_gain) * misfit(own, frames) { placed } else { none }
+}
+
+// The rounds can mend a center that's this near.
+fn is_near(a: Geometry, b: Geometry) -> Bool {
+  max((a.x - b.x).abs(), (a.y - b.y).abs()) <= 2 * geometry.units_per_pixel
 }
 
 // A pixel's counts over the whole run, and what they'd be at a sensitivity of 1.
@@ -134,19 +173,50 @@ fn measure(patterns: [Pattern], frame_at: pure fn(Int) -> Frame) -> List<Total> 
   totals
 }
 
+// Totals that expect each frame to be flat, so that they take in its rings too.
+fn plain_totals(patterns: [Pattern], frames: [Frame]) -> List<Total> {
+  var totals = List.filled(patterns[0].width * patterns[0].height, Total {})
+  for k, pattern in patterns {
+    beam = brightness(pattern)
+    each_pixel(frames[k], pattern, edit totals, (edit total, _, count, _) => {
+      total = Total { counts: total.counts + count, expected: total.expected + beam }
+    })
+  }
+
+  totals
+}
+
+// How far the counts are from these patterns, once each pixel's sensitivity is allowed for. It's a
+// sum of variances, to which a spot can't add much.
+fn misfit(patterns: [Pattern], frames: [Frame]) -> F64 {
+  usual = median_sensitivities(patterns, k => frames[k])
+  var sums = List.filled(usual.size, 0.0)
+  for k, pattern in patterns {
+    each_pixel(frames[k], pattern, edit sums, (edit sum, at, count, average) => {
+      likely = F64(usual[at]) * average
+      variance = 1.0 + (count.abs() + likely.abs()) / 2.0
+      sum += min((count - likely).powi(2) / variance, widest_miss * widest_miss)
+    })
+  }
+
+  sums.sum()
+}
+
 const median_frames = 7
 
-// A rough measure that spots can't pull on. It's taken from a few of the brighter frames.
-fn median_sensitivities(patterns: [Pattern], frame_at: pure fn(Int) -> Frame) -> List<F32> {
+// Picks a few of the brighter frames, from all along the run.
+fn lit_frames(patterns: [Pattern]) -> List<Int> {
   beams = patterns.map(pattern => brightness(pattern))
   least = beams.sum() / F64(2 * beams.size)
   lit = List.filled_by(beams.size, k => k).filter(k => beams[k] >= least)
-
-  pixels = patterns[0].width * patterns[0].height
-  var samples = List.filled(pixels, Samples {})
   taken = min(lit.size, median_frames)
-  for i in 0..taken {
-    k = lit[(2 * i + 1) * lit.size / (2 * taken)]
+  List.filled_by(taken, i => lit[(2 * i + 1) * lit.size / (2 * taken)])
+}
+
+// A rough measure that spots can't pull on.
+fn median_sensitivities(patterns: [Pattern], frame_at: pure fn(Int) -> Frame) -> List<F32> {
+  var samples = List.filled(patterns[0].width * patterns[0].height, Samples {})
+  for k in lit_frames(patterns) {
     each_pixel(frame_at(k), patterns[k], edit samples, (edit pixel, _, count, average) => {
       if average > 0.0 { pixel.add(F32(count / average)) }
     })
@@ -171,14 +241,15 @@ fn Samples.add(edit self, sample: F32) {
 // The average that the bands expect, on a coarse grid of pixels.
 fn brightness(pattern: Pattern) -> F64 {
   band_by_step = pattern.band_by_step()
-  var sum = 0.0
+  var sum = 0.0, pixels = 0.0
   for y in 0..pattern.height by pattern.height.ceil_div(16) {
     for x in 0..pattern.width by pattern.width.ceil_div(16) {
       sum += banding.average_of(pattern.bands[band_by_step[pattern.geometry.step_of(x, y)]].level)
+      pixels += 1.0
     }
   }
 
-  sum
+  sum / pixels
 }
 
 // Counting noise alone makes the totals miss by one variance on average. Sensitivities take over a

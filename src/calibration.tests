@@ -76,3 +76,33 @@ test "if only a few pixels stand out, the others all get one sensitivity" {
   expect roots.pixels.count(root => root != 1 << fraction_bits) <= 5
   expect (found.average_at(0, 9, 30) / 60_000.0).is_near(1.0, 0.03)
 }
+
+fn paneled(x: Int, y: Int) -> F64 { 0.7 + 0.1 * F64((3 * (x / 32) + (y / 32).pow(2)) % 7) }
+
+// Expects each of 16 frames to get its own scene's center, to within a pixel.
+fn expect_centers(scene_at: fn(Int, Scene) -> Scene, sensitivity: pure fn(Int, Int) -> F64) {
+  first = Scene { width: 128, height: 128, background: 1000.0, rings: 6 }
+  scenes = List.filled_by(16, frame => scene_at(frame, Scene { ..first, frame }))
+  found = calibrated(scenes.map(scene => scene.expose_through(sensitivity).image))
+    else panic("the pixels are uneven")
+  for k, pattern in found.patterns {
+    (x, y) = (F64(pattern.geometry.x) / 256.0, F64(pattern.geometry.y) / 256.0)
+    expect (x - 128.0 * scenes[k].center.0).hypot(y - 128.0 * scenes[k].center.1) < 1.0
+  }
+}
+
+test "rings that grow are found, though the panels differ by more than they do" {
+  set_time_limit(120s)
+  expect_centers(
+    (k, scene) => Scene { ..scene, contrast: 0.02, growth: 1.0 + 0.002 * F64(k) },
+    paneled,
+  )
+}
+
+test "frames keep their own centers, whether the rings stay still or the detector is moved" {
+  expect_centers((_, scene) => scene, striped)
+  expect_centers(
+    (k, scene) => if k < 9 { scene } else { Scene { ..scene, center: (0.3, 0.7) } },
+    striped,
+  )
+}

@@ -18,7 +18,18 @@ const least_clarity = 0.1
 // Where they explain less than this of every layer's, they're faint enough to have been missed.
 const sure_clarity = 0.5
 
-pub fn find(image: Image, masks: [mask.Row]) -> Geometry {
+// In cells' worth of variance. Rings that the search makes out of noise explain up to about 200.
+const clear_evidence = 500.0
+
+pub fn find(image: Image, masks: [mask.Row]) -> Geometry { find_with_evidence(image, masks).0 }
+
+// Returns none if the image may have no rings at all.
+pub fn find_if_clear(image: Image, masks: [mask.Row]) -> Geometry? {
+  (placed, evidence) = find_with_evidence(image, masks)
+  if evidence > clear_evidence { placed } else { none }
+}
+
+fn find_with_evidence(image: Image, masks: [mask.Row]) -> (Geometry, F64) {
   layers = pyramid.build(image, masks)
   samples = parallel.map(layers, layer => Cells.of(layer, image))
   guesses = parallel.map(layers, layer => bearings.locate(layer))
@@ -41,7 +52,9 @@ pub fn find(image: Image, masks: [mask.Row]) -> Geometry {
     if cells.refine(best) is some(polished) { best = polished.estimate }
   }
 
-  best.rounded(image.width, image.height) else panic("only estimates that can be stored are kept")
+  placed =
+    best.rounded(image.width, image.height) else panic("only estimates that can be stored are kept")
+  (placed, found.evidence)
 }
 
 // `evidence` is how many cells' worth of variance the rings explain, on the layer that placed them.
