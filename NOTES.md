@@ -1,6 +1,8 @@
 # Notes
 
 ## Open questions about the spec
+- **Should rule 5 cover a short, faint run whose pixels are both very uneven and very hot?** The
+  one in README.md's Limits is 5.4% above its noise, since 50 frames say little about each pixel.
 - **Does rule 14's 2% cover the mask's own size?** With close gap rows and columns together, the
   mask is much of a faint image's file, and the format's cost for it depends on where the columns
   start. Wide gaps also cover more pixels from some starts than from others. Either can pass 2%,
@@ -17,6 +19,10 @@ The owner has settled the rest, and README.md has the limits that were measured.
   true intensities, for a clean pattern of 512 by 512 pixels or more, with a background of 0.1 to
   1,000 counts. Up to 4% is accepted for steep or very bright rings at 512 by 512, and the format
   isn't to change for that.
+- **Rule 5 doesn't cover** tilted detectors, masking every other row and column, or widely scattered
+  dead pixels without `--gap`.
+- **The center and the stretch in `info`** are what packed best. With faint rings or none, they
+  aren't a measurement.
 - **Pixels are plain counts,** with no offset or gain.
 - **Packed files come from our own instruments.** A forged one may be slow to refuse, and there's to
   be no limit on size.
