@@ -42,7 +42,7 @@ def check(number, *options):
 def check_each_signal():
     check(signal.SIGINT)
     check(signal.SIGTERM, "--type", "i64")
-    check(signal.SIGHUP, "--type", "i16")
+    check(signal.SIGHUP, "--type", "i32be")
 
 
 # A shell's & would have the program ignore Ctrl-C.
@@ -52,8 +52,10 @@ with tempfile.TemporaryDirectory() as folder:
     pack(sample(1024, 0.1), 1000, 1024, "i32")
     check_each_signal()
 
-    # These take the longest to decode, for each byte.
+    # Narrow pixels take the longest to decode, for each byte.
     pack(sample(1024, 0.1)[::4], 1000, 1024, "u8")
     check_each_signal()
+
+    # The longest run there can be. It's small enough to keep, so it isn't decoded again.
     pack(sample(48, 1000), 65535, 48, "i32")
     check_each_signal()
