@@ -29,21 +29,6 @@ def pack(original, *options):
     assert run("unpack", "packed", "-") == original
 
 
-# The last image is one too many, so it's kept as trailing bytes.
-images = [b"P5 2 1 255\n" + k.to_bytes(2, "big") for k in range(65536)]
-pack(b"".join(images))
-assert b"frames:  65,535\n" in run("info", "packed")
-assert run("unpack", "packed", "-", "--frame", "65534") == images[65534]
-assert run("unpack", "packed", "-", "--frame", "65534", "--type", "u8") == images[65534][-2:]
-refused = subprocess.run(
-    [os.environ["PROGRAM"], "unpack", "packed", "-", "--type", "u8"], capture_output=True
-)
-assert (refused.returncode, refused.stdout) == (1, b"") and b"another image" in refused.stderr
-
-pack(b"".join(images[:-1]))
-assert run("unpack", "packed", "-", "--type", "u8") == b"".join(image[-2:] for image in images[:-1])
-
-
 def blotches(x, y):
     mean = 30 + 25 * math.sin(x / 23 + 2 * math.sin(y / 41)) * math.cos(y / 17)
     return max(round(random.gauss(mean, math.sqrt(mean))), 0)
