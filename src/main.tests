@@ -11,12 +11,48 @@ import ./unpacking { masked_in }
 
 const picture = "P5\n# a comment\n3 2\n255\nabcdef\n"
 
+// Two frames, and then an image of another size.
+const pgm_run = "P5\n2 2\n255\nabxdP5\n# second\n2 2\n255\nefxxP5\n3 1\n255\nijk"
+
 fn with_tool(scene: fn()) {
   scenarios.run(main, autostart: false, files: [("in.pgm", picture)], scene)
 }
 
 fn refused(exit_code: u8, message: Str) -> CommandResult {
   CommandResult { exit_code, stderr: "ringpack: {message}\n" }
+}
+
+// Expects the command to succeed without a message, and returns its standard output.
+fn printed(command: Str) -> Text {
+  result = run_command(command)
+  expect result.exit_code == 0 and result.stderr == ""
+  result.stdout
+}
+
+// Packs the file "in" as "packed", and expects it to come back.
+fn round_trip(file: [u8], options: Str = "") -> List<u8> {
+  write_file("in", file)
+  expect run_command("pack in packed {options}") == CommandResult {}
+  expect run_command("unpack packed again") == CommandResult {}
+  expect read_file_bytes("again") == copy file
+  read_file_bytes("packed") else panic("it was unpacked")
+}
+
+// Returns the file that `unpack` makes of "packed".
+fn unpacked_with(options: Str) -> List<u8> {
+  expect run_command("unpack packed unpacked {options}") == CommandResult {}
+  read_file_bytes("unpacked") else panic("it was unpacked")
+}
+
+// Returns a file of these counts, and the options that describe it.
+fn file_and_options(
+  number: NumberType,
+  width: Int,
+  counts: [i128],
+  is_raw: Bool,
+) -> (List<u8>, Text) {
+  if not is_raw { return (number.npy(width, counts), "") }
+  (number.raw(counts), "--width {width} --height {counts.size / width} --type {number.name()}")
 }
 
 test "a file comes back, with its header" with scenarios {
@@ -106,7 +142,7 @@ test "whatever fails, unpack leaves the old file or the new one, and its input" 
 
 fn file_names() -> List<Text> { main_host().edit_disk(disk => disk.files.keys()).sorted() }
 
-test "a run that's interrupted as it saves leaves no other file behind" with scenarios {
+test "a command that's interrupted as it saves leaves no other file behind" with scenarios {
   command = each("pack in.pgm out", "unpack packed out", "sample out --side 4")
   signal = each(SignalKind.int, :term, :hup)
   with_tool(() => {
@@ -122,15 +158,6 @@ test "a run that's interrupted as it saves leaves no other file behind" with sce
     expect running.wait_for_exit(4s) == signal.exit_code()
     expect file_names() == before
   })
-}
-
-// Packs the file "in" as "packed", and expects it to come back.
-fn round_trip(file: [u8], options: Str = "") -> List<u8> {
-  write_file("in", file)
-  expect run_command("pack in packed {options}") == CommandResult {}
-  expect run_command("unpack packed again") == CommandResult {}
-  expect read_file_bytes("again") == copy file
-  read_file_bytes("packed") else panic("it was unpacked")
 }
 
 test "NumPy's default of 64-bit counts comes back" with scenarios {
@@ -157,16 +184,10 @@ test "a count that needs more than 32 bits is refused" with scenarios {
   })
 }
 
-// Returns a file of these counts, and the options that describe it.
-fn file_of(number: NumberType, width: Int, counts: [i128], is_raw: Bool) -> (List<u8>, Text) {
-  if not is_raw { return (number.npy(width, counts), "") }
-  (number.raw(counts), "--width {width} --height {counts.size / width} --type {number.name()}")
-}
-
 // Expects counts that fit in 32 bits to come back, and to pack as they would in 32 bits. Any others
 // have to be refused.
 fn check_counts(number: NumberType, width: Int, counts: [i128], is_raw: Bool) {
-  (file, options) = file_of(number, width, counts, is_raw)
+  (file, options) = file_and_options(number, width, counts, is_raw)
   (some(low), some(high)) = (counts.min(), counts.max()) else panic("there are counts")
   narrow = NumberType { size: 4, is_signed: low < 0 }
   if low < narrow.smallest() or high > narrow.largest() {
@@ -179,7 +200,7 @@ fn check_counts(number: NumberType, width: Int, counts: [i128], is_raw: Bool) {
 
   packed = round_trip(file, options)
   expect run_command("info packed").stdout.contains(" pixels of {number.name()}\n")
-  (narrow_file, narrow_options) = file_of(narrow, width, counts, is_raw)
+  (narrow_file, narrow_options) = file_and_options(narrow, width, counts, is_raw)
   expect packed.size <= round_trip(narrow_file, narrow_options).size + 16
 }
 
@@ -300,7 +321,7 @@ fn scattered_counts(common: i128) -> List<i128> {
 }
 
 fn check_named_gap(number: NumberType, counts: [i128], gap: i128, is_raw: Bool) {
-  (file, options) = file_of(number, 8, counts, is_raw)
+  (file, options) = file_and_options(number, 8, counts, is_raw)
   plain = round_trip(file, options)
   if not number.holds(gap) {
     range = "from {number.smallest()} to {number.largest()}"
@@ -385,8 +406,6 @@ test "the limit on 64-bit counts is for the whole run" with scenarios {
   })
 }
 
-const pgm_run = "P5\n2 2\n255\nabxdP5\n# second\n2 2\n255\nefxxP5\n3 1\n255\nijk"
-
 test "a PGM's run comes back with what follows it, and --gap is for every frame" with scenarios {
   with_tool(() => {
     _ = round_trip(pgm_run, "--gap 120")
@@ -408,21 +427,16 @@ test "a .npy run comes back in any type, and one with no frames is refused" with
   })
 }
 
-fn frame_of(options: Str) -> List<u8> {
-  expect run_command("unpack packed frame {options}") == CommandResult {}
-  read_file_bytes("frame") else panic("it was unpacked")
-}
-
 test "a raw frame is its pixels alone, and a PGM's has its own header" with scenarios {
   with_tool(() => {
     _ = round_trip(raw_run, "{raw_frame} --frames 3")
     expect run_command("unpack packed - --frame 2") == CommandResult { stdout: "ijkl" }
-    expect frame_of("--frame 0") == "abcd"
+    expect unpacked_with("--frame 0") == "abcd"
     _ = round_trip("HHabcd", "{raw_frame} --frames 1")
-    expect frame_of("--frame 0") == "abcd"
+    expect unpacked_with("--frame 0") == "abcd"
     _ = round_trip(pgm_run, "--gap 120")
-    expect frame_of("--frame 0") == "P5\n2 2\n255\nabxd"
-    expect frame_of("--frame 1") == "P5\n# second\n2 2\n255\nefxx"
+    expect unpacked_with("--frame 0") == "P5\n2 2\n255\nabxd"
+    expect unpacked_with("--frame 1") == "P5\n# second\n2 2\n255\nefxx"
   })
 }
 
@@ -437,14 +451,14 @@ test "a .npy frame has two dimensions, and the run's type and order" with scenar
     _ = expected.pop()
     expected.grow_to(127, ' ')
     expected[8] = 118
-    expect frame_of("--frame 1") == concat([expected, "\n", number.raw([4, 5, 6])])
+    expect unpacked_with("--frame 1") == concat([expected, "\n", number.raw([4, 5, 6])])
   })
 }
 
 test "a single image is its own frame 0" with scenarios {
   with_tool(() => {
     _ = round_trip(picture)
-    expect frame_of("--frame 0") == picture
+    expect unpacked_with("--frame 0") == picture
     expect run_command("info packed --frame 0").stdout
       == "image:   3 by 2 pixels of u8\nmasked:  0 of them\nmethod:  neighbors\n"
   })
@@ -480,12 +494,6 @@ test "info gives each frame's own mask and method" with scenarios {
   })
 }
 
-fn printed(command: Str) -> Text {
-  result = run_command(command)
-  expect result.exit_code == 0 and result.stderr == ""
-  result.stdout
-}
-
 test "--type gives a run's pixels alone, or one frame's" with scenarios {
   with_tool(() => {
     _ = round_trip("P5\n2 2\n255\nabxdP5\n# second\n2 2\n255\nefxx\nend", "--gap 120")
@@ -503,7 +511,7 @@ test "--type leaves out skipped bytes, and a single image is still its frame 0" 
     _ = round_trip(concat(["HHH", counts]), "--width 2 --height 2 --type i64 --skip 3")
     expect printed("unpack packed - --type u16be") == "BA\0C\0\0zy"
     expect printed("unpack packed - --frame 0 --type i32") == "AB\0\0C\0\0\0\0\0\0\0yz\0\0"
-    expect frame_of("--type i64") == counts
+    expect unpacked_with("--type i64") == counts
   })
 }
 
@@ -523,23 +531,30 @@ test "--type takes only the fourteen names, and info doesn't take it" with scena
   })
 }
 
+// Expects nothing to be written, either to standard output or over an old file.
+fn check_unpack_is_refused(options: Str, message: Str) {
+  write_file("kept", "old")
+  for output in ["-", "kept"] {
+    expect run_command("unpack packed {output} {options}") == refused(1, message)
+  }
+
+  expect read_file("kept") == "old"
+}
+
 // Expects "packed" to give these counts in the wanted type, or to be refused if it can't hold them.
 fn check_unpacked_as(wanted: NumberType, counts: [i128], options: Str = "") {
   all_options = "--type {wanted.name()} {options}"
   if counts.all(count => wanted.holds(count)) {
-    expect frame_of(all_options) == wanted.raw(counts)
+    expect unpacked_with(all_options) == wanted.raw(counts)
     return
   }
 
   (some(low), some(high)) = (counts.min(), counts.max()) else panic("there are counts")
   range = "its pixels run from {low} to {high}"
-  write_file("kept", "old")
-  for output in ["-", "kept"] {
-    expect run_command("unpack packed {output} {all_options}")
-      == refused(1, "packed: {range}, which doesn't fit in --type {wanted.name()}")
-  }
-
-  expect read_file("kept") == "old"
+  check_unpack_is_refused(
+    all_options,
+    "packed: {range}, which doesn't fit in --type {wanted.name()}",
+  )
 }
 
 test "a .npy of any type gives its counts in any type that holds them, in order" with scenarios {
@@ -582,19 +597,10 @@ test "whatever fails, unpack --type leaves the old file or the new one" with sce
 
 const another_image = "packed: another image follows its last pixel, and --type would leave it out"
 
-fn check_type_is_refused(options: Str) {
-  write_file("kept", "old")
-  for output in ["-", "kept"] {
-    expect run_command("unpack packed {output} {options}") == refused(1, another_image)
-  }
-
-  expect read_file("kept") == "old"
-}
-
 test "--type is refused if a second image follows a newline, but a frame isn't" with scenarios {
   with_tool(() => {
     _ = round_trip("P5\n2 2\n255\nabcd\nP5\n2 2\n255\nefgh\n")
-    check_type_is_refused("--type u8")
+    check_unpack_is_refused("--type u8", another_image)
     expect printed("unpack packed - --type u8 --frame 0") == "abcd"
   })
 }
@@ -602,7 +608,7 @@ test "--type is refused if a second image follows a newline, but a frame isn't" 
 test "--type is refused if a run ends at a dark frame, but a frame isn't" with scenarios {
   with_tool(() => {
     _ = round_trip("P5\n2 1\n999\n\u{1}b\u{1}dP5\n2 1\n999\n\u{2}e\u{2}fP5\n2 1\n255\ngh")
-    check_type_is_refused("--type {each("u16", "u8")}")
+    check_unpack_is_refused("--type {each("u16", "u8")}", another_image)
     expect printed("unpack packed - --type u16 --frame 1") == "e\u{2}f\u{2}"
   })
 }
@@ -610,7 +616,7 @@ test "--type is refused if a run ends at a dark frame, but a frame isn't" with s
 test "--type is refused if a .npy has a second array" with scenarios {
   with_tool(() => {
     _ = round_trip(NumberType { size: 2 }.npy(2, [1, 2]) + NumberType { size: 2 }.npy(2, [3, 4]))
-    check_type_is_refused("--type u16")
+    check_unpack_is_refused("--type u16", another_image)
   })
 }
 
