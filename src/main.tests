@@ -1,24 +1,20 @@
 // These tests run the real main on a simulated machine.
 import random
-import unix { SignalKind }
-import server/scenarios {
-  CommandResult, check_all_or_nothing, main_host, read_file, read_file_bytes, run_command,
-  set_disk_fault, start_command, wait, write_file,
-}
+import server/scenarios { CommandResult, read_file, read_file_bytes, run_command, write_file }
 import ./counting { NumberType }
 import ./image { Image }
 import ./unpacking { masked_in }
 
-const picture = "P5\n# a comment\n3 2\n255\nabcdef\n"
+pub const picture = "P5\n# a comment\n3 2\n255\nabcdef\n"
 
 // Two frames, and then an image of another size.
 const pgm_run = "P5\n2 2\n255\nabxdP5\n# second\n2 2\n255\nefxxP5\n3 1\n255\nijk"
 
-fn with_tool(scene: fn()) {
+pub fn with_tool(scene: fn()) {
   scenarios.run(main, autostart: false, files: [("in.pgm", picture)], scene)
 }
 
-fn refused(exit_code: u8, message: Str) -> CommandResult {
+pub fn refused(exit_code: u8, message: Str) -> CommandResult {
   CommandResult { exit_code, stderr: "ringpack: {message}\n" }
 }
 
@@ -30,7 +26,7 @@ fn printed(command: Str) -> Text {
 }
 
 // Packs the file "in" as "packed", and expects it to come back.
-fn round_trip(file: [u8], options: Str = "") -> List<u8> {
+pub fn round_trip(file: [u8], options: Str = "") -> List<u8> {
   write_file("in", file)
   expect run_command("pack in packed {options}") == CommandResult {}
   expect run_command("unpack packed again") == CommandResult {}
@@ -45,7 +41,7 @@ fn unpacked_with(options: Str) -> List<u8> {
 }
 
 // Returns a file of these counts, and the options that describe it.
-fn file_and_options(
+pub fn file_and_options(
   number: NumberType,
   width: Int,
   counts: [i128],
@@ -114,116 +110,6 @@ test "mistakes on the command line" with scenarios {
     expect run_command("pack in.pgm out --width 0 --height 1 --type u8").exit_code == 2
     expect run_command("pack x out") == refused(2, "\"x\": no such file or folder")
     expect run_command("pack in.pgm x/out") == refused(3, "\"x/out\": no such file or folder")
-  })
-}
-
-test "the input is never replaced" with scenarios {
-  with_tool(() => {
-    expect run_command("{each("pack", "unpack")} in.pgm ./in.pgm")
-      == refused(2, "the output would replace the input")
-    expect read_file("in.pgm") == picture
-  })
-}
-
-test "whatever fails, the output is the old file or the new one" with scenarios {
-  with_tool(() => {
-    write_file("packed", "old")
-    check_all_or_nothing("pack in.pgm packed", reads: ["unpack packed -"])
-  })
-}
-
-test "whatever fails, unpack leaves the old file or the new one, and its input" with scenarios {
-  with_tool(() => {
-    _ = run_command("pack in.pgm packed")
-    write_file("out.pgm", "P5 1 1 255 a")
-    check_all_or_nothing("unpack packed out.pgm", reads: ["pack out.pgm -", "unpack packed -"])
-  })
-}
-
-fn file_names() -> List<Text> { main_host().edit_disk(disk => disk.files.keys()).sorted() }
-
-test "a command that's interrupted as it saves leaves no other file behind" with scenarios {
-  command = each("pack in.pgm out", "unpack packed out", "sample out --side 4")
-  signal = each(SignalKind.int, :term, :hup)
-  with_tool(() => {
-    _ = run_command("pack in.pgm packed")
-    write_file("out", "old")
-    before = file_names()
-    set_disk_fault(:slow(1s))
-    running = start_command(command)
-    wait(500ms)
-    expect file_names().size == before.size + 1
-
-    running.signal(signal)
-    expect running.wait_for_exit(4s) == signal.exit_code()
-    expect file_names() == before
-  })
-}
-
-test "NumPy's default of 64-bit counts comes back" with scenarios {
-  with_tool(() => {
-    _ = round_trip(NumberType { size: 8, is_signed: true }.npy(2, [1, 2, 3, -1]))
-    expect run_command("info packed").stdout.starts_with("image:   2 by 2 pixels of i64\n")
-  })
-}
-
-test "raw 64-bit counts come back, even from 2^31 up" with scenarios {
-  with_tool(() => {
-    little = NumberType { size: 8, is_signed: true }
-    _ = round_trip(little.raw([5, 0, 300, 7]), "--width 2 --height 2 --type i64")
-    big = NumberType { ..little, is_big_endian: true }
-    _ = round_trip(big.raw([0x6162_c3a9, 0xc3a9_6162]), "--width 2 --height 1 --type i64be")
-  })
-}
-
-test "a count that needs more than 32 bits is refused" with scenarios {
-  with_tool(() => {
-    write_file("in", NumberType { size: 8 }.raw([7, 1 << 32]))
-    expect run_command("pack in - --width 2 --height 1 --type u64")
-      == refused(1, "in: its pixels run from 7 to 4294967296, which doesn't fit in 32 bits")
-  })
-}
-
-// Expects counts that fit in 32 bits to come back, and to pack as they would in 32 bits. Any others
-// have to be refused.
-fn check_counts(number: NumberType, width: Int, counts: [i128], is_raw: Bool) {
-  (file, options) = file_and_options(number, width, counts, is_raw)
-  (some(low), some(high)) = (counts.min(), counts.max()) else panic("there are counts")
-  narrow = NumberType { size: 4, is_signed: low < 0 }
-  if low < narrow.smallest() or high > narrow.largest() {
-    write_file("in", file)
-    expect run_command("pack in refused {options}")
-      == refused(1, "in: its pixels run from {low} to {high}, which doesn't fit in 32 bits")
-    expect read_file_bytes("refused") is none
-    return
-  }
-
-  packed = round_trip(file, options)
-  expect run_command("info packed").stdout.contains(" pixels of {number.name()}\n")
-  (narrow_file, narrow_options) = file_and_options(narrow, width, counts, is_raw)
-  expect packed.size <= round_trip(narrow_file, narrow_options).size + 16
-}
-
-test "any of NumPy's whole numbers is packed just if the counts fit in 32 bits" with scenarios {
-  number = each(counting.all_types())
-  edges = number.edges()
-  var rng = random.new(1)
-  with_tool(() => {
-    for edge in edges {
-      var counts = List.filled_by(12 * 9, _ => i128(20 + rng.below(9)))
-      for odd in [edge, edges[rng.below(edges.size)]] { counts[rng.below(counts.size)] = odd }
-      check_counts(number, 12, counts, rng.below(2) == 0)
-    }
-  })
-}
-
-test "64-bit counts on each side of each limit, together" with scenarios {
-  number = NumberType { size: 8, is_signed: each(true, false), is_big_endian: each(true, false) }
-  edges = number.edges().filter(edge => edge.abs() <= 1 or edge.abs() > 1 << 30)
-  with_tool(() => {
-    for i, first in edges {
-      for second in edges[i..] { check_counts(number, 2, [first, second], true) }
-    }
   })
 }
 
@@ -388,20 +274,6 @@ test "--frames has to be in range, beside the raw options, and match the file" w
     for others in ["", "--skip 2", "--width 3 --height 2"] {
       expect run_command("pack in.pgm - --frames 1 {others}")
         == refused(2, "--frames needs all of --width, --height and --type")
-    }
-  })
-}
-
-test "the limit on 64-bit counts is for the whole run" with scenarios {
-  number = NumberType { size: 8, is_signed: true, is_big_endian: each(true, false) }
-  options = "--width 2 --height 1 --type {number.name()} --frames 3"
-  with_tool(() => {
-    _ = round_trip(number.raw([5, 6, 7, -(1 << 31), (1 << 31) - 1, 0]), options)
-    _ = round_trip(number.raw([5, 6, 1 << 31, (1 << 32) - 1, 7, 0]), options)
-    for (low, high) in [(-1, 1 << 31), (0, 1 << 32)] {
-      write_file("in", number.raw([5, low, 6, 7, 8, high]))
-      expect run_command("pack in - {options}")
-        == refused(1, "in: its pixels run from {low} to {high}, which doesn't fit in 32 bits")
     }
   })
 }
@@ -582,16 +454,6 @@ test "a frame is judged by its own counts, and a run by all, masked or not" with
         check_unpacked_as(wanted, counts[2 * k..][..2], "--frame {k}")
       }
     }
-  })
-}
-
-test "whatever fails, unpack --type leaves the old file or the new one" with scenarios {
-  with_tool(() => {
-    _ = run_command("pack in.pgm packed")
-    write_file("out", "oldpix")
-    check_all_or_nothing("unpack packed out --type u8", reads: [
-      "pack out - --width 3 --height 2 --type u8",
-    ])
   })
 }
 
