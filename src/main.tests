@@ -1,12 +1,11 @@
 // These tests run the real main on a simulated machine.
 import server/scenarios { CommandResult, read_file, read_file_bytes, run_command, write_file }
 import ./counting { NumberType }
-import ./image { Image }
 
 pub const picture = "P5\n# a comment\n3 2\n255\nabcdef\n"
 
 // Two frames, and then an image of another size.
-const pgm_run = "P5\n2 2\n255\nabxdP5\n# second\n2 2\n255\nefxxP5\n3 1\n255\nijk"
+pub const pgm_run = "P5\n2 2\n255\nabxdP5\n# second\n2 2\n255\nefxxP5\n3 1\n255\nijk"
 
 pub fn with_tool(scene: fn()) {
   scenarios.run(main, autostart: false, files: [("in.pgm", picture)], scene)
@@ -33,7 +32,7 @@ pub fn round_trip(file: [u8], options: Str = "") -> List<u8> {
 }
 
 // Returns the file that `unpack` makes of "packed".
-fn unpacked_with(options: Str) -> List<u8> {
+pub fn unpacked_with(options: Str) -> List<u8> {
   expect run_command("unpack packed unpacked {options}") == CommandResult {}
   read_file_bytes("unpacked") else panic("it was unpacked")
 }
@@ -115,132 +114,6 @@ test "any other option that's repeated takes its last value" with scenarios {
   with_tool(() => {
     _ = round_trip("ab", "--width 9 --width 2 --height 1 --type i32 --type u8")
     expect printed("unpack packed - --type u16 --type u8 --frame 1 --frame 0") == "ab"
-  })
-}
-
-const raw_run = "HHabcdefghijkl"
-const raw_frame = "--width 2 --height 2 --type u8 --skip 2"
-
-test "a run of raw frames comes back, and info counts over all of them" with scenarios {
-  with_tool(() => {
-    packed = round_trip(raw_run, "{raw_frame} --frames 3")
-    expect run_command("unpack packed -") == CommandResult { stdout: raw_run }
-    bits = (F64(8 * packed.size) / 12.0).to_fixed(3)
-    expect run_command("info packed").stdout == """
-      image:   2 by 2 pixels of u8
-      frames:  3
-      masked:  0 of them
-      size:    {packed.size} bytes from 14, or {bits} bits a pixel
-
-      """
-  })
-}
-
-test "--frames has to be in range, beside the raw options, and match the file" with scenarios {
-  with_tool(() => {
-    write_file("in", raw_run)
-    expect run_command("pack in - {raw_frame} --frames 2")
-      == refused(1, "in: it has 14 bytes, but the options describe 10")
-    expect run_command("pack in - {raw_frame} --frames 65535").exit_code == 1
-    expect run_command(
-      "pack in - --width 2 --height 2 --type u8 --skip {1 << 56} --frames 2"
-    ).exit_code == 1
-    for count in [-1, 0, 65_536] {
-      expect run_command("pack in - {raw_frame} --frames {count}").exit_code == 2
-    }
-
-    for others in ["", "--skip 2", "--width 3 --height 2"] {
-      expect run_command("pack in.pgm - --frames 1 {others}")
-        == refused(2, "--frames needs all of --width, --height and --type")
-    }
-  })
-}
-
-test "a PGM's run comes back with what follows it, and --gap is for every frame" with scenarios {
-  with_tool(() => {
-    _ = round_trip(pgm_run, "--gap 120")
-    expect run_command("unpack packed -") == CommandResult { stdout: pgm_run }
-    expect run_command("info packed").stdout.contains("\nframes:  2\nmasked:  3 of them\n")
-    expect run_command("pack in - --gap 256").exit_code == 2
-  })
-}
-
-test "a .npy run comes back in any type, and one with no frames is refused" with scenarios {
-  number = each(counting.all_types())
-  with_tool(() => {
-    _ = round_trip(number.array("(2, 1, 3)", "False", [1, 2, 3, 4, 5, 6]))
-    expect run_command("info packed").stdout
-      .starts_with("image:   3 by 1 pixels of {number.name()}\nframes:  2\n")
-    write_file("in", number.array("(0, 1, 3)", "False", []))
-    expect run_command("pack in -")
-      == refused(1, "in: its number of frames has to be from 1 to 65,535")
-  })
-}
-
-test "a raw frame is its pixels alone, and a PGM's has its own header" with scenarios {
-  with_tool(() => {
-    _ = round_trip(raw_run, "{raw_frame} --frames 3")
-    expect run_command("unpack packed - --frame 2") == CommandResult { stdout: "ijkl" }
-    expect unpacked_with("--frame 0") == "abcd"
-    _ = round_trip("HHabcd", "{raw_frame} --frames 1")
-    expect unpacked_with("--frame 0") == "abcd"
-    _ = round_trip(pgm_run, "--gap 120")
-    expect unpacked_with("--frame 0") == "P5\n2 2\n255\nabxd"
-    expect unpacked_with("--frame 1") == "P5\n# second\n2 2\n255\nefxx"
-  })
-}
-
-test "a .npy frame has two dimensions, and the run's type and order" with scenarios {
-  number = each(counting.all_types())
-  (shape, order) = each(("(2, 1, 3)", "False"), ("(1, 3, 2)", "True"))
-  with_tool(() => {
-    _ = round_trip(number.array(shape, order, [1, 2, 3, 4, 5, 6]) + [9])
-
-    // It's padded as NumPy would pad it.
-    var expected = number.array("(1, 3)", order, [])
-    _ = expected.pop()
-    expected.grow_to(127, ' ')
-    expected[8] = 118
-    expect unpacked_with("--frame 1") == concat([expected, "\n", number.raw([4, 5, 6])])
-  })
-}
-
-test "a single image is its own frame 0" with scenarios {
-  with_tool(() => {
-    _ = round_trip(picture)
-    expect unpacked_with("--frame 0") == picture
-    expect run_command("info packed --frame 0").stdout
-      == "image:   3 by 2 pixels of u8\nmasked:  0 of them\nmethod:  neighbors\n"
-  })
-}
-
-test "a frame that isn't there is a wrong command, and nothing is written" with scenarios {
-  command = each("unpack packed out", "unpack packed -", "info packed")
-  with_tool(() => {
-    _ = round_trip(pgm_run)
-    for frame in [2, -1, 65_535] {
-      expect run_command("{command} --frame {frame}")
-        == refused(2, "--frame has to be from 0 to 1 for packed")
-    }
-
-    _ = round_trip(picture)
-    expect run_command("{command} --frame 1") == refused(2, "--frame has to be 0 for packed")
-    expect read_file("out") is none
-  })
-}
-
-test "info gives each frame's own mask and method" with scenarios {
-  rings = Scene { width: 100, height: 100, background: 500.0 }.expose().image
-  ramp = Image.filled_by(100, 100, (x, y) => if x == y { -1 } else { i32(9 * x + y) })
-  counts = (rings.pixels + ramp.pixels).map(pixel => i128(pixel))
-  with_tool(() => {
-    _ = round_trip(NumberType { size: 4, is_signed: true }.array("(2, 100, 100)", "False", counts))
-    first = run_command("info packed --frame 0").stdout
-    expect first.lines().map(line => copy line.cut(':').0)
-      == ["image", "masked", "method", "center", "stretch"]
-    expect first.contains("center:  x 46.00, y 53.00\n")
-    expect run_command("info packed --frame 1").stdout
-      == "image:   100 by 100 pixels of i32\nmasked:  100 of them\nmethod:  neighbors\n"
   })
 }
 
