@@ -111,7 +111,7 @@ test "mistakes on the command line" with scenarios {
   })
 }
 
-test "any other option that's repeated takes its last value" with scenarios {
+test "an option that's repeated takes its last value, unless it's --gap" with scenarios {
   with_tool(() => {
     _ = round_trip("ab", "--width 9 --width 2 --height 1 --type i32 --type u8")
     expect printed("unpack packed - --type u16 --type u8 --frame 1 --frame 0") == "ab"

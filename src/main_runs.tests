@@ -2,7 +2,7 @@
 import server/scenarios { CommandResult, read_file, run_command, write_file }
 import ./counting { NumberType }
 import ./image { Image }
-import ./main { pgm_run, picture, refused, round_trip, unpacked_with, with_tool }
+import ./main { pgm_run, picture, printed, refused, round_trip, unpacked_with, with_tool }
 import ./sample { Scene }
 
 const raw_run = "HHabcdefghijkl"
@@ -49,6 +49,16 @@ test "a PGM's run comes back with what follows it, and --gap is for every frame"
     expect run_command("unpack packed -") == CommandResult { stdout: pgm_run }
     expect run_command("info packed").stdout.contains("\nframes:  2\nmasked:  3 of them\n")
     expect run_command("pack in - --gap 256").exit_code == 2
+  })
+}
+
+test "info counts the pixels that --gap named in one frame, if that frame is there" with scenarios {
+  with_tool(() => {
+    _ = round_trip("P5\n2 2\n255\nabxdP5\n2 2\n255\nefxx", "--gap=120")
+    expect printed("info packed --frame 1")
+      == "image:   2 by 2 pixels of u8\nmasked:  2 of them\nmethod:  neighbors\n"
+    expect run_command("info packed --frame 2")
+      == refused(2, "--frame has to be from 0 to 1 for packed")
   })
 }
 
@@ -113,6 +123,14 @@ test "a frame that isn't there is a wrong command, and nothing is written" with 
     _ = round_trip(picture)
     expect run_command("{command} --frame 1") == refused(2, "--frame has to be 0 for packed")
     expect read_file("out") is none
+  })
+}
+
+test "a damaged run is called damaged, even if the frame wouldn't be there" with scenarios {
+  command = each("unpack cut -", "info cut")
+  with_tool(() => {
+    write_file("cut", "RPK\u{2}cut short")
+    expect run_command("{command} --frame 5") == refused(1, "cut: it's damaged")
   })
 }
 

@@ -1,5 +1,5 @@
 // Tests of `unpack --type`.
-import server/scenarios { read_file, read_file_bytes, run_command, write_file }
+import server/scenarios { CommandResult, read_file, read_file_bytes, run_command, write_file }
 import ./counting { NumberType }
 import ./main { pgm_run, printed, refused, round_trip, unpacked_with, with_tool }
 
@@ -49,6 +49,18 @@ test "--type leaves out skipped bytes, and a single image is still its frame 0" 
     expect printed("unpack packed - --type u16be") == "BA\0C\0\0zy"
     expect printed("unpack packed - --frame 0 --type i32") == "AB\0\0C\0\0\0\0\0\0\0yz\0\0"
     expect unpacked_with("--type i64") == counts
+  })
+}
+
+test "a PGM of 16 bits is refused as u8, unless a later --type holds its counts" with scenarios {
+  with_tool(() => {
+    expect run_command("pack - packed", input: "P5\n2 1\n999\n\0a\u{1}b") == CommandResult {}
+    check_unpack_is_refused(
+      "--type u8",
+      "packed: its pixels run from 97 to 354, which doesn't fit in --type u8",
+    )
+    expect run_command("unpack packed ./packed") == refused(2, "the output would replace the input")
+    expect printed("unpack packed - --type u8 --type i16") == "a\0b\u{1}"
   })
 }
 
