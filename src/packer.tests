@@ -1,24 +1,15 @@
 import random
 import ./archive { Refusal }
+import ./drawing { Ground, raw_file, raw_layout }
 import ./geometry { Geometry, Stretch }
 import ./image { PixelType, Side }
 import ./neighbors { Predictor }
 import ./sample { Scene }
 import ./unpacking { masked_in, resealed, unpacked }
 
-fn layout_of(image: Image) -> Layout {
-  Layout { start: 0, width: image.width, height: image.height, pixel_type: :i32 }
-}
-
-fn file_of(image: Image) -> List<u8> {
-  var file = List.filled(4 * image.pixels.size, u8(0))
-  PixelType.i32.write(image.pixels, edit file)
-  file
-}
-
 fn packed_image(image: Image) -> List<u8> {
-  packed = pack(file_of(image), layout_of(image))
-  expect unpacked(packed) == file_of(image)
+  packed = pack(raw_file(image), raw_layout(image))
+  expect unpacked(packed) == raw_file(image)
   packed
 }
 
@@ -49,7 +40,7 @@ test "any file comes back, with the bytes around its pixels" (
   var file = header + rest
   file.grow_to(layout.end(), 255)
 
-  // Drawn bytes are hardly ever 64-bit counts that fit. main.tests has the ones that are refused.
+  // Drawn bytes are hardly ever 64-bit counts that fit. main_wide_counts.tests has the others.
   if pixel_type.size == 8 {
     pixel_type.write(layout.read(file).pixels, edit file[layout.start..layout.end()])
   }
@@ -58,18 +49,13 @@ test "any file comes back, with the bytes around its pixels" (
 }
 
 type DrawnSide = Int where 1 <= it <= 60
-type Ground = rings(background: u16) | noise(bits: u8) | flat(i32)
 data Patch { x: u8, y: u8, width: u8, height: u8, value: i32, is_hatched: Bool }
 
 // Patches stand for gaps, dead pixels, spots and counts that no detector would give.
-fn drawn_image(width: Side, height: Side, ground: Ground, patches: [Patch]) -> Image {
-  var rng = random.new(1)
-  var image = match ground {
-    :rings(counts) =>
-      Scene { width, height, rings: 3, background: 0.05 + F64(counts) }.expose().image
-    :noise(bits) => Image.filled_by(width, height, (_, _) => i32.wrap(rng.below(2 << (bits % 32))))
-    :flat(value) => Image.filled_by(width, height, (_, _) => value)
-  }
+fn drawn_image(width: Side, height: Side, ground: Ground<u16>, patches: [Patch]) -> Image {
+  var image = ground.draw(width, height, 1, counts => {
+    Scene { width, height, rings: 3, background: 0.05 + F64(counts) }.expose().image
+  })
 
   for patch in patches {
     (left, top) = (patch.x % width, patch.y % height)
@@ -87,7 +73,7 @@ fn drawn_image(width: Side, height: Side, ground: Ground, patches: [Patch]) -> I
 test "any image comes back by every method, and with any center" (
   width: DrawnSide,
   height: DrawnSide,
-  ground: Ground,
+  ground: Ground<u16>,
   patches: List<Patch>,
   pixel_type: PixelType,
   predictor: Predictor,
@@ -111,14 +97,14 @@ test "any image comes back by every method, and with any center" (
 test "any image comes back with any of its counts named as the gap, which is masked" (
   width: DrawnSide,
   height: DrawnSide,
-  ground: Ground,
+  ground: Ground<u16>,
   patches: List<Patch>,
   which: u16,
 ) {
   image = drawn_image(width, height, ground, patches)
   gap = image.pixels[which % image.pixels.size]
-  packed = pack(file_of(image), layout_of(image), i128(gap))
-  expect unpacked(packed) == file_of(image)
+  packed = pack(raw_file(image), raw_layout(image), i128(gap))
+  expect unpacked(packed) == raw_file(image)
   is_masked = masked_in(packed)
   for i, pixel in image.pixels { expect pixel != gap or is_masked[i] }
 }
@@ -137,9 +123,9 @@ test "rings and their mask come back across strips" {
   image = drawn_image(4100, 70, :rings(3), patches)
   masks = gaps.find(image)
   method = Method.rings(banding.fit(image, masks, Geometry { x: 482_816, y: 9498 }))
-  packed = pack_by(method, file_of(image), layout_of(image), image, masks)
+  packed = pack_by(method, raw_file(image), raw_layout(image), image, masks)
   expect archive.parse(packed).strips.size == 2
-  expect unpacked(packed, each(0, 1 << 28)) == file_of(image)
+  expect unpacked(packed, each(0, 1 << 28)) == raw_file(image)
 }
 
 test "an image with several strips comes back" {
@@ -149,8 +135,8 @@ test "an image with several strips comes back" {
 
 test "the check tells a wrong file from the right one" {
   packed = packed_image(ramp_with_a_gap())
-  expect restores(packed, file_of(ramp_with_a_gap()))
-  file = file_of(ramp_with_a_gap())
+  expect restores(packed, raw_file(ramp_with_a_gap()))
+  file = raw_file(ramp_with_a_gap())
   expect not restores(packed, file + [0]) and not restores(packed, file[..file.size - 1])
   expect not restores(packed, file[..file.size - 1] + [file[file.size - 1] ^ 1])
   expect not restores(packed, "other") and not restores("other", "other")
@@ -176,7 +162,7 @@ test "a forged file is refused, or still gives the right counts" (position: u16,
   var forged = packed_image(image)
   forged[position % forged.size] = byte
   restored = unpacked(resealed(forged)) catch _ { return }
-  expect restored == file_of(image)
+  expect restored == raw_file(image)
 }
 
 test "a forged width is refused, even if it only adds zeros that a CRC wouldn't see" {
@@ -192,7 +178,7 @@ test "rings are used where they help, and neighbors elsewhere" {
 
 test "looking for rings never makes a file larger" (pixels: [i32; 30]) {
   image = each(small_rings(), Image.filled_by(20, 18, (x, y) => pixels[(x * y) % 30]))
-  by_neighbors = pack_by_neighbors(file_of(image), layout_of(image), image, gaps.find(image))
+  by_neighbors = pack_by_neighbors(raw_file(image), raw_layout(image), image, gaps.find(image))
   expect packed_image(image).size <= by_neighbors.size
 }
 
@@ -307,7 +293,7 @@ test "the empty space between real rings isn't masked as a void" {
 
 test "a named gap is obeyed even if it's a common count, and the file grows" {
   image = Scene { width: 128, height: 128, rings: 4, background: 0.5 }.expose().image
-  named = pack(file_of(image), layout_of(image), 0)
+  named = pack(raw_file(image), raw_layout(image), 0)
   expect masked_in(named) == image.pixels.map(pixel => pixel == 0)
   expect named.size > packed_image(image).size
 }

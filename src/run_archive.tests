@@ -1,9 +1,10 @@
 import codec
 import sha256
 import ./banding
+import ./drawing { raw_file, raw_layout }
 import ./gaps
 import ./geometry { Geometry }
-import ./image { Image, PixelType }
+import ./image { Image }
 import ./mask
 import ./packer
 import ./range_coder { Encoder }
@@ -12,17 +13,11 @@ import ./sample { Scene }
 import ./strips { Method }
 import ./unpacking { counts_in, resealed, unpacked, written_as }
 
-fn file_of(image: Image) -> List<u8> {
-  var file = List.filled(4 * image.pixels.size, u8(0))
-  PixelType.i32.write(image.pixels, edit file)
-  file
-}
-
 // Packs one frame by these sensitivities and by bands that suit `even`, and expects it to come
 // back. Returns the frame's own size.
 fn round_trip(image: Image, even: Image, sensitivity: Sensitivity) -> Int {
-  layout = Layout { start: 0, width: image.width, height: image.height, pixel_type: :i32 }
-  (file, masks) = (file_of(image), gaps.find(image))
+  layout = raw_layout(image)
+  (file, masks) = (raw_file(image), gaps.find(image))
   pattern = banding.fit(even, masks, Geometry { x: 0, y: 0 })
   method = Method.uneven_rings(pattern, Frozen.of(sensitivity))
 
@@ -31,7 +26,7 @@ fn round_trip(image: Image, even: Image, sensitivity: Sensitivity) -> Int {
   archive.put_pixels(edit bytes, encoder, method, strips.encode(image, masks, method))
   bytes.put_le32(archive.parse(packer.pack(file, layout)).checksum)
 
-  roots = packer.pack(file_of(sensitivity.roots), layout)
+  roots = packer.pack(raw_file(sensitivity.roots), layout)
   draft = Draft {
     coded_sensitivity: sensitivity_section(sensitivity.fraction_bits, roots),
     frames: [Coded { shares_mask: false, bytes }],

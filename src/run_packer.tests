@@ -1,15 +1,12 @@
-import random
+import ./drawing { Ground, raw_file, raw_layout }
 import ./image { Image, Layout, PixelType }
 import ./sample { Scene }
 import ./unpacking { resealed, unpacked }
 
 // Raw frames of i32, after a header of three bytes.
 fn run_of(images: [Image]) -> (List<u8>, Run) {
-  first = Layout { start: 3, width: images[0].width, height: images[0].height, pixel_type: :i32 }
-  run = Run.in_a_row(:raw, first, images.size)
-  var file = List.filled(run.end(), u8(7))
-  PixelType.i32.write(images.flat_map(image => image.pixels), edit file[3..])
-  (file, run)
+  run = Run.in_a_row(:raw, Layout { ..raw_layout(images[0]), start: 3 }, images.size)
+  (List.filled(3, u8(7)) + images.flat_map(image => raw_file(image)), run)
 }
 
 // Expects the run and each of its frames to come back, and it to be no larger than the owner's
@@ -127,17 +124,12 @@ test "a frame without rings falls back to neighbors, among frames that use sensi
 }
 
 type DrawnSide = Int where 1 <= it <= 24
-type Ground = rings(beam: u8) | noise(bits: u8) | flat(i32)
-data DrawnExposure { ground: Ground, odd_pixels: List<(u16, i32)> }
+data DrawnExposure { ground: Ground<u8>, odd_pixels: List<(u16, i32)> }
 
 fn drawn_frame(scene: Scene, exposure: DrawnExposure) -> Image {
-  var rng = random.new(scene.frame)
-  var image = match exposure.ground {
-    :rings(beam) => scene.expose_through((x, y) => F64(beam) * patchy(x, y)).image
-    :noise(bits) =>
-      Image.filled_by(scene.width, scene.height, (_, _) => i32.wrap(rng.below(2 << (bits % 32))))
-    :flat(value) => Image.filled_by(scene.width, scene.height, (_, _) => value)
-  }
+  var image = exposure.ground.draw(scene.width, scene.height, scene.frame, beam => {
+    scene.expose_through((x, y) => F64(beam) * patchy(x, y)).image
+  })
 
   for (place, count) in exposure.odd_pixels { image.pixels[place % image.pixels.size] = count }
   image
