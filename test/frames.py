@@ -1,15 +1,11 @@
 #!/usr/bin/env python3
 # Runs the built program on runs that are too long for the other tests.
 import math
-import os
 import random
 import subprocess
 import time
 
-
-def run(*arguments):
-    command = [os.environ["PROGRAM"], *arguments]
-    return subprocess.run(command, check=True, capture_output=True).stdout
+from program import PROGRAM, round_trip, run
 
 
 def seconds(*arguments):
@@ -17,16 +13,9 @@ def seconds(*arguments):
     times = []
     for _ in range(5):
         start = time.monotonic()
-        subprocess.run([os.environ["PROGRAM"], *arguments], check=True, stdout=subprocess.DEVNULL)
+        subprocess.run([PROGRAM, *arguments], check=True, stdout=subprocess.DEVNULL)
         times.append(time.monotonic() - start)
     return min(times)
-
-
-def pack(original, *options):
-    with open("in", "wb") as file:
-        file.write(original)
-    run("pack", "in", "packed", *options)
-    assert run("unpack", "packed", "-") == original
 
 
 def blotches(x, y):
@@ -37,13 +26,13 @@ def blotches(x, y):
 # A smooth picture that's in every frame mustn't be taken for the detector's sensitivity.
 random.seed(1)
 pixels = bytes(blotches(x, y) for _ in range(20) for y in range(128) for x in range(128))
-pack(pixels, "--width", "128", "--height", "128", "--type", "u8", "--frames", "20")
+round_trip(pixels, "--width", "128", "--height", "128", "--type", "u8", "--frames", "20")
 for k in range(20):
     assert run("info", "packed", "--frame", str(k)).endswith(b"method:  neighbors\n")
 
 # No frame leans on another, so twenty that repeat take as long to unpack as any two hundred.
 frames = [run("sample", "-", "--side", "512", "--seed", str(k))[128:] for k in range(20)] * 10
-pack(b"".join(frames), "--width", "512", "--height", "512", "--type", "i32", "--frames", "200")
+round_trip(b"".join(frames), *"--width 512 --height 512 --type i32 --frames 200".split())
 whole = seconds("unpack", "packed", "-")
 for k in (0, 199):
     assert run("unpack", "packed", "-", "--frame", str(k)) == frames[k]

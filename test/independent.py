@@ -4,15 +4,11 @@ import math
 import os
 import random
 import struct
-import subprocess
+
+from program import round_trip, run
 
 random.seed(1)
 SIDE = 512
-
-
-def run(*arguments):
-    command = [os.environ["PROGRAM"], *arguments]
-    return subprocess.run(command, check=True, capture_output=True).stdout
 
 
 def poisson(mean):
@@ -34,10 +30,7 @@ def check(name, mean_at, method, most):
                 bits -= (count * math.log(mean) - mean - math.lgamma(count + 1)) / math.log(2)
 
     original = b"P5\n%d %d\n65535\n" % (SIDE, SIDE) + struct.pack(">%dH" % len(counts), *counts)
-    with open("in.pgm", "wb") as file:
-        file.write(original)
-    run("pack", "in.pgm", "packed")
-    assert run("unpack", "packed", "-") == original, name
+    round_trip(original)
 
     info = run("info", "packed").decode()
     ratio = 8 * os.path.getsize("packed") / bits

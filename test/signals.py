@@ -7,7 +7,8 @@ import os
 import signal
 import subprocess
 
-PROGRAM = os.environ["PROGRAM"]
+from program import PROGRAM, run
+
 BLANK = os.path.join(os.path.dirname(__file__), "blank.rpk")
 MOST_BYTES = 16 << 20
 
@@ -42,10 +43,6 @@ def bytes_after(number, command):
         else:
             assert process.returncode == -number, command
         return os.fstat(hidden.fileno()).st_size - size
-
-
-def run(*arguments, **options):
-    subprocess.run([PROGRAM, *arguments], check=True, **options)
 
 
 # Trailing bytes make a large file quickly, and it's written as one piece.
