@@ -2,7 +2,7 @@
 // noise.
 import random { Rng }
 import /src/sample { Scene }
-import ./runs { Experiment, Pixel, any_experiment, is_near_noise, round_detector, side }
+import ./experiments { Experiment, Pixel, any_experiment, is_near_noise, round_detector, side }
 
 // One pixel in 100 is 30 times as sensitive.
 fn with_hot_pixels(take detector: List<Pixel>, edit rng: Rng) -> List<Pixel> {
