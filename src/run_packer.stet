@@ -1,10 +1,11 @@
 // Turns a run of frames into one packed file.
 import parallel
 import ./archive { Archive }
-import ./calibration { Calibration, Frame }
+import ./calibration { Calibration }
 import ./image { Layout, TooWide }
 import ./mask
 import ./packer { FailedCheck, restores }
+import ./pixel_totals { Frame }
 import ./range_coder { Encoder }
 import ./run_archive { Coded, Draft }
 import ./runs { Run }
