@@ -1,11 +1,10 @@
 // Measures each pixel's sensitivity from a run itself, as its counts over those that the frames'
 // rings lead us to expect. Uneven pixels blur the rings in turn, so both are fitted by turns.
 import parallel
-import ./banding
 import ./bands { Pattern }
-import ./geometry { Geometry }
 import ./image { Image }
-import ./pixel_totals { Frame, Total, widest_miss }
+import ./overlooked_rings
+import ./pixel_totals { Frame, Total }
 import ./search
 import ./sensitivity { Sensitivity, max_fraction_bits }
 
@@ -26,8 +25,8 @@ pub fn calibrate(found: [Pattern?], frame_at: pure fn(Int) -> Frame) -> Calibrat
   var totals = pixel_totals.measure(patterns, frame_at)
   if not is_uneven(totals) { return none }
 
-  if overlooked_rings(patterns, frame_at) is some(placed) {
-    patterns = parallel.filled_by(found.size, k => fit_at(frame_at(k), placed))
+  if overlooked_rings.find(patterns, frame_at) is some(placed) {
+    patterns = parallel.filled_by(found.size, k => frame_at(k).fit_at(placed))
     totals = pixel_totals.measure(patterns, frame_at)
   } else if found.all(pattern => pattern is none) and is_smooth(totals, patterns[0].width) {
     // A smooth picture with no rings is what the detector saw, and isn't its sensitivity.
@@ -43,63 +42,7 @@ pub fn calibrate(found: [Pattern?], frame_at: pure fn(Int) -> Frame) -> Calibrat
   Calibration { sensitivity: rounded(totals, patterns[0]), patterns }
 }
 
-fn fit(frame: Frame) -> Pattern { fit_at(frame, search.find(frame.image, frame.masks)) }
-
-fn fit_at(frame: Frame, placed: Geometry) -> Pattern {
-  banding.fit(frame.image, frame.masks, placed)
-}
-
-// In a shorter run, comparing frames would add too much to the time.
-const least_frames_to_compare = 16
-
-// Another center has to take this much off the misfit, so that chance can't choose it.
-const least_gain = 0.02
-
-// In a frame by itself, the search can take the panels for rings. The rounds wouldn't mend that,
-// since the real rings would be taken for sensitivities, which costs much if they change. But what
-// changes from frame to frame is free of the detector. So this searches that, in a few frames, and
-// returns the rings' place if it suits those frames better than their own patterns do.
-fn overlooked_rings(patterns: [Pattern], frame_at: pure fn(Int) -> Frame) -> Geometry? {
-  if patterns.size < least_frames_to_compare { return none }
-  few = pixel_totals.lit_frames(patterns)
-  (own, frames) = (few.map(k => copy patterns[k]), parallel.map(few, k => frame_at(k)))
-  usual = pixel_totals.measure_against_flat(own, frames)
-  offers = [0, frames.size - 1].filter_map(i => {
-    changes = pixel_totals.evened(frames[i], usual, frames.size)
-    placed = try search.find_if_clear(changes.image, changes.masks)
-    if own.all(pattern => is_near(pattern.geometry, placed)) { return none }
-    some((placed, misfit(parallel.map(frames, frame => fit_at(frame, placed)), frames)))
-  })
-
-  (placed, least) = try offers.min_by(offer => offer.1)
-  if least < (1.0 - least_gain) * misfit(own, frames) { placed } else { none }
-}
-
-// The rounds can mend a center that's this near.
-fn is_near(a: Geometry, b: Geometry) -> Bool {
-  max((a.x - b.x).abs(), (a.y - b.y).abs()) <= 2 * geometry.units_per_pixel
-}
-
-// How far the counts are from these patterns, once each pixel's sensitivity is allowed for. It's a
-// sum of variances, to which a spot can't add much.
-fn misfit(patterns: [Pattern], frames: [Frame]) -> F64 {
-  usual = pixel_totals.median_sensitivities(patterns, k => frames[k])
-  var sums = List.filled(usual.size, 0.0)
-  for k, pattern in patterns {
-    pixel_totals.each_unmasked_pixel(
-      frames[k],
-      pattern,
-      edit sums,
-      (edit sum, at, count, average) => {
-        likely = F64(usual[at]) * average
-        variance = 1.0 + (count.abs() + likely.abs()) / 2.0
-        sum += min((count - likely).powi(2) / variance, widest_miss * widest_miss)
-      },
-    )
-  }
-
-  sums.sum()
-}
+fn fit(frame: Frame) -> Pattern { frame.fit_at(search.find(frame.image, frame.masks)) }
 
 // Counting noise alone makes the totals miss by one variance on average. Sensitivities take over a
 // bit each to store, so they can only pay if the totals miss by twice that.

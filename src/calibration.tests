@@ -1,3 +1,4 @@
+import ./banding
 import ./gaps
 import ./sample { Scene }
 

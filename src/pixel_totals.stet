@@ -2,10 +2,13 @@
 // Their ratio is the pixel's sensitivity.
 import ./banding
 import ./bands { Pattern }
+import ./geometry { Geometry }
 import ./image { Image }
 import ./mask
 
 pub data Frame { image: Image, masks: List<mask.Row> }
+
+pub fn Frame.fit_at(self, placed: Geometry) -> Pattern { banding.fit(@image, @masks, placed) }
 
 // A pixel's counts over the whole run, and what they'd be at a sensitivity of 1.
 pub data Total { counts: F64 = 0.0, expected: F64 = 0.0 }
