@@ -1,5 +1,6 @@
 import ./banding
 import ./gaps
+import ./image { Image }
 import ./sample { Scene }
 
 fn striped(x: Int, y: Int) -> F64 { 0.8 + 0.05 * F64((7 * x + y * y) % 9) }
@@ -47,7 +48,8 @@ test "a pixel that's always masked isn't measured, and one that never counts exp
   var images = frames_through((x, y) => if (x, y) == (5, 0) { 0.0 } else { striped(x, y) })
   for edit image in images { image.pixels[9] = -1 }
   found = calibrated(images) else panic("the pixels are uneven")
-  expect found.sensitivity.roots.pixels[9] == unmeasured and found.average_at(0, 5, 0) == 0.0
+  expect found.sensitivity.roots.pixels[9] == rounding.unmeasured
+    and found.average_at(0, 5, 0) == 0.0
 }
 
 test "an even detector, a dark run and a single frame have no sensitivities" {

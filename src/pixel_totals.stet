@@ -13,13 +13,15 @@ pub fn Frame.fit_at(self, placed: Geometry) -> Pattern { banding.fit(@image, @ma
 // A pixel's counts over the whole run, and what they'd be at a sensitivity of 1.
 pub data Total { counts: F64 = 0.0, expected: F64 = 0.0 }
 
+pub fn Total.is_measured(self) -> Bool { @expected > 0.0 }
+
 pub fn Total.sensitivity(self) -> F64 {
-  if @expected > 0.0 { @counts / @expected } else { 1.0 }
+  if @is_measured() { @counts / @expected } else { 1.0 }
 }
 
 // In variances of the counting noise.
 pub fn Total.squared_miss(self) -> F64 {
-  if @expected > 0.0 { (@counts - @expected).powi(2) / @expected } else { 0.0 }
+  if @is_measured() { (@counts - @expected).powi(2) / @expected } else { 0.0 }
 }
 
 const rows_per_job = 16

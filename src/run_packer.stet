@@ -7,6 +7,7 @@ import ./mask
 import ./packer { FailedCheck, restores }
 import ./pixel_totals { Frame }
 import ./range_coder { Encoder }
+import ./rounding
 import ./run_archive { Coded, Draft }
 import ./runs { Run }
 import ./sensitivity { Sensitivity }
@@ -123,7 +124,7 @@ fn pack_sensitivity(sensitivity: Sensitivity, frame: Layout) -> List<u8> {
   layout = run_archive.layout_of_roots(frame)
   var roots = List.filled(layout.end(), u8(0))
   layout.pixel_type.write(sensitivity.roots.pixels, edit roots)
-  packed = packer.pack(roots, layout, calibration.unmeasured)
+  packed = packer.pack(roots, layout, rounding.unmeasured)
   run_archive.sensitivity_section(sensitivity.fraction_bits, packed)
 }
 
