@@ -6,7 +6,7 @@
 import parallel
 import ./bands { Pattern }
 import ./geometry { Geometry }
-import ./pixel_totals { Frame, widest_miss }
+import ./pixel_totals { Frame, each_unmasked_pixel, widest_miss }
 import ./search
 
 // In a shorter run, comparing frames would add too much to the time.
@@ -44,16 +44,11 @@ fn misfit(patterns: [Pattern], frames: [Frame]) -> F64 {
   usual = pixel_totals.median_sensitivities(patterns, k => frames[k])
   var sums = List.filled(usual.size, 0.0)
   for k, pattern in patterns {
-    pixel_totals.each_unmasked_pixel(
-      frames[k],
-      pattern,
-      edit sums,
-      (edit sum, at, count, average) => {
-        likely = F64(usual[at]) * average
-        variance = 1.0 + (count.abs() + likely.abs()) / 2.0
-        sum += min((count - likely).powi(2) / variance, widest_miss * widest_miss)
-      },
-    )
+    each_unmasked_pixel(frames[k], pattern, edit sums, (edit sum, at, count, average) => {
+      likely = F64(usual[at]) * average
+      variance = 1.0 + (count.abs() + likely.abs()) / 2.0
+      sum += min((count - likely).powi(2) / variance, widest_miss * widest_miss)
+    })
   }
 
   sums.sum()
