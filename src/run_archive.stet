@@ -17,11 +17,11 @@
 // No frame depends on another, so any one can be decoded alone.
 import cursor { Cursor }
 import ./archive { Archive, Refusal, Shared }
+import ./decoding
 import ./formats
 import ./image { Layout }
 import ./runs { Container, FrameCount, Run }
 import ./sensitivity { FractionBits, Sensitivity }
-import ./unpacker
 
 const version = 2
 
@@ -134,9 +134,9 @@ fn parse_body(edit input: Cursor) -> RunArchive? {
   }
 
   var frames = List<Frame>(), header_bytes = 0
-  spec room = input.remaining()
+  spec available = input.remaining()
   for k in 0..count {
-    invariant frames.size == k and 0 <= header_bytes <= room - input.remaining()
+    invariant frames.size == k and 0 <= header_bytes <= available - input.remaining()
 
     header = input.length_prefixed()
     header_bytes += header.size
@@ -170,8 +170,13 @@ pub fn sensitivity_section(fraction_bits: FractionBits, packed_roots: [u8]) -> L
 }
 
 // The sensitivities are all kept in memory, so a few bytes mustn't stand for billions of them.
+// Their roots may take this many bytes, and so many more for each byte of their section. Both are
+// part of the format, since lower ones would refuse runs that were packed earlier.
+const root_bytes_allowed = 1 << 28
+const root_bytes_per_section_byte = 256
+
 pub fn can_hold(section: [u8], frame: Layout) -> Bool {
-  layout_of_roots(frame).end() <= unpacker.usual_room + 256 * section.size
+  layout_of_roots(frame).end() <= root_bytes_allowed + root_bytes_per_section_byte * section.size
 }
 
 fn read_sensitivity(section: [u8], frame: Layout) -> Sensitivity? {
@@ -180,7 +185,7 @@ fn read_sensitivity(section: [u8], frame: Layout) -> Sensitivity? {
   fraction_bits = try FractionBits.of(input.varint_size())
   layout = layout_of_roots(frame)
   roots = archive.parse_frame(input.rest, layout)
-  unpacker.decode_image(roots, piece => bytes.extend(piece.bytes()), unpacker.usual_room)
+  decoding.decode_image(roots, piece => bytes.extend(piece.bytes()), decoding.usual_batch_bytes)
   if bytes.size != layout.end() { return none }
   Sensitivity { roots: layout.read(bytes), fraction_bits }
 }

@@ -97,7 +97,15 @@ test "with --type, pinned runs give just their frames' counts, whether or not th
     whole.extend(counts)
   }
 
-  for room in [0, unpacker.usual_room] { expect counts_in(packed, room) == whole }
+  for room in [0, decoding.usual_batch_bytes] { expect counts_in(packed, room) == whole }
+}
+
+test "the largest frame whose sensitivities a section can hold never changes" {
+  // Each row beyond 8,192 takes another 128 bytes of the section.
+  (section_size, tallest) = each((127, 8192), (128, 8193), (128_000, 9192))
+  section = List.filled(section_size, u8(0))
+  frame = Layout { start: 0, width: 8192, height: tallest, pixel_type: :u8 }
+  expect can_hold(section, frame) and not can_hold(section, Layout { ..frame, height: tallest + 1 })
 }
 
 test "the pinned runs share masks and sensitivities" {

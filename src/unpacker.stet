@@ -6,7 +6,8 @@
 import crc
 import parallel
 import ./archive { Archive, Refusal }
-import ./conversion { DoesNotFit, Pixels }
+import ./conversion { DoesNotFit }
+import ./decoding { Piece, decode_image, usual_batch_bytes }
 import ./formats
 import ./image { PixelType }
 import ./mask
@@ -15,10 +16,6 @@ import ./run_archive { RunArchive }
 import ./runs { FrameCount }
 import ./shared_mask
 import ./strips
-
-// About how many bytes of pixels and mask are decoded at once. Only tests choose another.
-pub const usual_room = 1 << 28
-const bytes_per_run = 24
 
 pub type Stored = image(Archive) | run(RunArchive) | frame(header: List<u8>, Archive)
 
@@ -56,19 +53,9 @@ fn Stored.trailer(self) -> [u8] {
   }
 }
 
-// A part of the original. Its other bytes are its headers and whatever follows its last pixel.
-pub type Piece = pixels(Pixels) | other(List<u8>)
-
-pub fn Piece.bytes(self) -> [u8] {
-  match self {
-    :pixels(pixels) => pixels.bytes
-    :other(bytes) => bytes
-  }
-}
-
-fn Piece.write<E>(self, wanted: PixelType?, emit: fn([u8]) fails E) {
-  pixel_type = wanted else return emit(@bytes())
-  if self is :pixels(pixels) { pixels.convert(pixel_type, emit) }
+fn write_piece<E>(piece: Piece, wanted: PixelType?, emit: fn([u8]) fails E) {
+  pixel_type = wanted else return emit(piece.bytes())
+  if piece is :pixels(pixels) { pixels.convert(pixel_type, emit) }
 }
 
 // An original whose checksum has passed. If it was too large to keep, it's decoded again.
@@ -77,7 +64,7 @@ pub type Original { stored: Stored, room: Size, kept: List<Piece>?, wanted: Pixe
 // If a type is wanted, the result gives just the pixels, in that type.
 pub fn unpack(
   packed: [u8],
-  room: Size = usual_room,
+  room: Size = usual_batch_bytes,
   frame: Int? = none,
   wanted: PixelType? = none,
 ) -> Original fails Refusal | NoSuchFrame | ImageFollows | DoesNotFit {
@@ -108,8 +95,9 @@ pub fn Original.each_piece<E>(self, emit: fn([u8]) fails E) {
   claim never panics
 
   match @kept {
-    some(pieces) => for piece in pieces { piece.write(@wanted, emit) }
-    none => @stored.decode(piece => piece.write(@wanted, emit), min(@room, @stored.brief_room()))
+    some(pieces) => for piece in pieces { write_piece(piece, @wanted, emit) }
+    none =>
+      @stored.decode(piece => write_piece(piece, @wanted, emit), min(@room, @stored.brief_room()))
   }
 }
 
@@ -126,7 +114,7 @@ fn Stored.brief_room(self) -> Size {
 }
 
 // Passes on the original a piece at a time. The pieces can't be trusted unless this succeeds.
-pub fn Stored.decode<E>(self, emit: fn(take Piece) fails E, room: Size = usual_room) {
+pub fn Stored.decode<E>(self, emit: fn(take Piece) fails E, room: Size = usual_batch_bytes) {
   claim never panics
 
   match self {
@@ -179,42 +167,4 @@ fn decode_frames(run: RunArchive, first: Size, count: Size, room: Size) -> List<
     decode_image(run.frame(first + i), (take piece) => pieces.push(piece), room)
     pieces
   })
-}
-
-pub fn decode_image<E>(stored: Archive, emit: fn(take Piece) fails E, room: Size) {
-  claim never panics
-
-  layout = stored.layout
-  plan = stored.method.plan()
-  rows = strips.rows_per_strip(layout.width)
-  var checksum = crc.crc32c(archive.start_checksum(stored.original_size()), stored.header)
-  emit(:other(stored.header))
-
-  var decoder = Decoder(stored.coded_mask)
-  var reader = shared_mask.Reader(layout.width, stored.coded_shared_mask)
-  var masks = List<mask.Row>(), taken = 0
-  for y in 0..layout.height {
-    invariant reader.width == layout.width and masks.size <= y
-    invariant y == layout.height or (y - masks.size) % rows == 0
-    invariant every row in masks { row.width == layout.width }
-    invariant 0 <= taken <= masks.size << 22
-
-    masked = reader.next(edit decoder) else fail Refusal.damaged
-    taken += layout.row_size() + bytes_per_run * masked.runs.size
-    masks.push(masked)
-    if y + 1 < layout.height and (taken < room or (y + 1) % rows != 0) { continue }
-
-    top = y + 1 - masks.size
-    bytes = strips.decode(stored.strips[top / rows..], masks, top, plan, layout) catch _ {
-      fail Refusal.damaged
-    }
-
-    checksum = crc.crc32c(checksum, bytes)
-    emit(:pixels(Pixels { pixel_type: layout.coded_type(), bytes }))
-    masks.clear()
-    taken = 0
-  }
-
-  if crc.crc32c(checksum, stored.trailer) != stored.checksum { fail Refusal.damaged }
-  emit(:other(stored.trailer))
 }

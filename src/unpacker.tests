@@ -1,6 +1,7 @@
 import cursor
 import leb128
 import ./image { Layout }
+import ./mask
 import ./packer
 import ./range_coder { Coder, Encoder }
 import ./unpacking { counts_in, resealed, unpacked }
@@ -25,7 +26,7 @@ test "the pieces that are called pixels are just those between the header and th
       expect pixels.pixel_type == layout.pixel_type
       found.extend(pixels.bytes)
     },
-    each(0, usual_room),
+    each(0, usual_batch_bytes),
   )
   expect found == unpacked(tall)[layout.start..layout.end()]
 }
@@ -33,7 +34,7 @@ test "the pieces that are called pixels are just those between the header and th
 test "a wrong original is refused before any of it is given out, even if it isn't kept" {
   var forged = copy tall
   forged[forged.size - 5] ^= 1
-  expect unpack(resealed(forged), each(0, usual_room)) fails :damaged
+  expect unpack(resealed(forged), each(0, usual_batch_bytes)) fails :damaged
 }
 
 test "the counts are the same in another type, whether or not the original is kept" {
@@ -45,7 +46,7 @@ test "a count in the last strip that doesn't fit is refused before any is given 
   var file = List.filled(layout.end(), u8(1))
   file[file.size - 1] = 128
   packed = packer.pack(file, layout)
-  room = each(0, usual_room)
+  room = each(0, usual_batch_bytes)
   expect (unpack(packed, room).kept is none) == (room == 0)
   expect unpack(packed, room, wanted: :i8) fails DoesNotFit {
     counts: conversion.Range { smallest: 1, largest: 128 },

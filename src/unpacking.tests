@@ -3,10 +3,15 @@ import crc
 import ./archive
 import ./conversion
 import ./counting
+import ./decoding
 import ./image { PixelType }
 import ./unpacker
 
-pub fn unpacked(packed: [u8], room: Size = unpacker.usual_room, frame: Int? = none) -> List<u8> {
+pub fn unpacked(
+  packed: [u8],
+  room: Size = decoding.usual_batch_bytes,
+  frame: Int? = none,
+) -> List<u8> {
   var file = List<u8>()
   unpacker.unpack(packed, room, frame).each_piece(piece => file.extend(piece)) catch e {
     match e {
@@ -20,7 +25,11 @@ pub fn unpacked(packed: [u8], room: Size = unpacker.usual_room, frame: Int? = no
 }
 
 // Returns the counts that --type i64 gives.
-pub fn counts_in(packed: [u8], room: Size = unpacker.usual_room, frame: Int? = none) -> List<i128> {
+pub fn counts_in(
+  packed: [u8],
+  room: Size = decoding.usual_batch_bytes,
+  frame: Int? = none,
+) -> List<i128> {
   var counts = List<i128>()
   unpacker.unpack(packed, room, frame, :i64).each_piece(piece => {
     counts.extend(piece.load_le64s(bits => i128(Int.wrap(bits))))
