@@ -5,7 +5,7 @@ import ./geometry { Geometry, Stretch }
 import ./image { PixelType, Side }
 import ./neighbors { Predictor }
 import ./sample { Scene }
-import ./unpacking { masked_in, resealed, unpacked }
+import ./unpacking { least_memory, masked_in, resealed, unpacked }
 
 fn packed_image(image: Image) -> List<u8> {
   packed = pack(raw_file(image), raw_layout(image))
@@ -125,7 +125,7 @@ test "rings and their mask come back across strips" {
   method = Method.rings(banding.fit(image, masks, Geometry { x: 482_816, y: 9498 }))
   packed = pack_by(method, raw_file(image), raw_layout(image), image, masks)
   expect archive.parse(packed).strips.size == 2
-  expect unpacked(packed, each(0, 1 << 28)) == raw_file(image)
+  expect unpacked(packed, each(least_memory, unpacker.Limits {})) == raw_file(image)
 }
 
 test "an image with several strips comes back" {

@@ -11,7 +11,8 @@ import ./range_coder { Encoder }
 import ./run_packer
 import ./sample { Scene }
 import ./strips { Method }
-import ./unpacking { counts_in, resealed, unpacked, written_as }
+import ./unpacker { Limits }
+import ./unpacking { counts_in, least_memory, resealed, unpacked, written_as }
 
 // Packs one frame by these sensitivities and by bands that suit `even`, and expects it to come
 // back. Returns the frame's own size.
@@ -97,7 +98,7 @@ test "with --type, pinned runs give just their frames' counts, whether or not th
     whole.extend(counts)
   }
 
-  for room in [0, decoding.usual_batch_bytes] { expect counts_in(packed, room) == whole }
+  for limits in [least_memory, Limits {}] { expect counts_in(packed, limits) == whole }
 }
 
 test "the largest frame whose sensitivities a section can hold never changes" {

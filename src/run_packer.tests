@@ -1,7 +1,8 @@
 import ./drawing { Ground, raw_file, raw_layout }
 import ./image { Image, Layout, PixelType }
 import ./sample { Scene }
-import ./unpacking { resealed, unpacked }
+import ./unpacker { Limits }
+import ./unpacking { least_memory, resealed, unpacked }
 
 // Raw frames of i32, after a header of three bytes.
 fn run_of(images: [Image]) -> (List<u8>, Run) {
@@ -13,7 +14,8 @@ fn run_of(images: [Image]) -> (List<u8>, Run) {
 // bound.
 fn checked_pack(file: [u8], run: Run, gap: i128? = none) -> List<u8> {
   packed = pack(file, run, gap)
-  for room in [0, 2 * run.layout.end(), 1 << 28] { expect unpacked(packed, room) == file }
+  in_pairs = Limits { batch_bytes: 2 * run.layout.end(), kept_bytes: 4 * run.layout.end() }
+  for limits in [least_memory, in_pairs, Limits {}] { expect unpacked(packed, limits) == file }
 
   var bound = file.size - run.count() * run.layout.end() + 32
   for k, start in run.starts {

@@ -58,13 +58,27 @@ fn write_piece<E>(piece: Piece, wanted: PixelType?, emit: fn([u8]) fails E) {
   if piece is :pixels(pixels) { pixels.convert(pixel_type, emit) }
 }
 
+// How much memory unpacking takes. Only tests choose other limits.
+pub data Limits {
+  batch_bytes: Size = usual_batch_bytes,
+  kept_bytes: Size = 1 << 29,  // An original of this size is always kept, and so decoded only once.
+}
+
+// This much more is kept for each packed byte, so that an ordinary image is decoded only once,
+// however large it is.
+const kept_bytes_per_packed_byte = 16
+
+fn Limits.can_keep(self, original_size: Int, packed_size: Size) -> Bool {
+  original_size <= @kept_bytes + kept_bytes_per_packed_byte * packed_size
+}
+
 // An original whose checksum has passed. If it was too large to keep, it's decoded again.
-pub type Original { stored: Stored, room: Size, kept: List<Piece>?, wanted: PixelType? }
+pub type Original { stored: Stored, batch_bytes: Size, kept: List<Piece>?, wanted: PixelType? }
 
 // If a type is wanted, the result gives just the pixels, in that type.
 pub fn unpack(
   packed: [u8],
-  room: Size = usual_batch_bytes,
+  limits: Limits = Limits {},
   frame: Int? = none,
   wanted: PixelType? = none,
 ) -> Original fails Refusal | NoSuchFrame | ImageFollows | DoesNotFit {
@@ -72,14 +86,12 @@ pub fn unpack(
   claim terminates
 
   stored = parse(packed, frame)
-
-  // The second term saves an ordinary image, however large, from being decoded twice.
-  is_kept = stored.original_size() <= 2 * room + 16 * packed.size
+  is_kept = limits.can_keep(stored.original_size(), packed.size)
   var pieces = List<Piece>(), counts = conversion.Range {}
   stored.decode((take piece) => {
     if wanted is not none and piece is :pixels(pixels) { counts.include(pixels) }
     if is_kept { pieces.push(piece) }
-  }, room)
+  }, limits.batch_bytes)
 
   // This waits for the checksum, so that a damaged file is called damaged.
   if wanted is not none and frame is none and formats.begins_with_image(stored.trailer()) {
@@ -88,7 +100,12 @@ pub fn unpack(
 
   // A pipe can't take back what it was given, so every count is tested before any is written.
   if wanted is some(pixel_type) { counts.check_fits(pixel_type) }
-  Original { stored, room, kept: if is_kept { pieces } else { none }, wanted }
+  Original {
+    stored,
+    batch_bytes: limits.batch_bytes,
+    kept: if is_kept { pieces } else { none },
+    wanted,
+  }
 }
 
 pub fn Original.each_piece<E>(self, emit: fn([u8]) fails E) {
@@ -96,40 +113,46 @@ pub fn Original.each_piece<E>(self, emit: fn([u8]) fails E) {
 
   match @kept {
     some(pieces) => for piece in pieces { write_piece(piece, @wanted, emit) }
-    none =>
-      @stored.decode(piece => write_piece(piece, @wanted, emit), min(@room, @stored.brief_room()))
-  }
-}
-
-const brief_pixels = 1 << 26
-const brief_frames = 4096
-
-// While a file is being written, a signal has to wait for what's being decoded. This many bytes
-// take under a second on four cores, even if the pixels are narrow or the frames are small.
-fn Stored.brief_room(self) -> Size {
-  match self {
-    :image(image) | :frame(_, image) => brief_pixels * image.layout.pixel_type.size
-    :run(run) => min(brief_pixels * run.layout.pixel_type.size, brief_frames * run.layout.end())
-  }
-}
-
-// Passes on the original a piece at a time. The pieces can't be trusted unless this succeeds.
-pub fn Stored.decode<E>(self, emit: fn(take Piece) fails E, room: Size = usual_batch_bytes) {
-  claim never panics
-
-  match self {
-    :image(image) => decode_image(image, emit, room)
-    :run(run) => decode_run(run, emit, room)
-    :frame(header, pixels) => {
-      emit(:other(header))
-      decode_image(pixels, emit, room)
+    none => {
+      batch_bytes = min(@batch_bytes, @stored.bytes_per_signal_wait())
+      @stored.decode(piece => write_piece(piece, @wanted, emit), batch_bytes)
     }
   }
 }
 
-fn decode_run<E>(run: RunArchive, emit: fn(take Piece) fails E, room: Size) {
+// While a file is being written, a signal has to wait for the batch that's being decoded. Within
+// both of these limits, that takes under a second on four cores, even if the pixels are narrow or
+// the frames are small.
+const pixels_per_signal_wait = 1 << 26
+const frames_per_signal_wait = 4096
+
+fn Stored.bytes_per_signal_wait(self) -> Size {
+  match self {
+    :image(image) | :frame(_, image) => pixels_per_signal_wait * image.layout.pixel_type.size
+    :run(run) => min(
+      pixels_per_signal_wait * run.layout.pixel_type.size,
+      frames_per_signal_wait * run.layout.end(),
+    )
+  }
+}
+
+// Passes on the original a piece at a time. The pieces can't be trusted unless this succeeds.
+pub fn Stored.decode<E>(self, emit: fn(take Piece) fails E, batch_bytes: Size = usual_batch_bytes) {
+  claim never panics
+
+  match self {
+    :image(image) => decode_image(image, emit, batch_bytes)
+    :run(run) => decode_run(run, emit, batch_bytes)
+    :frame(header, pixels) => {
+      emit(:other(header))
+      decode_image(pixels, emit, batch_bytes)
+    }
+  }
+}
+
+fn decode_run<E>(run: RunArchive, emit: fn(take Piece) fails E, batch_bytes: Size) {
   var checksum = archive.start_checksum(run.original_size)
-  each_piece_of(run, room, (take piece) => {
+  each_piece_of(run, batch_bytes, (take piece) => {
     checksum = crc.crc32c(checksum, piece.bytes())
     emit(piece)
   })
@@ -137,18 +160,18 @@ fn decode_run<E>(run: RunArchive, emit: fn(take Piece) fails E, room: Size) {
   if checksum != run.checksum { fail Refusal.damaged }
 }
 
-// Frames that fit in the room together are decoded together, since one may be too small to keep
+// Frames that fit in a batch are decoded together, since one may be too small to keep
 // every core busy.
-fn each_piece_of<E>(run: RunArchive, room: Size, emit: fn(take Piece) fails E) {
-  at_once = max(room / run.layout.end(), 1)
+fn each_piece_of<E>(run: RunArchive, batch_bytes: Size, emit: fn(take Piece) fails E) {
+  at_once = max(batch_bytes / run.layout.end(), 1)
   for first in 0..run.count() by at_once {
     if at_once == 1 {
       emit(:other(run.header(first)))
-      decode_image(run.frame(first), emit, room)
+      decode_image(run.frame(first), emit, batch_bytes)
       continue
     }
 
-    for pieces in take decode_frames(run, first, min(at_once, run.count() - first), room) {
+    for pieces in take decode_frames(run, first, min(at_once, run.count() - first), batch_bytes) {
       for piece in take pieces { emit(piece) }
     }
   }
@@ -157,14 +180,19 @@ fn each_piece_of<E>(run: RunArchive, room: Size, emit: fn(take Piece) fails E) {
 }
 
 // Returns each frame's pieces, with its header first.
-fn decode_frames(run: RunArchive, first: Size, count: Size, room: Size) -> List<List<Piece>> {
+fn decode_frames(
+  run: RunArchive,
+  first: Size,
+  count: Size,
+  batch_bytes: Size,
+) -> List<List<Piece>> {
   require first + count <= run.count()
   claim never panics
   claim terminates
 
   parallel.filled_by(count, i => {
     var pieces: List<Piece> = [:other(run.header(first + i))]
-    decode_image(run.frame(first + i), (take piece) => pieces.push(piece), room)
+    decode_image(run.frame(first + i), (take piece) => pieces.push(piece), batch_bytes)
     pieces
   })
 }

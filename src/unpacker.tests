@@ -4,18 +4,23 @@ import ./image { Layout }
 import ./mask
 import ./packer
 import ./range_coder { Coder, Encoder }
-import ./unpacking { counts_in, resealed, unpacked }
+import ./unpacking { counts_in, least_memory, resealed, unpacked }
 
 // Three strips, the last of which is short.
 const tall: [u8] = embed "../test/golden/tall.rpk"
 
 test "the original is the same, however many strips are decoded at once" {
-  (room, pieces, is_kept) = each((0, 5, false), (450_000, 5, false), (600_000, 4, true))
-  original = unpack(tall, room)
+  (limits, pieces, is_kept) = each(
+    (least_memory, 5, false),
+    (Limits { batch_bytes: 450_000, kept_bytes: 900_000 }, 5, false),
+    (Limits { batch_bytes: 600_000, kept_bytes: 1_200_000 }, 4, true),
+    (Limits { batch_bytes: 600_000, kept_bytes: 0 }, 4, false),
+  )
+  original = unpack(tall, limits)
   var count = 0
   original.each_piece(_ => count += 1)
   expect count == pieces and (original.kept is not none) == is_kept
-  expect unpacked(tall, room) == unpacked(tall)
+  expect unpacked(tall, limits) == unpacked(tall)
 }
 
 test "the pieces that are called pixels are just those between the header and the trailer" {
@@ -34,11 +39,12 @@ test "the pieces that are called pixels are just those between the header and th
 test "a wrong original is refused before any of it is given out, even if it isn't kept" {
   var forged = copy tall
   forged[forged.size - 5] ^= 1
-  expect unpack(resealed(forged), each(0, usual_batch_bytes)) fails :damaged
+  expect unpack(resealed(forged), each(least_memory, Limits {})) fails :damaged
 }
 
 test "the counts are the same in another type, whether or not the original is kept" {
-  expect counts_in(tall, each(0, 450_000)) == counts_in(tall)
+  limits = each(least_memory, Limits { batch_bytes: 450_000, kept_bytes: 900_000 })
+  expect counts_in(tall, limits) == counts_in(tall)
 }
 
 test "a count in the last strip that doesn't fit is refused before any is given out" {
@@ -46,9 +52,9 @@ test "a count in the last strip that doesn't fit is refused before any is given 
   var file = List.filled(layout.end(), u8(1))
   file[file.size - 1] = 128
   packed = packer.pack(file, layout)
-  room = each(0, usual_batch_bytes)
-  expect (unpack(packed, room).kept is none) == (room == 0)
-  expect unpack(packed, room, wanted: :i8) fails DoesNotFit {
+  limits = each(least_memory, Limits {})
+  expect (unpack(packed, limits).kept is none) == (limits == least_memory)
+  expect unpack(packed, limits, wanted: :i8) fails DoesNotFit {
     counts: conversion.Range { smallest: 1, largest: 128 },
     wanted: :i8,
   }
@@ -56,7 +62,7 @@ test "a count in the last strip that doesn't fit is refused before any is given 
   // Counts that failed their checksum mean nothing, so the damage is what's reported.
   var forged = copy packed
   forged[forged.size - 5] ^= 1
-  expect unpack(resealed(forged), room, wanted: :i8) fails :damaged
+  expect unpack(resealed(forged), limits, wanted: :i8) fails :damaged
 }
 
 // Says that it has 65,535 by 65,535 pixels of i32, with no mask.
@@ -79,5 +85,5 @@ test "a huge image whose strips are empty is refused without decoding them" {
 test "a huge image is refused at its first wrong strip" {
   forged = largest_forgery([0, 0, 0, 0])
   expect archive.parse(forged).original_size() > 17_000_000_000
-  expect unpack(forged, 0) fails :damaged
+  expect unpack(forged, least_memory) fails :damaged
 }

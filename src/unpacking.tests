@@ -3,17 +3,15 @@ import crc
 import ./archive
 import ./conversion
 import ./counting
-import ./decoding
 import ./image { PixelType }
-import ./unpacker
+import ./unpacker { Limits }
 
-pub fn unpacked(
-  packed: [u8],
-  room: Size = decoding.usual_batch_bytes,
-  frame: Int? = none,
-) -> List<u8> {
+// Decodes one strip at a time, and keeps an original only for the sake of its packed size.
+pub const least_memory = Limits { batch_bytes: 0, kept_bytes: 0 }
+
+pub fn unpacked(packed: [u8], limits: Limits = Limits {}, frame: Int? = none) -> List<u8> {
   var file = List<u8>()
-  unpacker.unpack(packed, room, frame).each_piece(piece => file.extend(piece)) catch e {
+  unpacker.unpack(packed, limits, frame).each_piece(piece => file.extend(piece)) catch e {
     match e {
       archive.Refusal(reason) => fail reason
       unpacker.NoSuchFrame(_) => panic("the test asked for a frame that isn't there")
@@ -25,13 +23,9 @@ pub fn unpacked(
 }
 
 // Returns the counts that --type i64 gives.
-pub fn counts_in(
-  packed: [u8],
-  room: Size = decoding.usual_batch_bytes,
-  frame: Int? = none,
-) -> List<i128> {
+pub fn counts_in(packed: [u8], limits: Limits = Limits {}, frame: Int? = none) -> List<i128> {
   var counts = List<i128>()
-  unpacker.unpack(packed, room, frame, :i64).each_piece(piece => {
+  unpacker.unpack(packed, limits, frame, :i64).each_piece(piece => {
     counts.extend(piece.load_le64s(bits => i128(Int.wrap(bits))))
   })
 
