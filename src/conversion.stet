@@ -1,11 +1,8 @@
 // Writes pixels of one type as another, without changing any count.
-import ./image { PixelType }
+import ./image { PixelType, Range }
 
 // Whole pixels, as a file stores them. Any 64-bit counts have to suit the type, as decoded ones do.
 pub data Pixels { pixel_type: PixelType, bytes: List<u8> } where bytes.size % pixel_type.size == 0
-
-// The smallest and the largest of some counts. It starts out empty.
-pub data Range { smallest: Int = Int.max_value(), largest: Int = Int.min_value() }
 
 // Some count is outside the type that was asked for.
 pub data DoesNotFit { counts: Range, wanted: PixelType }
@@ -21,31 +18,35 @@ fn Pixels.each_batch<E>(self, handle: fn([u8]) fails E) {
   }
 }
 
-pub fn Range.include(edit self, pixels: Pixels) {
-  pixel_type = pixels.pixel_type
-  pixels.each_batch(batch => @include_read(pixel_type, pixel_type.read(batch)))
+// Widens the range to take in these pixels' counts.
+pub fn Pixels.include_in(self, edit counts: Range) {
+  @each_batch(batch => include_read(edit counts, @pixel_type, @pixel_type.read(batch)))
 }
 
-fn Range.include_read(edit self, pixel_type: PixelType, pixels: [i32]) {
+fn include_read(edit counts: Range, pixel_type: PixelType, pixels: [i32]) {
   claim every wanted: PixelType {
-    @fits(wanted)
-      == ((old self).fits(wanted)
+    fits(counts, wanted)
+      == (fits(old counts, wanted)
         and every pixel in pixels { wanted.holds(pixel_type.count_of(pixel)) })
   }
 
+  // These counts fit in an Int, which is quicker to compare than a Range's i128.
+  var smallest = Int.max_value(), largest = Int.min_value()
   for pixel in pixels {
     count = pixel_type.count_of(pixel)
-    (@smallest, @largest) = (min(@smallest, count), max(@largest, count))
+    (smallest, largest) = (min(smallest, count), max(largest, count))
   }
+
+  counts = counts.joined(Range { smallest, largest })
 }
 
-spec fn Range.fits(self, wanted: PixelType) -> Bool {
-  wanted.smallest() <= @smallest and @largest <= wanted.largest()
+spec fn fits(counts: Range, wanted: PixelType) -> Bool {
+  wanted.smallest() <= counts.smallest and counts.largest <= wanted.largest()
 }
 
-pub fn Range.check_fits(self, wanted: PixelType) fails DoesNotFit {
-  if @smallest < wanted.smallest() or @largest > wanted.largest() {
-    fail DoesNotFit { counts: self, wanted }
+pub fn check_fits(counts: Range, wanted: PixelType) fails DoesNotFit {
+  if counts.smallest < wanted.smallest() or counts.largest > wanted.largest() {
+    fail DoesNotFit { counts, wanted }
   }
 }
 
@@ -68,8 +69,8 @@ fn converted(bytes: [u8], given: PixelType, wanted: PixelType) -> List<u8> fails
 
   pixels = given.read(bytes)
   var counts = Range {}
-  counts.include_read(given, pixels)
-  counts.check_fits(wanted)
+  include_read(edit counts, given, pixels)
+  check_fits(counts, wanted)
 
   var out = List.filled(pixels.size * wanted.size, u8(0))
   wanted.coded_type(counts.largest > i32.max_value()).write(pixels, edit out)

@@ -8,14 +8,14 @@ fn type_of(number: NumberType) -> PixelType {
 fn check(given: NumberType, wanted: NumberType, counts: [i128]) {
   pixels = Pixels { pixel_type: type_of(given), bytes: given.raw(counts) }
   var range = Range {}, out = List<u8>()
-  range.include(pixels)
-  expect some(i128(range.smallest)) == counts.min() and some(i128(range.largest)) == counts.max()
+  pixels.include_in(edit range)
+  expect some(range.smallest) == counts.min() and some(range.largest) == counts.max()
   if counts.all(count => wanted.holds(count)) {
-    range.check_fits(type_of(wanted))
+    check_fits(range, type_of(wanted))
     pixels.convert(type_of(wanted), batch => out.extend(batch))
     expect out == wanted.raw(counts)
   } else {
-    expect range.check_fits(type_of(wanted)) fails DoesNotFit { .. }
+    expect check_fits(range, type_of(wanted)) fails DoesNotFit { .. }
     expect pixels.convert(type_of(wanted), _ => {}) fails DoesNotFit { .. }
   }
 }

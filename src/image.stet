@@ -160,7 +160,6 @@ proof fn word_is_kept(pixel_type: PixelType, stored: u64, pixel: i32, at: Int) {
 }
 
 // A count that fits in 32 bits is read as itself, so `fitted_to` never refuses it by misreading it.
-// another.
 pub proof fn fitting_count_is_read(pixel_type: PixelType, stored: u64, pixel: i32) {
   require pixel_type.size == 8
   require every at in 0..8 { byte_of(stored, at) == pixel_type.byte_in(pixel, at) }
@@ -230,8 +229,15 @@ pub fn PixelType.coded_type(self, has_large_counts: Bool) -> PixelType {
   }
 }
 
+// The smallest and the largest of some counts. It starts out empty.
+pub data Range { smallest: i128 = i128.max_value(), largest: i128 = i128.min_value() }
+
+pub fn Range.joined(self, other: Range) -> Range {
+  Range { smallest: min(@smallest, other.smallest), largest: max(@largest, other.largest) }
+}
+
 // Neither an i32 nor a u32 holds all of an image's counts.
-pub data TooWide { smallest: i128, largest: i128 }
+pub data TooWide { counts: Range }
 
 // Returns the layout by which `read` loses nothing of this file.
 pub fn Layout.fitted_to(self, file: [u8]) -> Layout fails TooWide {
@@ -247,26 +253,26 @@ pub fn Layout.fitted_to(self, file: [u8]) -> Layout fails TooWide {
   }
 
   if @pixel_type.size < 8 { return self }
-  (smallest, largest) = @pixel_type.wide_range(file[@start..@end()])
-  @for_counts(smallest, largest)
+  @for_counts(@pixel_type.wide_range(file[@start..@end()]))
 }
 
-// The same, given the smallest and the largest count of a 64-bit type.
-pub fn Layout.for_counts(self, smallest: i128, largest: i128) -> Layout fails TooWide {
+// The same, given the range of the 64-bit counts.
+pub fn Layout.for_counts(self, counts: Range) -> Layout fails TooWide {
+  Range { smallest, largest } = counts
   is_large = largest > i32.max_value()
   if smallest < (if is_large { 0 } else { i32.min_value() }) or largest > u32.max_value() {
-    fail TooWide { smallest, largest }
+    fail TooWide { counts }
   }
 
   Layout { ..self, has_large_counts: is_large and @pixel_type.is_signed }
 }
 
-// Returns the smallest and the largest count, of a 64-bit type.
-pub fn PixelType.wide_range(self, bytes: [u8]) -> (i128, i128) {
+// Only for a 64-bit type.
+pub fn PixelType.wide_range(self, bytes: [u8]) -> Range {
   require bytes.size >= 8
-  claim @all_within(bytes, result.0, result.1)
-  claim any i in 0..bytes.size / 8 { @wide_count(bytes.load_le64(8 * i)) == result.0 }
-  claim any i in 0..bytes.size / 8 { @wide_count(bytes.load_le64(8 * i)) == result.1 }
+  claim @all_within(bytes, result.smallest, result.largest)
+  claim any i in 0..bytes.size / 8 { @wide_count(bytes.load_le64(8 * i)) == result.smallest }
+  claim any i in 0..bytes.size / 8 { @wide_count(bytes.load_le64(8 * i)) == result.largest }
 
   var smallest = @wide_count(bytes.load_le64(0)), largest = smallest
   for i in 1..bytes.size / 8 {
@@ -278,7 +284,7 @@ pub fn PixelType.wide_range(self, bytes: [u8]) -> (i128, i128) {
     (smallest, largest) = (min(smallest, count), max(largest, count))
   }
 
-  (smallest, largest)
+  Range { smallest, largest }
 }
 
 pub fn Layout.read(self, file: [u8]) -> Image {

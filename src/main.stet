@@ -7,7 +7,7 @@ import tasks
 import ./archive
 import ./conversion { DoesNotFit }
 import ./formats
-import ./image { Layout, PixelType, Side, TooWide }
+import ./image { Layout, PixelType, Range, Side, TooWide }
 import ./packer
 import ./report
 import ./run_packer
@@ -172,6 +172,11 @@ fn check_gap(gap: i128, pixel_type: PixelType) {
   }
 }
 
+fn unfit_counts(input: cli.FileOrDash, counts: Range, limit: Str) -> Failure {
+  range = "its pixels run from {counts.smallest} to {counts.largest}"
+  failure(:bad_input, "{input.text()}: {range}, which doesn't fit in {limit}")
+}
+
 fn checked_packing(file: [u8], contents: Contents, gap: i128?) -> List<u8> {
   claim if succeeds { packer.restores(result, file) }
 
@@ -197,10 +202,7 @@ fn pack(input: cli.FileOrDash, output: cli.FileOrDash, options: Pack) {
   if options.gap is some(gap) { check_gap(gap, contents.pixel_type()) }
   packed = checked_packing(file, contents, options.gap) catch e {
     fail match e {
-      TooWide(counts) => {
-        range = "its pixels run from {counts.smallest} to {counts.largest}"
-        failure(:bad_input, "{input.text()}: {range}, which doesn't fit in 32 bits")
-      }
+      TooWide(wide) => unfit_counts(input, wide.counts, "32 bits")
       packer.FailedCheck(_) =>
         failure(:failed_check, "the packed image failed its check, so nothing was written")
     }
@@ -217,11 +219,6 @@ fn missing_frame(input: cli.FileOrDash, missing: NoSuchFrame) -> Failure {
 fn image_follows(input: cli.FileOrDash) -> Failure {
   reason = "another image follows its last pixel, and --type would leave it out"
   failure(:bad_input, "{input.text()}: {reason}")
-}
-
-fn unfit_type(input: cli.FileOrDash, unfit: DoesNotFit) -> Failure {
-  range = "its pixels run from {unfit.counts.smallest} to {unfit.counts.largest}"
-  failure(:bad_input, "{input.text()}: {range}, which doesn't fit in --type {unfit.wanted.name}")
 }
 
 fn unpack(input: cli.FileOrDash, output: cli.FileOrDash, options: Unpack) {
@@ -243,7 +240,7 @@ fn unpack(input: cli.FileOrDash, output: cli.FileOrDash, options: Unpack) {
       archive.Refusal(reason) => failure(:bad_input, "{input.text()}: {reason.message}")
       NoSuchFrame(missing) => missing_frame(input, missing)
       ImageFollows(_) => image_follows(input)
-      DoesNotFit(unfit) => unfit_type(input, unfit)
+      DoesNotFit(unfit) => unfit_counts(input, unfit.counts, "--type {unfit.wanted.name}")
       Failure(unwritten) => unwritten
     }
   }

@@ -58,20 +58,21 @@ pub fn Run.fitted_to(self, file: [u8]) -> Run fails TooWide {
   pixel_type = @layout.pixel_type
   if pixel_type.size < 8 { return self }
 
-  var (smallest, largest) = pixel_type.wide_range(@pixels(file, 0))
+  var counts = pixel_type.wide_range(@pixels(file, 0))
   for frame in 1..@count() {
-    invariant @all_within(file, frame, smallest, largest)
+    invariant @all_within(file, frame, counts.smallest, counts.largest)
     invariant if @all_within(file, frame, -(1 << 31), (1 << 31) - 1) {
-      -(1 << 31) <= smallest and largest < 1 << 31
+      -(1 << 31) <= counts.smallest and counts.largest < 1 << 31
     }
 
-    invariant if @all_within(file, frame, 0, (1 << 32) - 1) { 0 <= smallest and largest < 1 << 32 }
+    invariant if @all_within(file, frame, 0, (1 << 32) - 1) {
+      0 <= counts.smallest and counts.largest < 1 << 32
+    }
 
-    (low, high) = pixel_type.wide_range(@pixels(file, frame))
-    (smallest, largest) = (min(smallest, low), max(largest, high))
+    counts = counts.joined(pixel_type.wide_range(@pixels(file, frame)))
   }
 
-  Run { ..self, layout: @layout.for_counts(smallest, largest) }
+  Run { ..self, layout: @layout.for_counts(counts) }
 }
 
 // What a file holds. A run of one frame isn't the same as an image.

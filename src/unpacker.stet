@@ -9,7 +9,7 @@ import ./archive { Archive, Refusal }
 import ./conversion { DoesNotFit }
 import ./decoding { Piece, decode_image, usual_batch_bytes }
 import ./formats
-import ./image { PixelType }
+import ./image { PixelType, Range }
 import ./mask
 import ./range_coder { Decoder }
 import ./run_archive { RunArchive }
@@ -87,9 +87,9 @@ pub fn unpack(
 
   stored = parse(packed, frame)
   is_kept = limits.can_keep(stored.original_size(), packed.size)
-  var pieces = List<Piece>(), counts = conversion.Range {}
+  var pieces = List<Piece>(), counts = Range {}
   stored.decode((take piece) => {
-    if wanted is not none and piece is :pixels(pixels) { counts.include(pixels) }
+    if wanted is not none and piece is :pixels(pixels) { pixels.include_in(edit counts) }
     if is_kept { pieces.push(piece) }
   }, limits.batch_bytes)
 
@@ -99,7 +99,7 @@ pub fn unpack(
   }
 
   // A pipe can't take back what it was given, so every count is tested before any is written.
-  if wanted is some(pixel_type) { counts.check_fits(pixel_type) }
+  if wanted is some(pixel_type) { conversion.check_fits(counts, pixel_type) }
   Original {
     stored,
     batch_bytes: limits.batch_bytes,
@@ -160,8 +160,8 @@ fn decode_run<E>(run: RunArchive, emit: fn(take Piece) fails E, batch_bytes: Siz
   if checksum != run.checksum { fail Refusal.damaged }
 }
 
-// Frames that fit in a batch are decoded together, since one may be too small to keep
-// every core busy.
+// Frames that fit in a batch are decoded together, since one may be too small to keep every core
+// busy.
 fn each_piece_of<E>(run: RunArchive, batch_bytes: Size, emit: fn(take Piece) fails E) {
   at_once = max(batch_bytes / run.layout.end(), 1)
   for first in 0..run.count() by at_once {

@@ -55,7 +55,7 @@ test "a count in the last strip that doesn't fit is refused before any is given 
   limits = each(least_memory, Limits {})
   expect (unpack(packed, limits).kept is none) == (limits == least_memory)
   expect unpack(packed, limits, wanted: :i8) fails DoesNotFit {
-    counts: conversion.Range { smallest: 1, largest: 128 },
+    counts: Range { smallest: 1, largest: 128 },
     wanted: :i8,
   }
 
