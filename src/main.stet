@@ -4,7 +4,7 @@ import io
 import sockets
 import system
 import tasks
-import ./archive
+import ./archive { Refusal }
 import ./conversion { DoesNotFit }
 import ./formats
 import ./image { Layout, PixelType, Range, Side, TooWide }
@@ -23,7 +23,7 @@ type Command =
   | pack(input: cli.FileOrDash, output: cli.FileOrDash, Pack)  // pack a PGM, .npy or raw file
   // restore the file, byte for byte
   | unpack(input: cli.FileOrDash, output: cli.FileOrDash, Unpack)
-  | info(input: cli.FileOrDash, Part)       // say what was found in a packed file
+  | info(input: cli.FileOrDash, Info)       // say what was found in a packed file
   | sample(output: cli.FileOrDash, Sample)  // simulate a powder pattern, as a .npy file
 
 data Pack {
@@ -40,7 +40,7 @@ data Unpack {
   pixel_type: PixelType?,  // write just the pixels, in this type, which has to hold every count
 }
 
-data Part {
+data Info {
   frame: Int?,  // take just this frame of a run, counting from 0
 }
 
@@ -55,7 +55,7 @@ type Background = F64 where 0.001 <= it <= 10_000.0, "has to be from 0.001 to 10
 Command is cli.Cli
 Sample is cli.Cli
 Unpack is cli.Cli { frame as "--frame K", pixel_type as "--type" }
-Part is cli.Cli { frame as "--frame K" }
+Info is cli.Cli { frame as "--frame K" }
 
 Pack is cli.Cli {
   pixel_type as "--type", frames as "--frames N", gap as "--gap N"
@@ -221,6 +221,22 @@ fn image_follows(input: cli.FileOrDash) -> Failure {
   failure(:bad_input, "{input.text()}: {reason}")
 }
 
+// Reads a packed file for `use`, and puts into words whatever the unpacker refuses.
+fn with_packed(
+  input: cli.FileOrDash,
+  use: fn([u8]) fails Refusal | NoSuchFrame | ImageFollows | DoesNotFit | Failure,
+) {
+  use(read(input)) catch e {
+    fail match e {
+      Refusal(reason) => failure(:bad_input, "{input.text()}: {reason.message}")
+      NoSuchFrame(missing) => missing_frame(input, missing)
+      ImageFollows(_) => image_follows(input)
+      DoesNotFit(unfit) => unfit_counts(input, unfit.counts, "--type {unfit.wanted.name}")
+      Failure(worded) => worded
+    }
+  }
+}
+
 fn unpack(input: cli.FileOrDash, output: cli.FileOrDash, options: Unpack) {
   claim never panics
   claim before write(_, _) { unpacker.unpack returned _ }
@@ -231,33 +247,16 @@ fn unpack(input: cli.FileOrDash, output: cli.FileOrDash, options: Unpack) {
   }
 
   refuse_to_overwrite(input, output)
-  packed = read(input)
-  {
+  with_packed(input, packed => {
     original = unpacker.unpack(packed, frame: options.frame, wanted: options.pixel_type)
     write(output, add => original.each_piece(add))
-  } catch e {
-    fail match e {
-      archive.Refusal(reason) => failure(:bad_input, "{input.text()}: {reason.message}")
-      NoSuchFrame(missing) => missing_frame(input, missing)
-      ImageFollows(_) => image_follows(input)
-      DoesNotFit(unfit) => unfit_counts(input, unfit.counts, "--type {unfit.wanted.name}")
-      Failure(unwritten) => unwritten
-    }
-  }
+  })
 }
 
-fn info(input: cli.FileOrDash, frame: Int?) {
+fn info(input: cli.FileOrDash, options: Info) {
   claim never panics
 
-  packed = read(input)
-  text = report.describe(packed, frame) catch e {
-    fail match e {
-      archive.Refusal(reason) => failure(:bad_input, "{input.text()}: {reason.message}")
-      NoSuchFrame(missing) => missing_frame(input, missing)
-    }
-  }
-
-  print(text)
+  with_packed(input, packed => print(report.describe(packed, options.frame)))
 }
 
 const pixels_per_spot = 20_000
@@ -274,7 +273,7 @@ fn run(command: Command) fails Failure {
   match command {
     :pack(input, output, options) => pack(input, output, options)
     :unpack(input, output, options) => unpack(input, output, options)
-    :info(input, part) => info(input, part.frame)
+    :info(input, options) => info(input, options)
     :sample(output, options) => simulate_sample(output, options)
   }
 }
