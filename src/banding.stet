@@ -116,5 +116,5 @@ fn best_spread(tally: Tally, last: Spread, usual: Spread) -> Spread {
 
 fn rarity_for(measured: Profile) -> Rarity {
   pixels = measured.by_step.sum(tally => tally.pixels) + 1.0
-  (pixels / (F64(measured.spot_runs) + 0.5)).log2().round().to_int_clamped(1, noise.max_rarity)
+  (pixels / (F64(measured.spot_rows) + 0.5)).log2().round().to_int_clamped(1, noise.max_rarity)
 }

@@ -1,11 +1,11 @@
-// Finds the gaps that hide among real zeros, in a faint image. They show as blanks, which are runs
-// of zeros where many counts are expected.
+// Finds the gaps that hide among real zeros, in a faint image. They show as blanks, which are
+// lines of zeros where many counts are expected.
 import ./banding
 import ./bands { Band, Pattern }
 import ./image { Image, max_side }
 import ./mask
 
-// In nats. It's more than a run costs to store, and chance gives it to one run in 10^13.
+// In nats. It's more than a segment costs to store, and chance gives it to one line in 10^13.
 const least_surprise = 30.0
 
 // The zeros up to a pixel, along its row or down its column.
@@ -129,12 +129,12 @@ fn widened(masked: mask.Row, pixels: [i32], is_blank: [Bool]) -> mask.Row {
   }
 
   var is_masked = copy is_blank
-  for i, run in masked.runs {
-    invariant every done in masked.runs[..i] {
+  for i, segment in masked.segments {
+    invariant every done in masked.segments[..i] {
       every x in done.start..done.end { is_masked[x] }
     }
 
-    is_masked[run.start..run.end].fill(true)
+    is_masked[segment.start..segment.end].fill(true)
   }
 
   mask.Row.of(masked.width, pixels, x => is_masked[x])

@@ -12,7 +12,7 @@ fn with_blanks(image: Image) -> List<mask.Row>? {
 }
 
 fn is_masked(masks: [mask.Row], x: Int, y: Int) -> Bool {
-  masks[y].runs.any(run => run.start <= x < run.end)
+  masks[y].segments.any(segment => segment.start <= x < segment.end)
 }
 
 test "zeros that come by chance are left alone" { expect with_blanks(faint_counts()) is none }

@@ -11,8 +11,8 @@ import ./strips
 // core busy, and bounds the memory that a huge image takes. No answer depends on it.
 pub const usual_batch_bytes = 1 << 28
 
-// What one of the mask's runs takes in memory.
-const bytes_per_run = 24
+// What one of the mask's segments takes in memory.
+const bytes_per_segment = 24
 
 // A part of the original. Its other bytes are its headers and whatever follows its last pixel.
 pub type Piece = pixels(Pixels) | other(List<u8>)
@@ -44,7 +44,7 @@ pub fn decode_image<E>(stored: Archive, emit: fn(take Piece) fails E, batch_byte
     invariant 0 <= taken <= masks.size << 22
 
     masked = reader.next(edit decoder) else fail Refusal.damaged
-    taken += layout.row_size() + bytes_per_run * masked.runs.size
+    taken += layout.row_size() + bytes_per_segment * masked.segments.size
     masks.push(masked)
     if y + 1 < layout.height and (taken < batch_bytes or (y + 1) % rows != 0) { continue }
 

@@ -7,9 +7,9 @@ import ./mask
 // Beside a line whose value changes less often than this, another could be all one value by chance.
 const least_changes = 16
 
-// A marker that starts more runs than one for this many pixels is really part of the noise. It's
-// low because masking some noise costs 2% or so, and leaving a gap unmasked can lose the rings.
-const pixels_per_marker_run = 8
+// A marker that starts more segments than one for this many pixels is part of the noise. It's low
+// because masking some noise costs 2% or so, and leaving a gap unmasked can lose the rings.
+const pixels_per_marker_segment = 8
 
 // A value that could be a count is only a marker if it's this many times as common as the next.
 const least_excess = 16
@@ -93,15 +93,15 @@ simd fn largest_marker(pixels: [i32]) -> Marker? {
 }
 
 simd fn is_scattered(image: Image, marker: Marker) -> Bool {
-  var runs = 0
+  var segments = 0
   for y in 1..image.height {
     (above, row) = (image.row(y - 1), image.row(y))
     for x in 1..row.size {
-      runs += Int(marker.matches(row[x]) & (row[x] != row[x - 1]) & (row[x] != above[x]))
+      segments += Int(marker.matches(row[x]) & (row[x] != row[x - 1]) & (row[x] != above[x]))
     }
   }
 
-  runs * pixels_per_marker_run > image.pixels.size
+  segments * pixels_per_marker_segment > image.pixels.size
 }
 
 // Returns how often the value changes along each row, and down each column.

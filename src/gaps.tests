@@ -12,7 +12,7 @@ test "a blank patch and a dead pixel are masked, whichever marker they have" {
   marker = i32(each(-1, -2, 0, 255, 9999, 65_534, 65_535, 2_147_483_647))
   image = counts(20, (x, y) => if (x < 5 and y < 4) or (x, y) == (9, 9) { marker } else { none })
   expect masked_pixels(image) == 21
-  expect find(image)[9].runs == [mask.Run { start: 9, end: 10, value: marker }]
+  expect find(image)[9].segments == [mask.Segment { start: 9, end: 10, value: marker }]
 }
 
 test "whole rows and columns are masked, even among counts of the same value" {

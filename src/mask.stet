@@ -1,30 +1,31 @@
 // The mask holds the pixels that counted nothing, such as panel gaps and dead pixels. It's stored
-// as runs of one value, and the models of counts only see the spans between them.
+// as segments of one value, and the models of counts only see the spans between them.
 import ./adaptive { Flag, Number }
 import ./image { Image, Side }
 import ./range_coder { Decoder, Encoder }
 
-pub data Run { start: Int, end: Int, value: i32 }
+// Some masked pixels that are side by side in a row, and hold one value.
+pub data Segment { start: Int, end: Int, value: i32 }
 
-pub type Row { pub readonly width: Side, pub readonly runs: List<Run> }
-  claim every run in @runs { 0 <= run.start < run.end <= @width }
-  claim @runs.size <= if @runs.last() is some(last) { last.end } else { 0 }
-  claim every j in 0..@runs.size {
-    every i in 0..j { @runs[i].end <= @runs[j].start }
+pub type Row { pub readonly width: Side, pub readonly segments: List<Segment> }
+  claim every segment in @segments { 0 <= segment.start < segment.end <= @width }
+  claim @segments.size <= if @segments.last() is some(last) { last.end } else { 0 }
+  claim every j in 0..@segments.size {
+    every i in 0..j { @segments[i].end <= @segments[j].start }
   }
 
 pub spec fn Row.covers(self, x: Int) -> Bool {
-  any run in @runs { run.start <= x < run.end }
+  any segment in @segments { segment.start <= x < segment.end }
 }
 
-// Whether each run has the value of the pixels that it covers.
+// Whether each segment has the value of the pixels that it covers.
 pub spec fn Row.matches(self, pixels: [i32]) -> Bool {
-  pixels.size == @width and every run in @runs {
-    every x in run.start..run.end { pixels[x] == run.value }
+  pixels.size == @width and every segment in @segments {
+    every x in segment.start..segment.end { pixels[x] == segment.value }
   }
 }
 
-// Whether there's a row for each of the image's, whose runs have its pixels' values.
+// Whether there's a row for each of the image's, whose segments have its pixels' values.
 pub spec fn is_mask_of(rows: [Row], image: Image) -> Bool {
   rows.size == image.height and every y, row in rows {
     row.matches(image.pixels[y * image.width..(y + 1) * image.width])
@@ -49,25 +50,25 @@ pub spec fn is_within(rows: [Row], wider: [Row]) -> Bool {
   }
 }
 
-pub fn Row.new(width: Side) -> Row { Row { width, runs: [] } }
+pub fn Row.new(width: Side) -> Row { Row { width, segments: [] } }
 
-// Returns false unless the run is inside the row, and after those that it has.
-pub fn Row.add(edit self, run: Run) -> Bool {
-  if not (0 <= run.start < run.end <= @width) { return false }
-  if @runs.last() is some(last) and run.start < last.end { return false }
-  @runs.push(run)
+// Returns false unless the segment is inside the row, and after those that it has.
+pub fn Row.add(edit self, segment: Segment) -> Bool {
+  if not (0 <= segment.start < segment.end <= @width) { return false }
+  if @segments.last() is some(last) and segment.start < last.end { return false }
+  @segments.push(segment)
   true
 }
 
-// Returns none if the runs overlap or leave the row.
-pub fn Row.of_runs(width: Side, take runs: List<Run>) -> Row? {
+// Returns none if the segments overlap or leave the row.
+pub fn Row.of_segments(width: Side, take segments: List<Segment>) -> Row? {
   claim never panics
   claim if result is some(row) { row.width == width }
 
-  runs.sort_by(run => run.start)
+  segments.sort_by(segment => segment.start)
   var row = Row(width)
-  for run in runs {
-    if not row.add(run) { return none }
+  for segment in segments {
+    if not row.add(segment) { return none }
   }
 
   row
@@ -81,7 +82,9 @@ pub inline fn Row.of(width: Side, pixels: [i32], is_masked: fn(Int) -> Bool) -> 
 
   var row = Row(width), x = 0
   while x < width {
-    invariant 0 <= x <= width and row.matches(pixels) and every run in row.runs { run.end <= x }
+    invariant 0 <= x <= width
+      and row.matches(pixels)
+      and every segment in row.segments { segment.end <= x }
 
     start = x
     x += 1
@@ -92,7 +95,9 @@ pub inline fn Row.of(width: Side, pixels: [i32], is_masked: fn(Int) -> Bool) -> 
       x += 1
     }
 
-    if not row.add(Run { start, end: x, value: pixels[start] }) { panic("runs are found in order") }
+    if not row.add(Segment { start, end: x, value: pixels[start] }) {
+      panic("segments are found in order")
+    }
   }
 
   row
@@ -101,7 +106,7 @@ pub inline fn Row.of(width: Side, pixels: [i32], is_masked: fn(Int) -> Bool) -> 
 // Some unmasked pixels in a row.
 pub data Span { start: Size, end: Size }
 
-// Every pixel is in exactly one run or exactly one span.
+// Every pixel is in exactly one segment or exactly one span.
 pub fn Row.spans(self) -> List<Span> {
   claim never panics
   claim every span in result { span.start < span.end <= @width }
@@ -114,16 +119,16 @@ pub fn Row.spans(self) -> List<Span> {
   }
 
   var spans = List<Span>(), start = 0
-  for i, run in @runs {
-    invariant start == if i == 0 { 0 } else { @runs[i - 1].end }
+  for i, segment in @segments {
+    invariant start == if i == 0 { 0 } else { @segments[i - 1].end }
     invariant every span in spans { span.start < span.end <= start }
 
     invariant every x in 0..start {
       @covers(x) != any span in spans { span.start <= x < span.end }
     }
 
-    if start < run.start { spans.push(Span { start, end: run.start }) }
-    start = run.end
+    if start < segment.start { spans.push(Span { start, end: segment.start }) }
+    start = segment.end
   }
 
   if start < @width { spans.push(Span { start, end: @width }) }
@@ -137,7 +142,7 @@ pub fn Row.paint(self, edit pixels: [i32]) {
   claim @matches(pixels)
   claim every x in 0..@width { @covers(x) or pixels[x] == (old pixels)[x] }
 
-  for run in @runs { pixels[run.start..run.end].fill(run.value) }
+  for segment in @segments { pixels[segment.start..segment.end].fill(segment.value) }
 }
 
 pub fn Row.masked_pixels(self) -> Int {
@@ -145,24 +150,25 @@ pub fn Row.masked_pixels(self) -> Int {
   claim 0 <= result <= @width
 
   var count = 0
-  for i, run in @runs {
-    invariant 0 <= count <= if i == 0 { 0 } else { @runs[i - 1].end }
+  for i, segment in @segments {
+    invariant 0 <= count <= if i == 0 { 0 } else { @segments[i - 1].end }
 
-    count += run.end - run.start
+    count += segment.end - segment.start
   }
 
   count
 }
 
-pub fn Row.has(self, run: Run) -> Bool {
-  @runs.get(@runs.partition_point(other => other.start < run.start)) == run
+pub fn Row.has(self, segment: Segment) -> Bool {
+  @segments.get(@segments.partition_point(other => other.start < segment.start)) == segment
 }
 
 pub fn Row.has_pixel(self, x: Int) -> Bool {
-  @runs.get(@runs.partition_point(run => run.end <= x)) is some(next) and next.start <= x
+  @segments.get(@segments.partition_point(segment => segment.end <= x)) is some(next)
+    and next.start <= x
 }
 
-// A row is coded as which of the runs above it go on, and then its new runs.
+// A row is coded as which of the segments above it go on, and then its new segments.
 type Model {
   goes_on: [Flag; 2] = [Flag(), Flag()],  // A gap has gone on before, and a dead pixel hasn't.
   count: Number = Number(),
@@ -171,7 +177,7 @@ type Model {
   value: Number = Number(),
 }
 
-fn was_already_there(two_above: Row, run: Run) -> Int { Int(two_above.has(run)) }
+fn was_already_there(two_above: Row, segment: Segment) -> Int { Int(two_above.has(segment)) }
 
 pub fn write(edit encoder: Encoder, rows: [Row]) {
   var writer = Writer()
@@ -186,24 +192,24 @@ pub fn Writer.new() -> Writer { Writer {} }
 pub fn Writer.write_row(edit self, edit encoder: Encoder, rows: [Row], y: Int) {
   row = rows[y]
   if y > 0 {
-    for run in rows[y - 1].runs {
-      context = if y >= 2 { was_already_there(rows[y - 2], run) } else { 0 }
-      _ = @model.goes_on[context].code(edit encoder, row.has(run))
+    for segment in rows[y - 1].segments {
+      context = if y >= 2 { was_already_there(rows[y - 2], segment) } else { 0 }
+      _ = @model.goes_on[context].code(edit encoder, row.has(segment))
     }
   }
 
-  new_runs = row.runs.filter(run => y == 0 or not rows[y - 1].has(run))
-  _ = @model.count.code(edit encoder, u32(new_runs.size))
+  new_segments = row.segments.filter(segment => y == 0 or not rows[y - 1].has(segment))
+  _ = @model.count.code(edit encoder, u32(new_segments.size))
   var x = 0
-  for run in new_runs {
-    _ = @model.distance.code(edit encoder, u32(run.start - x))
-    _ = @model.length.code(edit encoder, u32(run.end - run.start))
-    _ = @model.value.code_signed(edit encoder, run.value -% @last_value)
-    (x, @last_value) = (run.end, run.value)
+  for segment in new_segments {
+    _ = @model.distance.code(edit encoder, u32(segment.start - x))
+    _ = @model.length.code(edit encoder, u32(segment.end - segment.start))
+    _ = @model.value.code_signed(edit encoder, segment.value -% @last_value)
+    (x, @last_value) = (segment.end, segment.value)
   }
 }
 
-// Reads a row at a time, since a few kilobytes can stand for more runs than fit in memory.
+// Reads a row at a time, since a few kilobytes can stand for more segments than fit in memory.
 pub type Reader {
   pub readonly width: Side,
   above: Row,
@@ -216,15 +222,15 @@ pub fn Reader.new(width: Side) -> Reader {
   Reader { width, above: Row(width), two_above: Row(width) }
 }
 
-// Returns none if the runs overlap or leave the image.
+// Returns none if the segments overlap or leave the image.
 pub fn Reader.next(edit self, edit decoder: Decoder) -> Row? {
   claim never panics
   claim @width == old @width and if result is some(row) { row.width == @width }
 
-  var runs = List<Run>()
-  for run in @above.runs {
-    if @model.goes_on[was_already_there(@two_above, run)].code(edit decoder, false) {
-      runs.push(run)
+  var segments = List<Segment>()
+  for segment in @above.segments {
+    if @model.goes_on[was_already_there(@two_above, segment)].code(edit decoder, false) {
+      segments.push(segment)
     }
   }
 
@@ -237,10 +243,10 @@ pub fn Reader.next(edit self, edit decoder: Decoder) -> Row? {
     start = x + @model.distance.code(edit decoder, 0)
     x = start + @model.length.code(edit decoder, 0)
     @last_value = @last_value +% @model.value.code_signed(edit decoder, 0)
-    runs.push(Run { start, end: x, value: @last_value })
+    segments.push(Segment { start, end: x, value: @last_value })
   }
 
-  row = try Row.of_runs(@width, runs)
+  row = try Row.of_segments(@width, segments)
   @two_above = replace(edit @above, row)
   row
 }

@@ -16,7 +16,7 @@ fn read(edit decoder: Decoder, width: Side, height: Int) -> List<Row>? {
   rows
 }
 
-test "the runs and the spans together give each pixel once" (pixels: [Pixel; 6]) {
+test "the segments and the spans together give each pixel once" (pixels: [Pixel; 6]) {
   row = negative_pixels(pixels)
   var restored = [i32(0); 6], visits = [0; 6]
   row.paint(edit restored)
@@ -46,7 +46,7 @@ test "a gap down the whole image takes a few bytes" {
   expect encoded(List.filled(2000, negative_pixels([0, -1, -1, 0, -1, 0]))).size <= 32
 }
 
-test "a run outside the image is refused" {
+test "a segment outside the image is refused" {
   bytes = encoded([negative_pixels([0, 0, 0, 0, -1, -1])])
   var decoder = Decoder(bytes)
   expect read(edit decoder, 5, 1) is none

@@ -109,7 +109,7 @@ test "any image comes back with any of its counts named as the gap, which is mas
   for i, pixel in image.pixels { expect pixel != gap or is_masked[i] }
 }
 
-// Runs end, go on and begin on each side of the strips' edge, and spots cross it.
+// Segments end, go on and begin on each side of the strips' edge, and spots cross it.
 test "rings and their mask come back across strips" {
   patches = List.filled_by(40, i => Patch {
     x: u8(6 * i),

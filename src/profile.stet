@@ -18,8 +18,8 @@ pub fn Tally.mean(self) -> F64 { @sum / @pixels }
 // The sum of the squared differences from the mean.
 pub fn Tally.scatter(self) -> F64 { max(@squares - @sum * @mean(), 0.0) }
 
-// `spot_runs` counts a spot once for each row that it's in.
-pub data Profile { by_step: List<Tally>, spot_runs: Int = 0 }
+// `spot_rows` counts a spot once for each row that it's in.
+pub data Profile { by_step: List<Tally>, spot_rows: Int = 0 }
 
 // A fixed number, so that the sums don't depend on how many cores there are.
 const parts = 4
@@ -43,7 +43,7 @@ pub fn measure(image: Image, masks: [mask.Row], geometry: Geometry) -> Profile {
   var total = profiles.pop() else panic("there are parts")
   for profile in profiles {
     for step, tally in profile.by_step { total.by_step[step].add(tally) }
-    total.spot_runs += profile.spot_runs
+    total.spot_rows += profile.spot_rows
   }
 
   total
@@ -60,7 +60,7 @@ fn Profile.add(edit self, pixels: [i32], steps: [u32], fences: [Fence]) {
       @by_step[steps[x]].add(Tally { pixels: 1.0, sum: count, squares: count * count })
       is_in_spot = false
     } else if not is_in_spot {
-      @spot_runs += 1
+      @spot_rows += 1
       is_in_spot = true
     }
   }
@@ -123,5 +123,5 @@ test "the tallies match a plain count, without the mask and the spot" {
   }
 
   masks = List.filled_by(30, y => mask.Row.of(40, image.row(y), x => x == 7))
-  expect measure(image, masks, placed) == Profile { by_step: expected, spot_runs: 1 }
+  expect measure(image, masks, placed) == Profile { by_step: expected, spot_rows: 1 }
 }

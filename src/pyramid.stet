@@ -32,8 +32,8 @@ fn finest(image: Image, masks: [mask.Row]) -> Layer {
   cells.parallel_chunks(rows_per_job * image.width, (first, edit chunk) => {
     set_brightness(image.pixels[first..][..chunk.size], ceiling, edit chunk)
     for i in 0..chunk.size / image.width {
-      for run in masks[first / image.width + i].runs {
-        chunk[i * image.width..][run.start..run.end].fill(F32.nan())
+      for segment in masks[first / image.width + i].segments {
+        chunk[i * image.width..][segment.start..segment.end].fill(F32.nan())
       }
     }
   })

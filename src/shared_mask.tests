@@ -30,7 +30,7 @@ test "a frame that has just the shared mask takes a few bytes" {
   expect round_trip(rows, rows) <= 8
 }
 
-test "a run is shared if several frames have it, unless a commoner one overlaps it" {
+test "a segment is shared if several frames have it, unless a commoner one overlaps it" {
   rows: [[Pixel; 6]; 5] = [
     [-1, -1, 0, 0, 0, -2],
     [-1, -1, 0, -1, 0, 0],

@@ -46,7 +46,9 @@ pub fn masked_in(packed: [u8]) -> List<Bool> {
   width = stored.layout.width
   var is_masked = List.filled(width * stored.layout.height, false)
   for y, row in stored.masks() {
-    for run in row.runs { is_masked[y * width..][run.start..run.end].fill(true) }
+    for segment in row.segments {
+      is_masked[y * width..][segment.start..segment.end].fill(true)
+    }
   }
 
   is_masked
