@@ -120,9 +120,13 @@ pub fn seal(edit out: List<u8>, file: [u8]) {
   out.put_le32(crc.crc32c(0, out))
 }
 
+// A frame needs at least this many fewer bytes than an image: 4 for "RPK" and the version, 3 for
+// the width, the height and the type, 2 for the two empty sections, and 4 for the last checksum.
+pub const least_saved_as_frame = 13
+
 // Given raw pixels that this program has packed, returns the part that a run needs to keep.
 pub fn as_frame(packed: [u8]) -> [u8] {
-  claim result.size + 13 <= packed.size
+  claim result.size + least_saved_as_frame <= packed.size
 
   var input = cursor.new(packed[magic.size + 1..packed.size - 4])
   {

@@ -35,8 +35,13 @@ pub data Draft {
   frames: List<Coded>,
 }
 
+// An empty section is just its size, which takes a byte.
+pub const bytes_to_share_nothing = 2
+
 fn Draft.shared_sections(self) -> List<u8> {
-  claim if @coded_shared_mask.is_empty() and @coded_sensitivity.is_empty() { result.size <= 2 }
+  claim if @coded_shared_mask.is_empty() and @coded_sensitivity.is_empty() {
+    result.size <= bytes_to_share_nothing
+  }
 
   var out = List<u8>()
   archive.put_section(edit out, @coded_shared_mask)
@@ -84,10 +89,22 @@ pub fn RunArchive.frame(self, frame: Int) -> Archive fails Refusal {
   archive.parse_frame(coded, @layout, Shared { coded_mask, sensitivity: @sensitivity })
 }
 
+// Besides a draft and the original's other bytes, each frame takes up to 9 bytes for its header's
+// size, and 1 that says whether it shares the mask.
+const most_added_per_frame = 10
+
+// The run itself takes up to 12 for its opening, 1 for its kind of file, 3 for its number of
+// frames, 9 for its trailer's size, and 8 for its checksums.
+const most_added_per_run = 33
+
 // Returns the packed file, given the original.
 pub fn write(file: [u8], run: Run, draft: Draft) -> List<u8> {
   require draft.frames.size == run.count()
-  claim result.size <= draft.size() + run.other_bytes(file) + 10 * run.count() + 33
+  claim result.size
+    <= draft.size()
+      + run.other_bytes(file)
+      + most_added_per_frame * run.count()
+      + most_added_per_run
 
   var out = archive.opening(version, run.layout)
   archive.put_number(edit out, Int(run.container))
@@ -99,7 +116,10 @@ pub fn write(file: [u8], run: Run, draft: Draft) -> List<u8> {
     spec passed = if k == 0 { 0 } else { run.starts[k - 1] + run.layout.end() }
 
     invariant out.size - before
-      <= draft.frames[..k].sum(frame => frame.bytes.size) + passed - k * run.layout.end() + 10 * k
+      <= draft.frames[..k].sum(frame => frame.bytes.size)
+        + passed
+        - k * run.layout.end()
+        + most_added_per_frame * k
 
     archive.put_section(edit out, run.header(file, k))
     out.push(u8(coded.shares_mask))

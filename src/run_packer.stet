@@ -1,6 +1,6 @@
 // Turns a run of frames into one packed file.
 import parallel
-import ./archive { Archive }
+import ./archive { Archive, least_saved_as_frame }
 import ./calibration { Calibration }
 import ./image { Layout, TooWide }
 import ./mask
@@ -33,6 +33,10 @@ fn one_by_one(file: [u8], run: Run, gap: i128?) -> List<List<u8>> {
 }
 
 // Starts from each frame as it packs alone. Whatever the frames share has to pay for itself.
+//
+// So the 32 bytes are the most that a run which shares nothing can add. Writing it takes up to 33,
+// and 2 to share nothing. Each frame adds up to 10 but saves at least 13, and there's at least one:
+// 33 + 2 + 10 - 13 = 32. run_archive and archive have the parts of those numbers.
 fn smallest_packing(file: [u8], run: Run, alone: [List<u8>]) -> List<u8> {
   require alone.size == run.count()
   claim if succeeds {
@@ -47,11 +51,13 @@ fn smallest_packing(file: [u8], run: Run, alone: [List<u8>]) -> List<u8> {
 }
 
 fn plain_draft(alone: [List<u8>]) -> Draft {
-  claim result.size() + 13 * alone.size <= alone.sum(image => image.size) + 2
+  claim result.size() + least_saved_as_frame * alone.size
+    <= alone.sum(image => image.size) + run_archive.bytes_to_share_nothing
 
   var frames = List<Coded>()
   for k, image in alone {
-    invariant frames.sum(frame => frame.bytes.size) + 13 * k <= alone[..k].sum(done => done.size)
+    invariant frames.sum(frame => frame.bytes.size) + least_saved_as_frame * k
+      <= alone[..k].sum(done => done.size)
 
     frames.push(Coded { shares_mask: false, bytes: archive.as_frame(image) })
   }
