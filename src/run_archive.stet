@@ -26,13 +26,13 @@ import ./sensitivity { FractionBits, Sensitivity }
 const version = 2
 
 // A frame's sections and its checksum.
-pub data Coded { shares_mask: Bool, bytes: List<u8> }
+pub data CodedFrame { shares_mask: Bool, bytes: List<u8> }
 
 // A run as it's to be written.
 pub data Draft {
   coded_shared_mask: List<u8> = [],
   coded_sensitivity: List<u8> = [],
-  frames: List<Coded>,
+  frames: List<CodedFrame>,
 }
 
 // An empty section is just its size, which takes a byte.

@@ -30,7 +30,7 @@ fn round_trip(image: Image, even: Image, sensitivity: Sensitivity) -> Int {
   roots = packer.pack(raw_file(sensitivity.roots), layout)
   draft = Draft {
     coded_sensitivity: sensitivity_section(sensitivity.fraction_bits, roots),
-    frames: [Coded { shares_mask: false, bytes }],
+    frames: [CodedFrame { shares_mask: false, bytes }],
   }
 
   run = Run.in_a_row(:raw, layout, 1)
